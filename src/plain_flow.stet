@@ -1,0 +1,67 @@
+// Horn-Schunck optical flow, one cell at a time. This defines the velocities, down to the order of
+// the arithmetic. The fast version is checked against it, so the two must share no code.
+import ./grid { Grid }
+import ./motion { Brightness, Pair, Refinement, Smoothing, Velocity, steps_per_level, trace_guard }
+
+// A velocity v keeps a cell's brightness constant if x * v.x + y * v.y + time is zero. All three
+// are divided by the square root of Horn and Schunck's denominator, so that no round has to divide.
+data Constraint { x: F32, y: F32, time: F32 }
+
+pub fn velocities(pair: Pair, refinement: Refinement) -> Grid<Velocity> {
+  (width, height) = (pair.before.width, pair.before.height)
+  constraints =
+    grid.filled_by(width, height, (x, y) => { constraint_at(pair, refinement.smoothing, x, y) })
+
+  var field = grid.filled_by(width, height, (_, _) => Velocity { x: 0.0, y: 0.0 })
+  for _ in 0..refinement.rounds {
+    field = grid.filled_by(width, height, (x, y) => {
+      refined(neighbors_average(field, x, y), constraints.at(x, y))
+    })
+  }
+
+  field
+}
+
+// The slopes are central differences, averaged over the two frames.
+fn constraint_at(pair: Pair, smoothing: Smoothing, x: Int, y: Int) -> Constraint {
+  across = level(pair.before, x + 1, y)
+    - level(pair.before, x - 1, y)
+    + level(pair.after, x + 1, y)
+    - level(pair.after, x - 1, y)
+  down = level(pair.before, x, y + 1)
+    - level(pair.before, x, y - 1)
+    + level(pair.after, x, y + 1)
+    - level(pair.after, x, y - 1)
+  (slope_x, slope_y) = (across / 4.0, down / 4.0)
+  change = level(pair.after, x, y) - level(pair.before, x, y)
+  scale = 1.0 / (F32(smoothing * smoothing) + slope_x * slope_x + slope_y * slope_y).sqrt()
+  Constraint { x: slope_x * scale, y: slope_y * scale, time: change * scale }
+}
+
+fn level(brightness: Brightness, x: Int, y: Int) -> F32 {
+  F32(brightness.nearest(x, y)) / F32(steps_per_level)
+}
+
+fn neighbors_average(field: Grid<Velocity>, x: Int, y: Int) -> Velocity {
+  Velocity {
+    x: weighted_average((right, down) => field.nearest(x + right, y + down).x),
+    y: weighted_average((right, down) => field.nearest(x + right, y + down).y),
+  }
+}
+
+// The four neighbors that share a side count 1/6 each, and the four at the corners 1/12.
+fn weighted_average(neighbor: fn(Int, Int) -> F32) -> F32 {
+  left = neighbor(-1, -1) + neighbor(-1, 1) + 2.0 * neighbor(-1, 0)
+  right = neighbor(1, -1) + neighbor(1, 1) + 2.0 * neighbor(1, 0)
+  total = left + right + 2.0 * (neighbor(0, -1) + neighbor(0, 1))
+  total.mul_add(1.0 / 12.0, trace_guard) - trace_guard
+}
+
+// Moves the neighbors' average toward the velocities that meet the cell's constraint.
+fn refined(average: Velocity, constraint: Constraint) -> Velocity {
+  error = constraint.x.mul_add(average.x, constraint.y.mul_add(average.y, constraint.time))
+  Velocity {
+    x: (-constraint.x).mul_add(error, average.x),
+    y: (-constraint.y).mul_add(error, average.y),
+  }
+}

@@ -1,0 +1,43 @@
+fn pair_of(width: grid.Side, height: grid.Side, level: fn(Int, Int, Int) -> Int) -> Pair {
+  Pair {
+    before: grid.filled_by(width, height, (x, y) => u16(256 * level(x, y, 0))),
+    after: grid.filled_by(width, height, (x, y) => u16(256 * level(x, y, 1))),
+  }
+}
+
+test "the first round gives the value worked out by hand" {
+  // The slopes are 2 and 4 and the change is -10, so the velocity is (2, 4) * 10 / (25 + 4 + 16).
+  ramp = pair_of(3, 3, (x, y, time) => 100 + 2 * x + 4 * y - 10 * time)
+  middle = velocities(ramp, Refinement { smoothing: 5, rounds: 1 }).at(1, 1)
+  expect middle.x.is_near(20.0 / 45.0, 1e-6) and middle.y.is_near(40.0 / 45.0, 1e-6)
+}
+
+test "a round reads only the previous round, and weighs sides twice as much as corners" {
+  // One cell changes. After one round only it moves, and after two its neighbors do too.
+  spot = pair_of(7, 7, (x, y, time) => 100 + 3 * x - if (x, y) == (3, 3) { time } else { 0 })
+  first = velocities(spot, Refinement { smoothing: 200, rounds: 1 })
+  expect first.cells.count(velocity => velocity.x != 0.0) == 1
+
+  second = velocities(spot, Refinement { smoothing: 200, rounds: 2 })
+  expect second.cells.count(velocity => velocity.x != 0.0) == 9
+  for (x, y) in [(2, 3), (4, 3), (3, 2), (3, 4)] {
+    expect (second.at(x, y).x / first.at(3, 3).x).is_near(1.0 / 6.0, 1e-3)
+  }
+
+  for (x, y) in [(2, 2), (4, 2), (2, 4), (4, 4)] {
+    expect (second.at(x, y).x / first.at(3, 3).x).is_near(1.0 / 12.0, 1e-3)
+  }
+}
+
+test "the rounds settle on the motion of a bowl that slides right and up" {
+  bowl = pair_of(21, 21, (x, y, time) => (x - 10 - time).pow(2) + (y - 10 + time).pow(2))
+  middle = velocities(bowl, Refinement { smoothing: 2, rounds: 300 }).at(10, 10)
+  expect middle.x.is_near(1.0, 0.02) and middle.y.is_near(-1.0, 0.02)
+}
+
+test "velocities that fade into blank sky never become subnormal" {
+  strip = pair_of(120, 1, (x, _, time) => if x < 2 + time { 0 } else { 200 })
+  for velocity in velocities(strip, Refinement { smoothing: 5, rounds: 100 }).cells {
+    expect velocity.x == 0.0 or velocity.x.abs() >= F32.smallest_normal()
+  }
+}
