@@ -1,0 +1,66 @@
+import random
+
+// Rough cells make any wrong neighbor show, and flat stretches give slopes and velocities of zero.
+type Texture = rough | black_and_white | mostly_flat
+
+fn any_brightness(
+  width: Side,
+  height: Side,
+  texture: Texture,
+  edit rng: random.Rng,
+) -> motion.Brightness {
+  grid.filled_by(width, height, (_, _) => match texture {
+    :rough => u16(rng.below(65_536))
+    :black_and_white => u16(65_535 * rng.below(2))
+    :mostly_flat => u16(if rng.chance(0.02) { 30_001 } else { 30_000 })
+  })
+}
+
+fn any_pair(width: Side, height: Side, texture: Texture, seed: Int) -> Pair {
+  var rng = random.new(seed)
+  before = any_brightness(width, height, texture, edit rng)
+  Pair { before, after: any_brightness(width, height, texture, edit rng) }
+}
+
+fn bits_of(field: Grid<Velocity>) -> List<(u32, u32)> {
+  field.cells.map(velocity => (velocity.x.bits(), velocity.y.bits()))
+}
+
+fn expect_plain_answer(pair: Pair, refinement: Refinement) {
+  expect bits_of(velocities(pair, refinement)) == bits_of(plain_flow.velocities(pair, refinement))
+}
+
+test "every way that a row can fill its lanes gives the plain version's bits" {
+  for width in 1..=41 {
+    for height in 1..=3 {
+      pair = any_pair(width, height, :rough, width)
+      expect_plain_answer(pair, Refinement { smoothing: 5, rounds: 4 })
+    }
+  }
+}
+
+type Small = Int where 1 <= it <= 24
+
+test "any pair gives the plain version's bits" (
+  width: Small,
+  height: Small,
+  texture: Texture,
+  seed: Int,
+  smoothing: Smoothing,
+  rounds: Small,
+) {
+  expect_plain_answer(any_pair(width, height, texture, seed), Refinement { smoothing, rounds })
+}
+
+test "a sky that never changes has no velocity anywhere" (
+  width: Small,
+  height: Small,
+  texture: Texture,
+  seed: Int,
+  smoothing: Smoothing,
+  rounds: Small,
+) {
+  sky = any_pair(width, height, texture, seed).before
+  field = velocities(Pair { before: sky, after: sky }, Refinement { smoothing, rounds })
+  expect field.cells.all(velocity => velocity.x == 0.0 and velocity.y == 0.0)
+}
