@@ -1,0 +1,36 @@
+// The command line. The comments on commands and fields are the text of --help.
+import cli
+import ./grid { Side }
+
+// Predicts when clouds will shade solar panels, from successive pictures of the sky.
+pub type Command =
+  | make_sky(MakeSky)  // write made-up frames to standard output
+
+pub Command is cli.Cli
+
+pub data MakeSky {
+  frames: Size = 60,                                  // how many frames
+  width: Side = 200,                                  // cells across
+  height: Side = 200,                                 // cells down
+  wind: WindOption = WindOption { x: 0.8, y: -0.3 },  // cells per frame, right and down
+  seed: u32 = 1,                                      // which sky
+  grain: u8 = 0,                                      // the most noise in a cell's level
+}
+
+MakeSky is cli.Cli { wind as "--wind X,Y" }
+
+pub data WindOption { x: F64, y: F64 }
+
+pub WindOption is Shown {
+  fn text(self) -> Text { "{@x},{@y}" }
+}
+
+pub WindOption is FromText {
+  misfit = "must be two numbers from -4096 to 4096, such as 0.8,-0.3"
+
+  fn read(text: Str) -> WindOption? {
+    (left, right) = text.cut(',')
+    (x, y) = (try left.to_float(), try (try right).to_float())
+    if max(x.abs(), y.abs()) <= F64(grid.max_side) { WindOption { x, y } } else { none }
+  }
+}

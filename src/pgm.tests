@@ -1,0 +1,46 @@
+import system { FakeDisk }
+
+with Fs, Disk, FileInfo, FileControl = FakeDisk.new()
+
+fn frames_in(bytes: [u8]) -> List<Frame> {
+  Fs.files["sky"] = copy bytes
+  var stream = Stream(io.reader("sky")), frames = List<Frame>()
+  while stream.next_frame() is some(frame) { frames.push(frame) }
+  frames
+}
+
+test "frames read back as they were written" (levels: List<[u8; 6]>) {
+  frames = levels.map(cells => Frame { width: 3, height: 2, cells: copy cells[..] })
+  expect frames_in(frames.flat_map(frame => encode(frame))) == frames
+}
+
+test "a header may have comments and spaces, and cells may look like either" {
+  expect frames_in("P5 # camera\n 2\t1#size\r\n255\n #\nP5 2 1 255 \n\n\n")
+      .map(frame => frame.cells)
+    == [[' ', '#'], ['\n', '\n']]
+}
+
+test "a frame that ends anywhere too soon is cut short" {
+  whole = "P5\n# note\n2 2\n255\nabcd"
+  for size in 1..whole.size { expect frames_in(whole[..size]) fails Problem.cut_short }
+}
+
+test "each fault in a header is named" {
+  expect frames_in("P2 1 1 255 7") fails Problem.not_pgm
+  expect frames_in("P51 1 255 a") fails Problem.not_pgm
+  expect frames_in("P5 1 1 255 ab ") fails Problem.not_pgm
+  expect frames_in("P5 -1 1 255 a") fails Problem.bad_header
+  expect frames_in("P5 1x 1 255 a") fails Problem.bad_header
+  expect frames_in("P5 99999999999999999999 1 255 a") fails Problem.bad_header
+  expect frames_in("P5 0 1 255 ") fails Problem.bad_size
+  expect frames_in("P5 1 4097 255 a") fails Problem.bad_size
+  expect frames_in("P5 1 1 65535 ab") fails Problem.bad_depth
+  expect frames_in("P5 2 1 255 abP5 1 2 255 ab") fails Problem.other_size
+}
+
+test "a damaged byte gives a problem, or frames that the input really holds" (at: u8, byte: u8) {
+  var input = copy "P5\n#a\n2 2\n255\nabcdP5 2 2 255 efgh".bytes
+  input[Int(at) % input.size] = byte
+  frames = frames_in(input) catch Problem(_) { return }
+  expect frames.size == 2 and frames[1].cells == input[input.size - 4..]
+}
