@@ -1,9 +1,55 @@
 import cli
 import io
 import system
+import ./blur
+import ./flow
+import ./grid { Frame }
 import ./made_up { Sky, Wind }
-import ./options { Command, MakeSky }
+import ./motion { Pair, Refinement }
+import ./options { Command, MakeSky, Velocities }
 import ./pgm
+import ./plain_flow
+
+// The input can't be used. Frames are numbered from 1.
+type BadInput = bad_frame(number: Int, pgm.Problem) | too_few_frames
+
+fn BadInput.message(self) -> Text {
+  match self {
+    :bad_frame(number, problem) => "frame {number}: {problem.message}"
+    :too_few_frames => "it takes at least two frames to see any drift"
+  }
+}
+
+fn next_frame(edit stream: pgm.Stream) -> Frame? {
+  frame = stream.next_frame() catch pgm.Problem(problem) {
+    fail BadInput.bad_frame(stream.count + 1, problem)
+  }
+
+  if frame is none and stream.count < 2 { fail BadInput.too_few_frames }
+  frame
+}
+
+// A float prints as the shortest text that reads back the same, so equal text means equal floats.
+fn print_velocities(options: Velocities) {
+  refinement = Refinement { smoothing: options.smoothing, rounds: options.rounds }
+  var stream = pgm.Stream(io.reader_or_stdin(options.file?.path()))
+  var before = next_frame(edit stream) else return
+  while next_frame(edit stream) is some(after) {
+    pair = Pair { before: blur.blurred(before), after: blur.blurred(after) }
+    field = if options.plain {
+      plain_flow.velocities(pair, refinement)
+    } else {
+      flow.velocities(pair, refinement)
+    }
+
+    io.write_stdout("frame {stream.count}\n")
+    for row in field.cells.chunks(field.width) {
+      io.write_stdout(row.map(velocity => "{velocity.x},{velocity.y}").join(" ") + "\n")
+    }
+
+    before = after
+  }
+}
 
 fn make_sky(options: MakeSky) {
   wind = Wind { x: options.wind.x, y: options.wind.y }
@@ -13,14 +59,20 @@ fn make_sky(options: MakeSky) {
   }
 }
 
+fn run(command: Command) {
+  match command {
+    :velocities(options) => print_velocities(options)
+    :make_sky(options) => make_sky(options)
+  }
+}
+
 fn main() -> u8 {
   command = cli.read<Command>("cloudwarn") catch e { return cli.report(e) }
-  {
-    match command {
-      :make_sky(options) => make_sky(options)
+  run(command) catch e {
+    return match e {
+      BadInput(bad) => report(1, bad.message())
+      io.Error(failure) => report(2, failure.unquoted())
     }
-  } catch e {
-    return report(2, e.unquoted())
   }
 
   0

@@ -1,12 +1,26 @@
 // The command line. The comments on commands and fields are the text of --help.
 import cli
 import ./grid { Side }
+import ./motion { Rounds, Smoothing }
 
 // Predicts when clouds will shade solar panels, from successive pictures of the sky.
 pub type Command =
-  | make_sky(MakeSky)  // write made-up frames to standard output
+  | velocities(Velocities)  // print each cell's velocity, for each pair of frames
+  | make_sky(MakeSky)       // write made-up frames to standard output
 
 pub Command is cli.Cli
+
+const usual_smoothing = 5
+const usual_rounds = 300
+
+pub data Velocities {
+  file: cli.File?,                         // PGM frames, or else standard input
+  smoothing: Smoothing = usual_smoothing,  // Horn-Schunck's alpha, in levels
+  rounds: Rounds = usual_rounds,           // rounds of refinement for each pair
+  plain: Bool,                             // work one cell at a time, to compare
+}
+
+Velocities is cli.Cli { file as "FILE" }
 
 pub data MakeSky {
   frames: Size = 60,                                  // how many frames

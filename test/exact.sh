@@ -1,0 +1,17 @@
+#!/bin/sh
+# Only an optimized build runs real vector instructions, so compare it with the plain version here.
+set -e
+
+compare() {
+  "$PROGRAM" make-sky "$@" > sky.pgm
+  "$PROGRAM" velocities sky.pgm > fast
+  "$PROGRAM" velocities sky.pgm --plain > plain
+  test -s fast
+  cmp fast plain
+}
+
+compare --frames 60 --width 200 --height 200
+compare --frames 3 --width 203 --height 190 --grain 4 --wind=-1.5,2
+for width in 1 2 7 8 9 15 16 17 33; do
+  compare --frames 3 --width "$width" --height 5 --grain 255
+done
