@@ -2,21 +2,25 @@ import cli
 import io
 import system
 import ./blur
+import ./bulletin
+import ./drift
 import ./flow
+import ./forecast { Cell, Setup }
 import ./grid { Frame }
 import ./made_up { Sky, Wind }
 import ./motion { Pair, Refinement }
-import ./options { Command, MakeSky, Velocities }
+import ./options { Command, Forecast, MakeSky, Velocities }
 import ./pgm
 import ./plain_flow
 
 // The input can't be used. Frames are numbered from 1.
-type BadInput = bad_frame(number: Int, pgm.Problem) | too_few_frames
+type BadInput = bad_frame(number: Int, pgm.Problem) | too_few_frames | sun_outside(Cell)
 
 fn BadInput.message(self) -> Text {
   match self {
     :bad_frame(number, problem) => "frame {number}: {problem.message}"
     :too_few_frames => "it takes at least two frames to see any drift"
+    :sun_outside(sun) => "the sun at {sun.x},{sun.y} is outside the picture"
   }
 }
 
@@ -27,6 +31,29 @@ fn next_frame(edit stream: pgm.Stream) -> Frame? {
 
   if frame is none and stream.count < 2 { fail BadInput.too_few_frames }
   frame
+}
+
+fn setup_for(frame: Frame, options: Forecast) -> Setup {
+  sun = if options.sun is some(given) {
+    Cell { x: given.x, y: given.y }
+  } else {
+    Cell { x: frame.width / 2, y: frame.height / 2 }
+  }
+
+  if sun.x >= frame.width or sun.y >= frame.height { fail BadInput.sun_outside(sun) }
+  Setup { sun, threshold: options.threshold, interval: options.interval, horizon: options.horizon }
+}
+
+fn print_forecasts(options: Forecast) {
+  refinement = Refinement { smoothing: options.smoothing, rounds: options.rounds }
+  var stream = pgm.Stream(io.reader_or_stdin(options.file?.path()))
+  var before = next_frame(edit stream) else return
+  setup = setup_for(before, options)
+  while next_frame(edit stream) is some(after) {
+    line = bulletin.line(after, drift.between(before, after, refinement), setup)
+    io.write_stdout("frame {stream.count}: {line}\n")
+    before = after
+  }
 }
 
 // A float prints as the shortest text that reads back the same, so equal text means equal floats.
@@ -61,6 +88,7 @@ fn make_sky(options: MakeSky) {
 
 fn run(command: Command) {
   match command {
+    :forecast(options) => print_forecasts(options)
     :velocities(options) => print_velocities(options)
     :make_sky(options) => make_sky(options)
   }

@@ -1,5 +1,5 @@
 // These tests run the real main on a simulated machine.
-import server/scenarios { CommandResult, run_command }
+import server/scenarios { CommandResult, becomes_true, run_command, start_command }
 
 fn with_tool(scene: fn()) { scenarios.run(main, autostart: false, scene) }
 
@@ -28,7 +28,7 @@ fn failure(exit_code: Int, message: Str) -> CommandResult {
 
 test "input that can't be used is reported" with scenarios {
   with_tool(() => {
-    for command in ["velocities"] {
+    for command in ["forecast", "velocities"] {
       too_few = failure(1, "it takes at least two frames to see any drift")
       expect run_command(command, input: "") == too_few
       expect run_command(command, input: "P5 1 1 255 a") == too_few
@@ -37,6 +37,67 @@ test "input that can't be used is reported" with scenarios {
       expect run_command(command, input: "P5 1 1 255 aP5 2 1 255 ab")
         == failure(1, "frame 2: its size differs from the first frame's")
       expect run_command("{command} missing") == failure(2, "missing: no such file or folder")
+    }
+  })
+}
+
+// A cloud's straight edge, whose brightness passes 128 at the given column. Its slope is even, so
+// the method finds its speed exactly, unless smoothing spreads in the error at the picture's
+// border.
+fn front(column: Int) -> List<u8> {
+  pgm.encode(grid.filled_by(40, 12, (x, _) => u8(128 + 4 * (x - column))))
+}
+
+test "forecast warns of a front, as its options say" with scenarios {
+  with_tool(() => {
+    for (arguments, expected) in [
+      ("", "clear now, shaded in 1m01s; looks 3m20s ahead (edge of picture)"),
+      ("--sun 30,2 --interval 1", "clear now, shaded in 17s; looks 30s ahead (edge of picture)"),
+      ("--threshold 144 --horizon 90", "clear now, shaded in 21s; looks 1m30s ahead"),
+    ] {
+      expect run_command("forecast --smoothing 1 {arguments}", input: front(13) + front(14))
+        == CommandResult { stdout: "frame 2: {expected}; drift 1.000,0.000\n" }
+    }
+
+    // One round gets 4 * 4 / (5 * 5 + 4 * 4) of the way.
+    expect run_command("forecast --rounds 1", input: front(13) + front(14)).stdout
+      .ends_with("drift 0.390,0.000\n")
+    expect run_command("forecast", input: front(26) + front(26))
+      == CommandResult { stdout: "frame 2: shaded now; looks 10m00s ahead; no drift\n" }
+  })
+}
+
+test "the sun has to be in the picture" with scenarios {
+  with_tool(() => {
+    for sun in ["40,0", "0,12"] {
+      expect run_command("forecast --sun {sun}", input: front(13) + front(14))
+        == failure(1, "the sun at {sun} is outside the picture")
+    }
+
+    for sun in ["1", "1,-1", "1,2,3"] { expect run_command("forecast --sun {sun}").exit_code == 2 }
+  })
+}
+
+test "a camera's frame is answered before the next one arrives" with scenarios {
+  with_tool(() => {
+    process = start_command("forecast", has_piped_output: true)
+    process.type_bytes(front(13))
+    for number in 2..=3 {
+      process.type_bytes(front(12 + number))
+      expect becomes_true(1s, () => process.stdout().contains("frame {number}: clear now, shaded"))
+    }
+
+    process.close_input()
+    expect process.wait_for_exit(1s) == 0
+  })
+}
+
+test "the frames before a damaged one still get their forecasts" with scenarios {
+  with_tool(() => {
+    scenarios.write_file("sky", front(26) + front(26) + front(26)[..100])
+    expect run_command("forecast sky") == CommandResult {
+      ..failure(1, "frame 3: it's cut short"),
+      stdout: "frame 2: shaded now; looks 10m00s ahead; no drift\n",
     }
   })
 }

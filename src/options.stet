@@ -1,10 +1,12 @@
 // The command line. The comments on commands and fields are the text of --help.
 import cli
+import ./forecast { Coordinate, Period }
 import ./grid { Side }
 import ./motion { Rounds, Smoothing }
 
 // Predicts when clouds will shade solar panels, from successive pictures of the sky.
 pub type Command =
+  | forecast(Forecast)      // say when the sun will be shaded, after each frame but the first
   | velocities(Velocities)  // print each cell's velocity, for each pair of frames
   | make_sky(MakeSky)       // write made-up frames to standard output
 
@@ -12,6 +14,18 @@ pub Command is cli.Cli
 
 const usual_smoothing = 5
 const usual_rounds = 300
+
+pub data Forecast {
+  file: cli.File?,  // PGM frames, or else standard input
+  sun: SunOption?,  // the sun's cell, from 0,0 at the top left, or else the middle
+  threshold: u8 = 128,  // sky that's darker than this is cloud
+  interval: Period = 10,  // seconds between frames
+  horizon: Period = 600,  // the most seconds to look ahead
+  smoothing: Smoothing = usual_smoothing,  // Horn-Schunck's alpha, in levels
+  rounds: Rounds = usual_rounds,  // rounds of refinement for each pair
+}
+
+Forecast is cli.Cli { file as "FILE", sun as "--sun X,Y" }
 
 pub data Velocities {
   file: cli.File?,                         // PGM frames, or else standard input
@@ -32,6 +46,22 @@ pub data MakeSky {
 }
 
 MakeSky is cli.Cli { wind as "--wind X,Y" }
+
+pub data SunOption { x: Coordinate, y: Coordinate }
+
+pub SunOption is Shown {
+  fn text(self) -> Text { "{@x},{@y}" }
+}
+
+pub SunOption is FromText {
+  misfit = "must be a column and a row, such as 100,80"
+
+  fn read(text: Str) -> SunOption? {
+    (left, right) = text.cut(',')
+    (x, y) = (try left.to_int(), try (try right).to_int())
+    SunOption { x: try Coordinate.of(x), y: try Coordinate.of(y) }
+  }
+}
 
 pub data WindOption { x: F64, y: F64 }
 

@@ -1,0 +1,26 @@
+const strip = Frame { width: 7, height: 1, cells: [200, 200, 56, 56, 200, 200, 200] }
+
+const usual = Setup {
+  sun: forecast.Cell { x: 6, y: 0 },
+  threshold: 128,
+  interval: 10,
+  horizon: 600,
+}
+
+test "a line gives each change, and how far ahead it looks" {
+  expect line(strip, :steady(Drift { x: 500, y: 0 }), usual)
+    == "clear now, shaded in 51s, clear in 1m30s; looks 2m00s ahead (edge of picture); drift 0.500,0.000"
+  expect line(strip, :steady(Drift { x: 500, y: 0 }), Setup { ..usual, horizon: 65 })
+    == "clear now, shaded in 51s; looks 1m05s ahead; drift 0.500,0.000"
+  expect line(strip, :steady(Drift { x: 0, y: -1 }), usual)
+    == "clear now; looks 0s ahead (edge of picture); drift 0.000,-0.001"
+  expect line(strip, :steady(Drift { x: 0, y: 0 }), Setup { ..usual, threshold: 201 })
+    == "shaded now; looks 10m00s ahead; no drift"
+}
+
+test "without a drift, a line promises nothing and says why" {
+  expect line(strip, :no_edges, usual) == "clear now; looks 0s ahead (no cloud edges to follow)"
+  expect line(strip, :too_fast, usual) == "clear now; looks 0s ahead (clouds too fast to follow)"
+  expect line(strip, :scattered, Setup { ..usual, threshold: 201 })
+    == "shaded now; looks 0s ahead (clouds not moving together)"
+}
