@@ -1,5 +1,6 @@
 import cli
 import io
+import parallel
 import system
 import ./blur
 import ./bulletin
@@ -44,16 +45,43 @@ fn setup_for(frame: Frame, options: Forecast) -> Setup {
   Setup { sun, threshold: options.threshold, interval: options.interval, horizon: options.horizon }
 }
 
+// A file's frames are read in batches of about this many cells, so that all cores have pairs to
+// work on. A pipe's are answered one by one, since the next may be a camera's interval away.
+const batch_cells = 1 << 22
+
 fn print_forecasts(options: Forecast) {
   refinement = Refinement { smoothing: options.smoothing, rounds: options.rounds }
-  var stream = pgm.Stream(io.reader_or_stdin(options.file?.path()))
-  var before = next_frame(edit stream) else return
-  setup = setup_for(before, options)
-  while next_frame(edit stream) is some(after) {
-    line = bulletin.line(after, drift.between(before, after, refinement), setup)
-    io.write_stdout("frame {stream.count}: {line}\n")
-    before = after
+  reader = io.reader_or_stdin(options.file?.path())
+  is_file = reader.size() is not none
+  var stream = pgm.Stream(reader)
+  first = next_frame(edit stream) else return
+  setup = setup_for(first, options)
+  batch_pairs = if is_file { batch_cells.ceil_div(first.cells.size) } else { 1 }
+  var frames: List<Frame> = [first]
+  loop {
+    next = next_frame(edit stream) catch e {
+      print_batch(frames, stream.count, refinement, setup)
+      fail e
+    }
+
+    frames.push(next else break)
+    if frames.size > batch_pairs {
+      print_batch(frames, stream.count, refinement, setup)
+      frames.remove_range(0, batch_pairs)
+    }
   }
+
+  print_batch(frames, stream.count, refinement, setup)
+}
+
+// Prints a line for each of the frames but the first.
+fn print_batch(frames: [Frame], last_number: Int, refinement: Refinement, setup: Setup) {
+  lines = parallel.filled_by(frames.size - 1, i => {
+    line = bulletin.line(frames[i + 1], drift.between(frames[i], frames[i + 1], refinement), setup)
+    "frame {last_number - frames.size + i + 2}: {line}\n"
+  })
+
+  io.write_stdout(lines.join(""))
 }
 
 // A float prints as the shortest text that reads back the same, so equal text means equal floats.
