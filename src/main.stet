@@ -127,6 +127,8 @@ fn main() -> u8 {
   run(command) catch e {
     return match e {
       BadInput(bad) => report(1, bad.message())
+      // Nobody is reading, as after `| head`.
+      io.Error(failure) if failure.reason is :closed => 141
       io.Error(failure) => report(2, failure.unquoted())
     }
   }

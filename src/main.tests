@@ -101,3 +101,11 @@ test "the frames before a damaged one still get their forecasts" with scenarios 
     }
   })
 }
+
+test "a reader that goes away ends the tool quietly" with scenarios {
+  with_tool(() => {
+    process = start_command("make-sky")
+    process.close_output()
+    expect process.wait_for_exit(1m) == 141 and process.stderr() == ""
+  })
+}
