@@ -8,22 +8,70 @@ import ./motion { Brightness, Pair, Refinement, Smoothing, Velocity, steps_per_l
 data Constraint { x: F32, y: F32, time: F32 }
 
 pub fn velocities(pair: Pair, refinement: Refinement) -> Grid<Velocity> {
-  (width, height) = (pair.before.width, pair.before.height)
-  constraints =
-    grid.filled_by(width, height, (x, y) => { constraint_at(pair, refinement.smoothing, x, y) })
+  // A sky that never changes has no velocity anywhere.
+  claim if pair.before == pair.after { is_still(result.cells) }
 
-  var field = grid.filled_by(width, height, (_, _) => Velocity { x: 0.0, y: 0.0 })
+  (width, height) = (pair.before.width, pair.before.height)
+  constraints = constraints_of(pair, refinement.smoothing)
+  var field = Grid {
+    width,
+    height,
+    cells: List.filled(width * height, Velocity { x: 0.0, y: 0.0 }),
+  }
+
   for _ in 0..refinement.rounds {
-    field = grid.filled_by(width, height, (x, y) => {
-      refined(neighbors_average(field, x, y), constraints.at(x, y))
-    })
+    invariant if pair.before == pair.after { is_still(field.cells) }
+
+    field = next_round(field, constraints)
   }
 
   field
 }
 
+fn constraints_of(pair: Pair, smoothing: Smoothing) -> Grid<Constraint> {
+  claim if pair.before == pair.after {
+    every cell in result.cells { is_met_at_rest(cell) }
+  }
+
+  var cells = List<Constraint>()
+  for y in 0..pair.before.height {
+    invariant if pair.before == pair.after {
+      every cell in cells { is_met_at_rest(cell) }
+    }
+
+    for x in 0..pair.before.width {
+      invariant if pair.before == pair.after {
+        every cell in cells { is_met_at_rest(cell) }
+      }
+
+      cells.push(constraint_at(pair, smoothing, x, y))
+    }
+  }
+
+  Grid { width: pair.before.width, height: pair.before.height, cells }
+}
+
+fn next_round(field: Grid<Velocity>, constraints: Grid<Constraint>) -> Grid<Velocity> {
+  claim if is_settled(field, constraints) { is_still(result.cells) }
+
+  var cells = List<Velocity>()
+  for y in 0..field.height {
+    invariant if is_settled(field, constraints) { is_still(cells) }
+
+    for x in 0..field.width {
+      invariant if is_settled(field, constraints) { is_still(cells) }
+
+      cells.push(refined(neighbors_average(field, x, y), constraints.at(x, y)))
+    }
+  }
+
+  Grid { width: field.width, height: field.height, cells }
+}
+
 // The slopes are central differences, averaged over the two frames.
 fn constraint_at(pair: Pair, smoothing: Smoothing, x: Int, y: Int) -> Constraint {
+  claim if pair.before == pair.after { is_met_at_rest(result) }
+
   across = level(pair.before, x + 1, y)
     - level(pair.before, x - 1, y)
     + level(pair.after, x + 1, y)
@@ -39,10 +87,14 @@ fn constraint_at(pair: Pair, smoothing: Smoothing, x: Int, y: Int) -> Constraint
 }
 
 fn level(brightness: Brightness, x: Int, y: Int) -> F32 {
+  claim 0.0 <= result <= 256.0
+
   F32(brightness.nearest(x, y)) / F32(steps_per_level)
 }
 
 fn neighbors_average(field: Grid<Velocity>, x: Int, y: Int) -> Velocity {
+  claim if is_still(field.cells) { is_zero(result) }
+
   Velocity {
     x: weighted_average((right, down) => field.nearest(x + right, y + down).x),
     y: weighted_average((right, down) => field.nearest(x + right, y + down).y),
@@ -59,9 +111,26 @@ fn weighted_average(neighbor: fn(Int, Int) -> F32) -> F32 {
 
 // Moves the neighbors' average toward the velocities that meet the cell's constraint.
 fn refined(average: Velocity, constraint: Constraint) -> Velocity {
+  claim if is_zero(average) and is_met_at_rest(constraint) { is_zero(result) }
+
   error = constraint.x.mul_add(average.x, constraint.y.mul_add(average.y, constraint.time))
   Velocity {
     x: (-constraint.x).mul_add(error, average.x),
     y: (-constraint.y).mul_add(error, average.y),
   }
+}
+
+spec fn is_zero(velocity: Velocity) -> Bool { velocity.x == 0.0 and velocity.y == 0.0 }
+
+spec fn is_still(cells: [Velocity]) -> Bool {
+  every velocity in cells { is_zero(velocity) }
+}
+
+// The slopes have to be finite, since infinity times zero isn't zero.
+spec fn is_met_at_rest(constraint: Constraint) -> Bool {
+  constraint.time == 0.0 and constraint.x.abs() <= 1000.0 and constraint.y.abs() <= 1000.0
+}
+
+spec fn is_settled(field: Grid<Velocity>, constraints: Grid<Constraint>) -> Bool {
+  is_still(field.cells) and every cell in constraints.cells { is_met_at_rest(cell) }
 }
