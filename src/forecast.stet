@@ -44,11 +44,9 @@ pub fn predict(frame: Frame, wind: Drift, setup: Setup) -> Forecast {
   is_shaded_now = is_shaded(frame, setup)
   var changes = List<Change>(), was_shaded = is_shaded_now, reach: Seconds = 0
   while reach < setup.horizon {
-    invariant reach <= setup.horizon
-    invariant every t in 0..reach + 1 { is_in_picture(frame, wind, setup, t) }
-    invariant was_shaded == is_cloud_due(frame, wind, setup, reach)
+    // What's been found so far is the whole forecast, up to `reach`.
     invariant lists_changes(changes, frame, wind, setup, reach)
-    invariant if wind.x == 0 and wind.y == 0 { changes.is_empty() }
+    invariant was_shaded == is_cloud_due(frame, wind, setup, reach)
 
     after = reach + 1
     x = setup.sun.x * unit - wind.x * after

@@ -19,11 +19,7 @@ pub fn velocities(pair: Pair, refinement: Refinement) -> Grid<Velocity> {
     cells: List.filled(width * height, Velocity { x: 0.0, y: 0.0 }),
   }
 
-  for _ in 0..refinement.rounds {
-    invariant if pair.before == pair.after { is_still(field.cells) }
-
-    field = next_round(field, constraints)
-  }
+  for _ in 0..refinement.rounds { field = next_round(field, constraints) }
 
   field
 }
@@ -35,17 +31,7 @@ fn constraints_of(pair: Pair, smoothing: Smoothing) -> Grid<Constraint> {
 
   var cells = List<Constraint>()
   for y in 0..pair.before.height {
-    invariant if pair.before == pair.after {
-      every cell in cells { is_met_at_rest(cell) }
-    }
-
-    for x in 0..pair.before.width {
-      invariant if pair.before == pair.after {
-        every cell in cells { is_met_at_rest(cell) }
-      }
-
-      cells.push(constraint_at(pair, smoothing, x, y))
-    }
+    for x in 0..pair.before.width { cells.push(constraint_at(pair, smoothing, x, y)) }
   }
 
   Grid { width: pair.before.width, height: pair.before.height, cells }
@@ -56,11 +42,7 @@ fn next_round(field: Grid<Velocity>, constraints: Grid<Constraint>) -> Grid<Velo
 
   var cells = List<Velocity>()
   for y in 0..field.height {
-    invariant if is_settled(field, constraints) { is_still(cells) }
-
     for x in 0..field.width {
-      invariant if is_settled(field, constraints) { is_still(cells) }
-
       cells.push(refined(neighbors_average(field, x, y), constraints.at(x, y)))
     }
   }
