@@ -4,7 +4,7 @@
 - **Is one drift for the whole picture enough?** Horn-Schunck only measures motion near cloud edges,
   so the velocity at a sun in clear sky is about zero even as a cloud approaches. The forecast
   therefore carries all clouds by one average drift. Two layers that move differently get a
-  compromise that fits neither.
+  compromise that fits neither, or no forecast if they differ widely.
 - **What is the forecast for a blank sky?** It shows no drift, but the wind may still be bringing
   clouds from outside the picture. Its forecast looks 0s ahead and says why, and promises no sun.
 
@@ -15,4 +15,17 @@
 4. A forecast stops where it would depend on sky outside the picture.
 5. I'm warned of every cloud that the drift carries over the sun within that time, and told when
    it clears.
-6. Damaged input is reported, and is never taken for sky.
+6. A malformed or unfinished frame is reported, and gets no forecast.
+
+## Other rules
+- The sun stays in its cell for the whole run.
+- Each forecast uses only the latest two frames, and each pair's rounds start from rest.
+- Motion is measured on frames that are blurred over 5 by 5 cells. Shade is read from the frame as it
+  came, so a grainy cloud edge that creeps over the sun may be listed as several quick changes.
+- The drift comes from cells on a slope of at least one level per cell, and at least 3 cells inside
+  the border. With fewer than 25 of those, there are "no cloud edges to follow".
+- Clouds are "not moving together" if those cells' velocities typically differ from the drift by more
+  than one cell per frame.
+- It takes at least two frames. A bad frame ends the run, after the lines for the frames before it.
+- PGM has no checksum, so damage to the cells themselves can't be noticed.
+- If the output's reader goes away, the program ends quietly with 141.
