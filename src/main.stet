@@ -1,6 +1,6 @@
 import cli
+import cores
 import io
-import parallel
 import system
 import ./blur
 import ./bulletin
@@ -45,43 +45,38 @@ fn setup_for(frame: Frame, options: Forecast) -> Setup {
   Setup { sun, threshold: options.threshold, interval: options.interval, horizon: options.horizon }
 }
 
-// A file's frames are read in batches of about this many cells, so that all cores have pairs to
-// work on. A pipe's are answered one by one, since the next may be a camera's interval away.
-const batch_cells = 1 << 22
+// Large frames get fewer cores, so that about this many cells are being worked on at once.
+const cells_at_once = 1 << 22
 
-fn print_forecasts(options: Forecast) {
-  refinement = Refinement { smoothing: options.smoothing, rounds: options.rounds }
-  reader = io.reader_or_stdin(options.file?.path())
-  is_file = reader.size() is not none
-  var stream = pgm.Stream(reader)
-  first = next_frame(edit stream) else return
-  setup = setup_for(first, options)
-  batch_pairs = if is_file { batch_cells.ceil_div(first.cells.size) } else { 1 }
-  var frames: List<Frame> = [first]
-  loop {
-    next = next_frame(edit stream) catch e {
-      print_batch(frames, stream.count, refinement, setup)
-      fail e
-    }
+// `number` is that of the later frame.
+data Job { before: Frozen<Frame>, after: Frozen<Frame>, number: Int }
 
-    frames.push(next else break)
-    if frames.size > batch_pairs {
-      print_batch(frames, stream.count, refinement, setup)
-      frames.remove_range(0, batch_pairs)
-    }
-  }
+type Jobs { stream: pgm.Stream, latest: Frozen<Frame> }
 
-  print_batch(frames, stream.count, refinement, setup)
+fn Jobs.next(edit self) -> Job? {
+  after = Frozen.of(try next_frame(edit @stream))
+  Job { before: replace(edit @latest, after), after, number: @stream.count }
 }
 
-// Prints a line for each of the frames but the first.
-fn print_batch(frames: [Frame], last_number: Int, refinement: Refinement, setup: Setup) {
-  lines = parallel.filled_by(frames.size - 1, i => {
-    line = bulletin.line(frames[i + 1], drift.between(frames[i], frames[i + 1], refinement), setup)
-    "frame {last_number - frames.size + i + 2}: {line}\n"
-  })
-
-  io.write_stdout(lines.join(""))
+// Each core reads a frame and works on the pair that it ends. A line is printed as soon as it and
+// those before it are ready, even while another core waits for a camera's next frame.
+fn print_forecasts(options: Forecast) {
+  refinement = Refinement { smoothing: options.smoothing, rounds: options.rounds }
+  var stream = pgm.Stream(io.reader_or_stdin(options.file?.path()))
+  first = next_frame(edit stream) else return
+  setup = setup_for(first, options)
+  cores.at_most(cells_at_once.ceil_div(first.cells.size))
+  _ = cores.fold_stream(
+    Jobs { stream, latest: Frozen.of(first) },
+    Jobs.next,
+    :in_order,
+    (),
+    job => {
+      reading = drift.between(job.before, job.after, refinement)
+      "frame {job.number}: {bulletin.line(job.after, reading, setup)}\n"
+    },
+    (edit _, take line) => io.write_stdout(line),
+  )
 }
 
 // A float prints as the shortest text that reads back the same, so equal text means equal floats.
