@@ -3,6 +3,7 @@
 // Motion only shows at a cloud's edge, and only across it. The rounds spread it along the edge and
 // into blank sky, but slowly, so a plain average would be too slow and the warnings late. Here a
 // cell's velocity counts by the steepness of its edge, and almost wholly across that edge.
+import chip { VectorWidth }
 import ./blur
 import ./flow
 import ./grid { Frame, Grid }
@@ -38,11 +39,16 @@ const max_scatter = 1.0
 // This near the border, a slope depends on sky outside the picture.
 const margin = blur.radius + 1
 
-pub fn between(before: Frame, after: Frame, refinement: Refinement) -> Reading {
+pub fn between(
+  before: Frame,
+  after: Frame,
+  refinement: Refinement,
+  vectors: VectorWidth,
+) -> Reading {
   require before.width == after.width, before.height == after.height
 
   pair = Pair { before: blur.blurred(before), after: blur.blurred(after) }
-  average(flow.velocities(pair, refinement), pair)
+  average(flow.velocities(pair, refinement, vectors), pair)
 }
 
 // Weighted least squares. Each cell's weight is the symmetric matrix [xx xy; xy yy].

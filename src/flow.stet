@@ -1,116 +1,103 @@
 // Horn-Schunck optical flow in vector instructions, with exactly plain_flow's answers.
 //
-// Each row is cut into eight equal runs, one for each lane, and block i of the row holds cell i of
-// every run. A row of 24 cells is stored as five blocks, of which the first and last are copies:
-//
-//     block 0:  0  2  5  8 11 14 17 20   the left neighbors of block 1
-//     block 1:  0  3  6  9 12 15 18 21
-//     block 2:  1  4  7 10 13 16 19 22
-//     block 3:  2  5  8 11 14 17 20 23
-//     block 4:  3  6  9 12 15 18 21 23   the right neighbors of block 3
-//
-// So a cell's neighbors are in the same lane of the blocks around it. The inner loop needs no
+// Each row is folded across `n` lanes, as `folding` describes. The inner loop then needs no
 // shuffles, and it adds up each column once and keeps the sum in a register for its three uses.
+import chip { VectorWidth }
+import cpu/simd
+import cpu/simd512
+import ./folding { Folding }
 import ./grid { Grid, Side }
 import ./motion { Pair, Refinement, Smoothing, Velocity, steps_per_level, trace_guard }
 import ./plain_flow
+import ./slopes { Slopes, steps_per_slope }
 
-// Eight fill an AVX2 vector. Sixteen gain little with AVX-512, and take twice as long without it.
-const lanes = 8
-
-type Lanes = [F32; lanes]
-
-const zeros: Lanes = [0.0; lanes]
-
-data Velocities { x: Lanes, y: Lanes }
+data Velocities<n> { x: [F32; n], y: [F32; n] }
 
 // These are scaled as plain_flow's Constraint is.
-data Constraints { x: Lanes, y: Lanes, time: Lanes }
+data Constraints<n> { x: [F32; n], y: [F32; n], time: [F32; n] }
 
-// `run` is the number of cells that each lane has of a row. The last lanes may end in padding.
-data Layout { width: Side, height: Side, run: Side }
-
-pub fn velocities(pair: Pair, refinement: Refinement) -> Grid<Velocity> {
+// `vectors` only changes the speed.
+pub fn velocities(pair: Pair, refinement: Refinement, vectors: VectorWidth) -> Grid<Velocity> {
   tested claim same as plain_flow.velocities
 
+  if vectors is :bytes64 { solve<16>(pair, refinement) } else { solve<8>(pair, refinement) }
+}
+
+fn solve<n>(pair: Pair, refinement: Refinement) -> Grid<Velocity> {
   (width, height) = (pair.before.width, pair.before.height)
-  layout = Layout { width, height, run: width.ceil_div(lanes) }
+  layout = folding.of_width<n>(width)
   constraints = constraints_of(pair, refinement.smoothing, layout)
-  var field = List.filled(height * (layout.run + 2), Velocities { x: zeros, y: zeros })
+  var field = List.filled(height * layout.run, Velocities { x: [F32(0); n], y: [F32(0); n] })
   var next = copy field
   for _ in 0..refinement.rounds {
-    refine(field, constraints, layout, edit next)
+    refine(field, constraints, layout, height, edit next)
     swap(edit field, edit next)
   }
 
-  unpack(field, layout)
+  unfold(field, layout, width, height)
 }
 
-// Returns `layout.run` blocks for each row. Padding has no constraint.
-fn constraints_of(pair: Pair, smoothing: Smoothing, layout: Layout) -> List<Constraints> {
-  Layout { width, height, run } = layout
-  sums = grid.filled_by(width, height, (x, y) => {
-    F32(Int(pair.before.at(x, y)) + pair.after.at(x, y)) / F32(4 * steps_per_level)
-  })
-
-  var blocks = List.filled(height * run, Constraints { x: zeros, y: zeros, time: zeros })
-  for y in 0..height {
-    for lane in 0..lanes {
-      for x in lane * run..min((lane + 1) * run, width) {
-        change = Int(pair.after.at(x, y)) - pair.before.at(x, y)
-        edit block = blocks[y * run + x - lane * run]
-        block.x[lane] = sums.nearest(x + 1, y) - sums.nearest(x - 1, y)
-        block.y[lane] = sums.nearest(x, y + 1) - sums.nearest(x, y - 1)
-        block.time[lane] = F32(change) / F32(steps_per_level)
+// Returns `layout.run` blocks for each row.
+simd fn constraints_of<n>(
+  pair: Pair,
+  smoothing: Smoothing,
+  layout: Folding<n>,
+) -> List<Constraints<n>> {
+  simd512.enable()
+  simd.enable_gathers()
+  smoothing_squared = F32(smoothing * smoothing)
+  var blocks = List<Constraints<n>>(), row = Slopes {}
+  blocks.reserve(pair.before.height * layout.run)
+  for row_number in 0..pair.before.height {
+    row.measure(pair, row_number)
+    for columns in layout.columns {
+      var x = [F32(0); n], y = [F32(0); n], time = [F32(0); n]
+      for k in 0..n {
+        x[k] = F32(row.across[columns[k]]) / F32(steps_per_slope)
+        y[k] = F32(row.down[columns[k]]) / F32(steps_per_slope)
+        time[k] = F32(row.change[columns[k]]) / F32(steps_per_level)
       }
+
+      for k in 0..n {
+        scale = 1.0 / (smoothing_squared + x[k] * x[k] + y[k] * y[k]).sqrt()
+        (x[k], y[k], time[k]) = (x[k] * scale, y[k] * scale, time[k] * scale)
+      }
+
+      blocks.push(Constraints { x, y, time })
     }
   }
 
-  normalize(edit blocks, F32(smoothing * smoothing))
   blocks
 }
 
-simd fn normalize(edit blocks: [Constraints], smoothing_squared: F32) {
-  for edit block in blocks {
-    var x = block.x, y = block.y, time = block.time
-    for k in 0..lanes {
-      scale = 1.0 / (smoothing_squared + x[k] * x[k] + y[k] * y[k]).sqrt()
-      (x[k], y[k], time[k]) = (x[k] * scale, y[k] * scale, time[k] * scale)
-    }
-
-    block = Constraints { x, y, time }
-  }
-}
-
 // Runs one round, which reads only `field` and writes all of `next`.
-simd fn refine(
-  field: [Velocities],
-  constraints: [Constraints],
-  layout: Layout,
-  edit next: [Velocities],
+simd fn refine<n>(
+  field: [Velocities<n>],
+  constraints: [Constraints<n>],
+  layout: Folding<n>,
+  height: Side,
+  edit next: [Velocities<n>],
 ) {
-  Layout { width, height, run } = layout
-  stride = run + 2
+  simd512.enable()
+  run = layout.run
   for y in 0..height {
     refine_row(
-      field[max(y - 1, 0) * stride..][..stride],
-      field[y * stride..][..stride],
-      field[min(y + 1, height - 1) * stride..][..stride],
-      constraints[y * run..][..run],
-      edit next[y * stride..][..stride],
+      field.chunk(max(y - 1, 0), run),
+      field.chunk(y, run),
+      field.chunk(min(y + 1, height - 1), run),
+      constraints.chunk(y, run),
+      layout,
+      edit next.chunk(y, run),
     )
   }
-
-  if width < lanes * run { pad_rows(layout, edit next) }
-  for y in 0..height { copy_neighbors(edit next[y * stride..][..stride]) }
 }
 
 // Sums over three cells, one above another. `ends` leaves out the middle, and `all` has it twice.
-data Column { ends: Lanes, all: Lanes }
+data Column<n> { ends: [F32; n], all: [F32; n] }
 
-inline fn column(above: Lanes, middle: Lanes, below: Lanes) -> Column {
-  var ends = zeros, all = zeros
-  for k in 0..lanes {
+inline fn column<n>(above: [F32; n], middle: [F32; n], below: [F32; n]) -> Column<n> {
+  var ends = middle, all = middle
+  for k in 0..n {
     ends[k] = above[k] + below[k]
     all[k] = middle[k].mul_add(2.0, ends[k])  // Doubling is exact, so fusing changes no bit.
   }
@@ -118,92 +105,76 @@ inline fn column(above: Lanes, middle: Lanes, below: Lanes) -> Column {
   Column { ends, all }
 }
 
-inline fn neighbors_average(left: Column, middle: Column, right: Column) -> Lanes {
-  var average = zeros
-  for k in 0..lanes {
-    total = middle.ends[k].mul_add(2.0, left.all[k] + right.all[k])
+// `left` and `right` are the `all` of those columns, and `ends` is the middle column's.
+inline fn neighbors_average<n>(left: [F32; n], ends: [F32; n], right: [F32; n]) -> [F32; n] {
+  var average = ends
+  for k in 0..n {
+    total = ends[k].mul_add(2.0, left[k] + right[k])
     average[k] = total.mul_add(1.0 / 12.0, trace_guard) - trace_guard
   }
 
   average
 }
 
-inline fn refine_row(
-  above: [Velocities],
-  row: [Velocities],
-  below: [Velocities],
-  constraints: [Constraints],
-  edit next: [Velocities],
+inline fn refined<n>(average: Velocities<n>, constraint: Constraints<n>) -> Velocities<n> {
+  var x = average.x, y = average.y
+  for k in 0..n {
+    error = constraint.x[k].mul_add(x[k], constraint.y[k].mul_add(y[k], constraint.time[k]))
+    x[k] = (-constraint.x[k]).mul_add(error, x[k])
+    y[k] = (-constraint.y[k]).mul_add(error, y[k])
+  }
+
+  Velocities { x, y }
+}
+
+inline fn refine_row<n>(
+  above: [Velocities<n>],
+  row: [Velocities<n>],
+  below: [Velocities<n>],
+  constraints: [Constraints<n>],
+  layout: Folding<n>,
+  edit next: [Velocities<n>],
 ) {
-  require row.size == constraints.size + 2
+  require row.size >= 2, constraints.size == row.size
   require above.size == row.size, below.size == row.size, next.size == row.size
 
-  var left_x = column(above[0].x, row[0].x, below[0].x)
-  var left_y = column(above[0].y, row[0].y, below[0].y)
-  var middle_x = column(above[1].x, row[1].x, below[1].x)
-  var middle_y = column(above[1].y, row[1].y, below[1].y)
-  for i, constraint in constraints {
-    right_x = column(above[i + 2].x, row[i + 2].x, below[i + 2].x)
-    right_y = column(above[i + 2].y, row[i + 2].y, below[i + 2].y)
-    var x = neighbors_average(left_x, middle_x, right_x)
-    var y = neighbors_average(left_y, middle_y, right_y)
-    for k in 0..lanes {
-      error = constraint.x[k].mul_add(x[k], constraint.y[k].mul_add(y[k], constraint.time[k]))
-      x[k] = (-constraint.x[k]).mul_add(error, x[k])
-      y[k] = (-constraint.y[k]).mul_add(error, y[k])
+  var middle_x = column(above[0].x, row[0].x, below[0].x)
+  var middle_y = column(above[0].y, row[0].y, below[0].y)
+  var left_x = layout.before_first(middle_x.all, column(above[1].x, row[1].x, below[1].x).all)
+  var left_y = layout.before_first(middle_y.all, column(above[1].y, row[1].y, below[1].y).all)
+  for i in 1..row.size {
+    right_x = column(above[i].x, row[i].x, below[i].x)
+    right_y = column(above[i].y, row[i].y, below[i].y)
+    average = Velocities {
+      x: neighbors_average(left_x, middle_x.ends, right_x.all),
+      y: neighbors_average(left_y, middle_y.ends, right_y.all),
     }
 
-    next[i + 1] = Velocities { x, y }
-    (left_x, left_y, middle_x, middle_y) = (middle_x, middle_y, right_x, right_y)
+    next[i - 1] = refined(average, constraints[i - 1])
+    (left_x, left_y, middle_x, middle_y) = (middle_x.all, middle_y.all, right_x, right_y)
   }
+
+  last_average = Velocities {
+    x: neighbors_average(left_x, middle_x.ends, layout.after_last(left_x, middle_x.all)),
+    y: neighbors_average(left_y, middle_y.ends, layout.after_last(left_y, middle_y.all)),
+  }
+
+  next[row.size - 1] = refined(last_average, constraints[row.size - 1])
 }
 
-// Copies each row's last cell into the padding on its right. No real cell reads the other padding.
-fn pad_rows(layout: Layout, edit field: [Velocities]) {
-  Layout { width, height, run } = layout
-  (last_block, last_lane) = (1 + (width - 1) % run, (width - 1) / run)
-  (pad_block, pad_lane) = (1 + width % run, width / run)
+fn unfold<n>(
+  field: [Velocities<n>],
+  layout: Folding<n>,
+  width: Side,
+  height: Side,
+) -> Grid<Velocity> {
+  var cells = List.filled(width * height, Velocity { x: 0.0, y: 0.0 })
   for y in 0..height {
-    edit row = field[y * (run + 2)..]
-    row[pad_block].x[pad_lane] = row[last_block].x[last_lane]
-    row[pad_block].y[pad_lane] = row[last_block].y[last_lane]
-  }
-}
-
-// Fills in a row's first and last blocks.
-inline fn copy_neighbors(edit row: [Velocities]) {
-  require row.size >= 3
-
-  (first, last) = (row[1], row[row.size - 2])
-  row[0] = Velocities { x: left_of_runs(first.x, last.x), y: left_of_runs(first.y, last.y) }
-  row[row.size - 1] = Velocities {
-    x: right_of_runs(first.x, last.x),
-    y: right_of_runs(first.y, last.y),
-  }
-}
-
-inline fn left_of_runs(first: Lanes, last: Lanes) -> Lanes {
-  var left = zeros
-  for k in 0..lanes {
-    left[k] = if k == 0 { first[k] } else { last[k - 1] }
+    edit row = cells.chunk(y, width)
+    for i, block in field.chunk(y, layout.run) {
+      for k, x in layout.columns[i] { row[x] = Velocity { x: block.x[k], y: block.y[k] } }
+    }
   }
 
-  left
-}
-
-inline fn right_of_runs(first: Lanes, last: Lanes) -> Lanes {
-  var right = zeros
-  for k in 0..lanes {
-    right[k] = if k == lanes - 1 { last[k] } else { first[k + 1] }
-  }
-
-  right
-}
-
-fn unpack(field: [Velocities], layout: Layout) -> Grid<Velocity> {
-  Layout { width, height, run } = layout
-  grid.filled_by(width, height, (x, y) => {
-    (block, lane) = (y * (run + 2) + 1 + x % run, x / run)
-    Velocity { x: field[block].x[lane], y: field[block].y[lane] }
-  })
+  Grid { width, height, cells }
 }

@@ -27,11 +27,14 @@ fn bits_of(field: Grid<Velocity>) -> List<(u32, u32)> {
 }
 
 fn expect_plain_answer(pair: Pair, refinement: Refinement) {
-  expect bits_of(velocities(pair, refinement)) == bits_of(plain_flow.velocities(pair, refinement))
+  plain = bits_of(plain_flow.velocities(pair, refinement))
+  for vectors in VectorWidth.all {
+    expect bits_of(velocities(pair, refinement, vectors)) == plain
+  }
 }
 
 test "every way that a row can fill its lanes gives the plain version's bits" {
-  for width in 1..=41 {
+  for width in 1..=49 {
     for height in 1..=3 {
       pair = any_pair(width, height, :rough, width)
       expect_plain_answer(pair, Refinement { smoothing: 5, rounds: 4 })
@@ -59,8 +62,9 @@ test "a sky that never changes has no velocity anywhere" (
   seed: Int,
   smoothing: Smoothing,
   rounds: Small,
+  vectors: VectorWidth,
 ) {
   sky = any_pair(width, height, texture, seed).before
-  field = velocities(Pair { before: sky, after: sky }, Refinement { smoothing, rounds })
+  field = velocities(Pair { before: sky, after: sky }, Refinement { smoothing, rounds }, vectors)
   expect field.cells.all(velocity => velocity.x == 0.0 and velocity.y == 0.0)
 }

@@ -26,6 +26,13 @@ pub fn Grid.at<T: Copy>(self, x: Int, y: Int) -> T {
   @cells[y * @width + x]
 }
 
+pub inline fn Grid.row<T>(self, y: Int) -> [T] {
+  require 0 <= y < @height
+  claim result.size == @width
+
+  @cells[y * @width..][..@width]
+}
+
 // Returns the cell that's nearest to (x, y), as if the edges went on outward.
 pub fn Grid.nearest<T: Copy>(self, x: Int, y: Int) -> T {
   @at(x.clamp(0, @width - 1), y.clamp(0, @height - 1))
@@ -35,6 +42,7 @@ test "cells are stored row by row, and the edges go on outward" {
   grid = filled_by(3, 2, (x, y) => 10 * y + x)
   expect grid.cells == [0, 1, 2, 10, 11, 12]
   expect grid.at(2, 1) == 12
+  expect grid.row(1) == [10, 11, 12]
   expect grid.nearest(-1, 5) == 10
   expect grid.nearest(3, -1) == 2
 }

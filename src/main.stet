@@ -1,3 +1,4 @@
+import chip
 import cli
 import cores
 import io
@@ -65,6 +66,7 @@ fn print_forecasts(options: Forecast) {
   var stream = pgm.Stream(io.reader_or_stdin(options.file?.path()))
   first = next_frame(edit stream) else return
   setup = setup_for(first, options)
+  vectors = Chip.vector_width()
   cores.at_most(cells_at_once.ceil_div(first.cells.size))
   _ = cores.fold_stream(
     Jobs { stream, latest: Frozen.of(first) },
@@ -72,7 +74,7 @@ fn print_forecasts(options: Forecast) {
     :in_order,
     (),
     job => {
-      reading = drift.between(job.before, job.after, refinement)
+      reading = drift.between(job.before, job.after, refinement, vectors)
       "frame {job.number}: {bulletin.line(job.after, reading, setup)}\n"
     },
     (edit _, take line) => io.write_stdout(line),
@@ -89,7 +91,7 @@ fn print_velocities(options: Velocities) {
     field = if options.plain {
       plain_flow.velocities(pair, refinement)
     } else {
-      flow.velocities(pair, refinement)
+      flow.velocities(pair, refinement, Chip.vector_width())
     }
 
     io.write_stdout("frame {stream.count}\n")

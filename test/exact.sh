@@ -12,6 +12,6 @@ compare() {
 
 compare --frames 60 --width 200 --height 200
 compare --frames 3 --width 203 --height 190 --grain 4 --wind=-1.5,2
-for width in 1 2 7 8 9 15 16 17 33; do
+for width in 1 2 7 8 9 15 16 17 31 32 33 47; do
   compare --frames 3 --width "$width" --height 5 --grain 255
 done

@@ -1,0 +1,43 @@
+// How a pair's brightness varies at each cell of one row, in exact integers.
+import ./grid { max_side }
+import ./motion { Pair, steps_per_level }
+
+// A slope is a difference over two cells, summed over two frames.
+pub const steps_per_slope = 4 * steps_per_level
+
+// Only as many cells as the picture is wide mean anything.
+pub data Slopes {
+  across: [i32; max_side] = [0; max_side],
+  down: [i32; max_side] = [0; max_side],
+  change: [i32; max_side] = [0; max_side],
+}
+
+pub simd fn Slopes.measure(edit self, pair: Pair, y: Int) {
+  (before, after) = (pair.before.row(y), pair.after.row(y))
+  (above, below) = (max(y - 1, 0), min(y + 1, pair.before.height - 1))
+  last = before.size - 1
+  subtract(
+    pair.before.row(below),
+    pair.after.row(below),
+    pair.before.row(above),
+    pair.after.row(above),
+    edit @down[..=last],
+  )
+  for x in 0..=last { @change[x] = i32(after[x]) - i32(before[x]) }
+  if last >= 2 {
+    subtract(before[2..], after[2..], before[..last - 1], after[..last - 1], edit @across[1..last])
+  }
+
+  for x in [0, last] {
+    (left, right) = (max(x - 1, 0), min(x + 1, last))
+    @across[x] = i32(before[right]) + i32(after[right]) - i32(before[left]) - i32(after[left])
+  }
+}
+
+inline fn subtract(a: [u16], b: [u16], less_a: [u16], less_b: [u16], edit out: [i32]) {
+  require a.size == out.size, b.size == out.size, less_a.size == out.size, less_b.size == out.size
+
+  for x in 0..out.size {
+    out[x] = i32(a[x]) + i32(b[x]) - i32(less_a[x]) - i32(less_b[x])
+  }
+}
