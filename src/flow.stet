@@ -1,40 +1,47 @@
 // Horn-Schunck optical flow in vector instructions, with exactly plain_flow's answers.
 //
-// Each row is folded across `n` lanes, as `folding` describes. The inner loop then needs no
-// shuffles, and it adds up each column once and keeps the sum in a register for its three uses.
+// Each row is folded across `n` lanes, as `folding` describes, and `refining` does the arithmetic.
+// This module orders that work so that it stays in the fastest cache:
+//
+// - A sweep over the picture makes several rounds, each of them one row behind the one before.
+// - There's only one field. A row's new velocities go where the row behind it was, which nothing
+//   reads any more. So each round moves the field by a row, and the next sweep moves it back by
+//   going the other way.
 import chip { VectorWidth }
 import cpu/simd
 import cpu/simd512
 import ./folding { Folding }
 import ./grid { Grid, Side }
-import ./motion { Pair, Refinement, Smoothing, Velocity, steps_per_level, trace_guard }
+import ./motion { Pair, Refinement, Rounds, Smoothing, Velocity, steps_per_level }
 import ./plain_flow
+import ./refining { Constraints, Velocities, refine_rows }
 import ./slopes { Slopes, steps_per_slope }
 
-data Velocities<n> { x: [F32; n], y: [F32; n] }
+// The most rounds in a sweep. With rows of a few hundred cells, more would overflow the L1 cache.
+const max_depth = 4
 
-// These are scaled as plain_flow's Constraint is.
-data Constraints<n> { x: [F32; n], y: [F32; n], time: [F32; n] }
+type Depth = Int where 1 <= it <= max_depth
+
+// Where the picture's first row is in the field, as a downward and an upward sweep begin. There's
+// always a spare row above the picture, and one below it.
+const lowest_top = max_depth + 1
+const highest_top = 1
 
 // `vectors` only changes the speed.
 pub fn velocities(pair: Pair, refinement: Refinement, vectors: VectorWidth) -> Grid<Velocity> {
   tested claim same as plain_flow.velocities
 
-  if vectors is :bytes64 { solve<16>(pair, refinement) } else { solve<8>(pair, refinement) }
+  // Only AVX-512 has the registers for two rows at once.
+  if vectors is :bytes64 { solve<16, 2>(pair, refinement) } else { solve<8, 1>(pair, refinement) }
 }
 
-fn solve<n>(pair: Pair, refinement: Refinement) -> Grid<Velocity> {
+fn solve<n, rows>(pair: Pair, refinement: Refinement) -> Grid<Velocity> {
   (width, height) = (pair.before.width, pair.before.height)
   layout = folding.of_width<n>(width)
   constraints = constraints_of(pair, refinement.smoothing, layout)
-  var field = List.filled(height * layout.run, Velocities { x: [F32(0); n], y: [F32(0); n] })
-  var next = copy field
-  for _ in 0..refinement.rounds {
-    refine(field, constraints, layout, height, edit next)
-    swap(edit field, edit next)
-  }
-
-  unfold(field, layout, width, height)
+  var field = List.filled((lowest_top + height + 1) * layout.run, refining.at_rest<n>())
+  top = refine<n, rows>(edit field, constraints, layout, height, refinement.rounds)
+  unfold(field[top * layout.run..], layout, width, height)
 }
 
 // Returns `layout.run` blocks for each row.
@@ -70,96 +77,71 @@ simd fn constraints_of<n>(
   blocks
 }
 
-// Runs one round, which reads only `field` and writes all of `next`.
-simd fn refine<n>(
-  field: [Velocities<n>],
+// Makes all of the rounds, and returns where they leave the picture's first row.
+simd fn refine<n, rows>(
+  edit field: [Velocities<n>],
   constraints: [Constraints<n>],
   layout: Folding<n>,
   height: Side,
-  edit next: [Velocities<n>],
-) {
+  rounds: Rounds,
+) -> Int {
   simd512.enable()
-  run = layout.run
-  for y in 0..height {
-    refine_row(
-      field.chunk(max(y - 1, 0), run),
-      field.chunk(y, run),
-      field.chunk(min(y + 1, height - 1), run),
-      constraints.chunk(y, run),
-      layout,
-      edit next.chunk(y, run),
-    )
+  var rounds_left: Int = rounds
+  loop {
+    down = min(rounds_left, max_depth)
+    sweep<n, rows>(edit field, constraints, layout, height, down, is_downward: true)
+    rounds_left -= down
+    if rounds_left == 0 { return lowest_top - down }
+
+    up = min(rounds_left, max_depth)
+    sweep<n, rows>(edit field, constraints, layout, height, up, is_downward: false)
+    rounds_left -= up
+    if rounds_left == 0 { return highest_top + up }
   }
 }
 
-// Sums over three cells, one above another. `ends` leaves out the middle, and `all` has it twice.
-data Column<n> { ends: [F32; n], all: [F32; n] }
-
-inline fn column<n>(above: [F32; n], middle: [F32; n], below: [F32; n]) -> Column<n> {
-  var ends = middle, all = middle
-  for k in 0..n {
-    ends[k] = above[k] + below[k]
-    all[k] = middle[k].mul_add(2.0, ends[k])  // Doubling is exact, so fusing changes no bit.
-  }
-
-  Column { ends, all }
-}
-
-// `left` and `right` are the `all` of those columns, and `ends` is the middle column's.
-inline fn neighbors_average<n>(left: [F32; n], ends: [F32; n], right: [F32; n]) -> [F32; n] {
-  var average = ends
-  for k in 0..n {
-    total = ends[k].mul_add(2.0, left[k] + right[k])
-    average[k] = total.mul_add(1.0 / 12.0, trace_guard) - trace_guard
-  }
-
-  average
-}
-
-inline fn refined<n>(average: Velocities<n>, constraint: Constraints<n>) -> Velocities<n> {
-  var x = average.x, y = average.y
-  for k in 0..n {
-    error = constraint.x[k].mul_add(x[k], constraint.y[k].mul_add(y[k], constraint.time[k]))
-    x[k] = (-constraint.x[k]).mul_add(error, x[k])
-    y[k] = (-constraint.y[k]).mul_add(error, y[k])
-  }
-
-  Velocities { x, y }
-}
-
-inline fn refine_row<n>(
-  above: [Velocities<n>],
-  row: [Velocities<n>],
-  below: [Velocities<n>],
+// `front` is how many rows the first of the rounds has done.
+inline fn sweep<n, rows>(
+  edit field: [Velocities<n>],
   constraints: [Constraints<n>],
   layout: Folding<n>,
-  edit next: [Velocities<n>],
+  height: Side,
+  depth: Depth,
+  is_downward: Bool,
 ) {
-  require row.size >= 2, constraints.size == row.size
-  require above.size == row.size, below.size == row.size, next.size == row.size
+  run = layout.run
+  (first_top, step) = if is_downward { (lowest_top, -1) } else { (highest_top, 1) }
+  for front in 0..height + depth - 1 by rows {
+    if depth <= front < height - rows {
+      // No round is at an edge. Each is a row behind the last, in a field that has moved by a row.
+      y = if is_downward { front } else { height - rows - front }
+      var window_at = (first_top + y - 1) * run, constraints_at = y * run
+      for _ in 0..depth {
+        edit window = field[window_at..][..(rows + 2) * run]
+        refine_rows<n, rows>(
+          edit window,
+          constraints[constraints_at..][..rows * run],
+          layout,
+          is_downward,
+        )
+        (window_at, constraints_at) = (window_at + 2 * step * run, constraints_at + step * run)
+      }
 
-  var middle_x = column(above[0].x, row[0].x, below[0].x)
-  var middle_y = column(above[0].y, row[0].y, below[0].y)
-  var left_x = layout.before_first(middle_x.all, column(above[1].x, row[1].x, below[1].x).all)
-  var left_y = layout.before_first(middle_y.all, column(above[1].y, row[1].y, below[1].y).all)
-  for i in 1..row.size {
-    right_x = column(above[i].x, row[i].x, below[i].x)
-    right_y = column(above[i].y, row[i].y, below[i].y)
-    average = Velocities {
-      x: neighbors_average(left_x, middle_x.ends, right_x.all),
-      y: neighbors_average(left_y, middle_y.ends, right_y.all),
+      continue
     }
 
-    next[i - 1] = refined(average, constraints[i - 1])
-    (left_x, left_y, middle_x, middle_y) = (middle_x.all, middle_y.all, right_x, right_y)
-  }
+    for round in 0..depth {
+      for done in max(front - round, 0)..min(front - round + rows, height) {
+        y = if is_downward { done } else { height - 1 - done }
+        edit window = field[(first_top + step * round + y - 1) * run..][..3 * run]
 
-  last_average = Velocities {
-    x: neighbors_average(left_x, middle_x.ends, layout.after_last(left_x, middle_x.all)),
-    y: neighbors_average(left_y, middle_y.ends, layout.after_last(left_y, middle_y.all)),
+        // An edge's row is its own neighbor.
+        if y == 0 { window.copy_items(run, 0, run) }
+        if y == height - 1 { window.copy_items(run, 2 * run, run) }
+        refine_rows<n, 1>(edit window, constraints.chunk(y, run), layout, is_downward)
+      }
+    }
   }
-
-  next[row.size - 1] = refined(last_average, constraints[row.size - 1])
 }
 
 fn unfold<n>(

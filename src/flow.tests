@@ -42,6 +42,22 @@ test "every way that a row can fill its lanes gives the plain version's bits" {
   }
 }
 
+// A sweep makes four rounds, and works differently within four rows or so of an edge.
+test "every way that rows and rounds can fill their sweeps gives the plain version's bits" {
+  for height in 1..=12 {
+    pair = any_pair(3, height, :rough, height)
+    for rounds in 1..=13 {
+      expect_plain_answer(pair, Refinement { smoothing: 5, rounds })
+    }
+  }
+}
+
+test "rows of several blocks give the plain version's bits away from the edges too" {
+  for width in [33, 56, 80, 90] {
+    expect_plain_answer(any_pair(width, 11, :rough, width), Refinement { smoothing: 5, rounds: 9 })
+  }
+}
+
 type Small = Int where 1 <= it <= 24
 
 test "any pair gives the plain version's bits" (
