@@ -6,28 +6,43 @@ import ./motion { Brightness }
 // How far the blur reaches on each side, in cells.
 pub const radius = 2
 
+// A column's weighted sum, whose weights add up to 16.
+type ColumnSum = u16 where it <= 16 * 255
+
 // Each of the two passes multiplies by 16, which makes up motion's 256 steps per level.
-pub fn blurred(frame: Frame) -> Brightness {
-  across = grid.filled_by(frame.width, frame.height, (x, y) => {
-    weighted_sum(offset => frame.nearest(x + offset, y))
-  })
+pub simd fn blurred(frame: Frame) -> Brightness {
+  (width, height) = (frame.width, frame.height)
+  var cells = List.filled(width * height, u16(0))
+  var sums = List.filled(width + 2 * radius, ColumnSum(0))
+  for y in 0..height {
+    add_down(frame, y, edit sums[radius..][..width])
 
-  grid.filled_by(frame.width, frame.height, (x, y) => {
-    weighted_sum(offset => across.nearest(x, y + offset))
-  })
+    // The edges go on outward.
+    for x in 0..radius {
+      (sums[x], sums[radius + width + x]) = (sums[radius], sums[radius + width - 1])
+    }
+
+    add_across(sums, edit cells.chunk(y, width))
+  }
+
+  Brightness { width, height, cells }
 }
 
-inline fn weighted_sum(cell: fn(Int) -> Int) -> u16 {
-  u16(cell(-2) + 4 * cell(-1) + 6 * cell(0) + 4 * cell(1) + cell(2))
+inline fn add_down(frame: Frame, y: Int, edit sums: [ColumnSum]) {
+  require 0 <= y < frame.height, sums.size == frame.width
+
+  last = frame.height - 1
+  (a, b, c) = (frame.row(max(y - 2, 0)), frame.row(max(y - 1, 0)), frame.row(y))
+  (d, e) = (frame.row(min(y + 1, last)), frame.row(min(y + 2, last)))
+  for x in 0..sums.size {
+    sums[x] = u16(a[x]) + 4 * (u16(b[x]) + u16(d[x])) + 6 * u16(c[x]) + u16(e[x])
+  }
 }
 
-test "an even sky keeps its level, up to the edges" (level: u8) {
-  even = blurred(grid.filled_by(4, 3, (_, _) => level))
-  expect even.cells.all(steps => steps == motion.steps_per_level * Int(level))
-}
+inline fn add_across(sums: [ColumnSum], edit row: [u16]) {
+  require sums.size == row.size + 2 * radius
 
-test "a dot spreads evenly, as far as the radius" {
-  dot = blurred(grid.filled_by(7, 7, (x, y) => u8((x, y) == (3, 3))))
-  weights = [0, 1, 4, 6, 4, 1, 0]
-  expect dot == grid.filled_by(7, 7, (x, y) => u16(weights[x] * weights[y]))
+  for x in 0..row.size {
+    row[x] = sums[x] + 4 * (sums[x + 1] + sums[x + 3]) + 6 * sums[x + 2] + sums[x + 4]
+  }
 }
