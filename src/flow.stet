@@ -11,7 +11,7 @@ import chip { VectorWidth }
 import cpu/simd
 import cpu/simd512
 import ./folding { Folding }
-import ./grid { Grid, Side }
+import ./grid { Grid, Side, max_side }
 import ./motion { Pair, Refinement, Rounds, Smoothing, Velocity, steps_per_level }
 import ./plain_flow
 import ./refining { Constraints, Velocities, refine_rows }
@@ -27,21 +27,62 @@ type Depth = Int where 1 <= it <= max_depth
 const lowest_top = max_depth + 1
 const highest_top = 1
 
-// `vectors` only changes the speed.
+// Every cell's velocity, as the rounds left it. Reading it a row at a time saves a copy.
+pub type Field = narrow(Folded<8>) | wide(Folded<16>)
+
+// `first` is the first block of the picture's first row.
+type Folded<n> { layout: Folding<n>, blocks: List<Velocities<n>>, first: Size }
+
+// The velocities of a row's cells. Only as many as the picture is wide mean anything.
+pub data Row { x: [F32; max_side] = [0.0; max_side], y: [F32; max_side] = [0.0; max_side] }
+
 pub fn velocities(pair: Pair, refinement: Refinement, vectors: VectorWidth) -> Grid<Velocity> {
   tested claim same as plain_flow.velocities
 
-  // Only AVX-512 has the registers for two rows at once.
-  if vectors is :bytes64 { solve<16, 2>(pair, refinement) } else { solve<8, 1>(pair, refinement) }
+  field = field_of(pair, refinement, vectors)
+  (width, height) = (pair.before.width, pair.before.height)
+  var cells = List<Velocity>(), row = Row {}
+  cells.reserve(width * height)
+  for y in 0..height {
+    field.copy_row(y, edit row)
+    for x in 0..width { cells.push(Velocity { x: row.x[x], y: row.y[x] }) }
+  }
+
+  Grid { width, height, cells }
 }
 
-fn solve<n, rows>(pair: Pair, refinement: Refinement) -> Grid<Velocity> {
-  (width, height) = (pair.before.width, pair.before.height)
-  layout = folding.of_width<n>(width)
+// `vectors` only changes the speed. Only AVX-512 has the registers for two rows at once.
+pub fn field_of(pair: Pair, refinement: Refinement, vectors: VectorWidth) -> Field {
+  if vectors is :bytes64 {
+    :wide(solve<16, 2>(pair, refinement))
+  } else {
+    :narrow(solve<8, 1>(pair, refinement))
+  }
+}
+
+pub fn Field.copy_row(self, y: Int, edit row: Row) {
+  match self {
+    :narrow(folded) => folded.copy_row(y, edit row)
+    :wide(folded) => folded.copy_row(y, edit row)
+  }
+}
+
+fn Folded.copy_row<n>(self, y: Int, edit row: Row) {
+  for i, block in @blocks[@first..].chunk(y, @layout.run) {
+    columns = @layout.columns[i]
+    for k in 0..n {
+      (row.x[columns[k]], row.y[columns[k]]) = (block.x[k], block.y[k])
+    }
+  }
+}
+
+fn solve<n, rows>(pair: Pair, refinement: Refinement) -> Folded<n> {
+  height = pair.before.height
+  layout = folding.of_width<n>(pair.before.width)
   constraints = constraints_of(pair, refinement.smoothing, layout)
-  var field = List.filled((lowest_top + height + 1) * layout.run, refining.at_rest<n>())
-  top = refine<n, rows>(edit field, constraints, layout, height, refinement.rounds)
-  unfold(field[top * layout.run..], layout, width, height)
+  var blocks = List.filled((lowest_top + height + 1) * layout.run, refining.at_rest<n>())
+  top = refine<n, rows>(edit blocks, constraints, layout, height, refinement.rounds)
+  Folded { first: top * layout.run, layout, blocks }
 }
 
 // Returns `layout.run` blocks for each row.
@@ -142,21 +183,4 @@ inline fn sweep<n, rows>(
       }
     }
   }
-}
-
-fn unfold<n>(
-  field: [Velocities<n>],
-  layout: Folding<n>,
-  width: Side,
-  height: Side,
-) -> Grid<Velocity> {
-  var cells = List.filled(width * height, Velocity { x: 0.0, y: 0.0 })
-  for y in 0..height {
-    edit row = cells.chunk(y, width)
-    for i, block in field.chunk(y, layout.run) {
-      for k, x in layout.columns[i] { row[x] = Velocity { x: block.x[k], y: block.y[k] } }
-    }
-  }
-
-  Grid { width, height, cells }
 }

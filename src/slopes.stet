@@ -1,11 +1,11 @@
 // How a pair's brightness varies at each cell of one row, in exact integers.
-import ./grid { max_side }
+import ./grid { Side, max_side }
 import ./motion { Pair, steps_per_level }
 
 // A slope is a difference over two cells, summed over two frames.
 pub const steps_per_slope = 4 * steps_per_level
 
-// Only as many cells as the picture is wide mean anything.
+// Cells past the picture's width stay zero.
 pub data Slopes {
   across: [i32; max_side] = [0; max_side],
   down: [i32; max_side] = [0; max_side],
@@ -31,6 +31,15 @@ pub simd fn Slopes.measure(edit self, pair: Pair, y: Int) {
   for x in [0, last] {
     (left, right) = (max(x - 1, 0), min(x + 1, last))
     @across[x] = i32(before[right]) + i32(after[right]) - i32(before[left]) - i32(after[left])
+  }
+}
+
+// Gives the first and last `margin` cells no slope.
+pub inline fn Slopes.flatten_margins(edit self, width: Side, margin: Size) {
+  require margin <= width
+
+  for x in 0..margin {
+    (@across[x], @down[x], @across[width - 1 - x], @down[width - 1 - x]) = (0, 0, 0, 0)
   }
 }
 
