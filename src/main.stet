@@ -50,13 +50,16 @@ fn setup_for(frame: Frame, options: Forecast) -> Setup {
 const cells_at_once = 1 << 22
 
 // `number` is that of the later frame.
-data Job { before: Frozen<Frame>, after: Frozen<Frame>, number: Int }
+data Job { before: Frame, after: Frame, number: Int }
 
-type Jobs { stream: pgm.Stream, latest: Frozen<Frame> }
+type Jobs { stream: pgm.Stream, latest: Frame }
 
+// A job has frames of its own, since memory that another core frees is slow to be used again.
 fn Jobs.next(edit self) -> Job? {
-  after = Frozen.of(try next_frame(edit @stream))
-  Job { before: replace(edit @latest, after), after, number: @stream.count }
+  after = try next_frame(edit @stream)
+  before = copy @latest
+  @latest.cells.copy_from(after.cells)
+  Job { before, after, number: @stream.count }
 }
 
 // Each core reads a frame and works on the pair that it ends. A line is printed as soon as it and
@@ -69,7 +72,7 @@ fn print_forecasts(options: Forecast) {
   vectors = Chip.vector_width()
   cores.at_most(cells_at_once.ceil_div(first.cells.size))
   _ = cores.fold_stream(
-    Jobs { stream, latest: Frozen.of(first) },
+    Jobs { stream, latest: first },
     Jobs.next,
     :in_order,
     (),
