@@ -177,10 +177,17 @@ inline fn sweep<n, rows>(
         edit window = field[(first_top + step * round + y - 1) * run..][..3 * run]
 
         // An edge's row is its own neighbor.
-        if y == 0 { window.copy_items(run, 0, run) }
-        if y == height - 1 { window.copy_items(run, 2 * run, run) }
+        if y == 0 { copy_blocks(window[run..][..run], edit window[..run]) }
+        if y == height - 1 { copy_blocks(window[run..][..run], edit window[run..][run..]) }
         refine_rows<n, 1>(edit window, constraints.chunk(y, run), layout, is_downward)
       }
     }
   }
+}
+
+// Unlike `copy_from`, this makes no call, which would cost more than a short row's arithmetic.
+inline fn copy_blocks<n>(from: [Velocities<n>], edit to: [Velocities<n>]) {
+  require from.size == to.size
+
+  for i, block in from { to[i] = Velocities { x: block.x, y: block.y } }
 }
