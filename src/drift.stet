@@ -3,10 +3,9 @@
 // Motion only shows at a cloud's edge, and only across it. The rounds spread it along the edge and
 // into blank sky, but slowly, so a plain average would be too slow and the warnings late. Here a
 // cell's velocity counts by the steepness of its edge, and almost wholly across that edge.
-import chip { VectorWidth }
 import cpu/simd512
 import ./blur
-import ./flow
+import ./flow { Lanes }
 import ./grid { Frame }
 import ./motion { Pair, Refinement }
 import ./slopes { Slopes, steps_per_slope }
@@ -41,16 +40,11 @@ const max_scatter = 1.0
 // This near the border, a slope depends on sky outside the picture.
 const margin = blur.radius + 1
 
-pub fn between(
-  before: Frame,
-  after: Frame,
-  refinement: Refinement,
-  vectors: VectorWidth,
-) -> Reading {
+pub fn between(before: Frame, after: Frame, refinement: Refinement, lanes: Lanes) -> Reading {
   require before.width == after.width, before.height == after.height
 
   pair = Pair { before: blur.blurred(before), after: blur.blurred(after) }
-  totals_of(flow.field_of(pair, refinement, vectors), pair).reading()
+  totals_of(flow.field_of(pair, refinement, lanes), pair).reading()
 }
 
 // For weighted least squares. Each cell's weight is the symmetric matrix [xx xy; xy yy].

@@ -5,7 +5,7 @@ import ./motion { Velocity, steps_per_level }
 const usual = Refinement { smoothing: 5, rounds: 300 }
 
 fn reading_of(sky: Sky) -> Reading {
-  between(sky.frame(48, 48, 0), sky.frame(48, 48, 1), usual, :bytes64)
+  between(sky.frame(48, 48, 0), sky.frame(48, 48, 1), usual, :sixteen)
 }
 
 // The drift has to be within a twentieth of a cell per frame.
@@ -32,11 +32,11 @@ test "the drift is the wind, whichever way it blows and despite grain" {
 test "one cloud in a blank sky shows its full speed" {
   before = cloud((x, y) => (x - 20.0).hypot(y - 24.0) - 10.0)
   after = cloud((x, y) => (x - 21.0).hypot(y - 24.5) - 10.0)
-  expect_drift(between(before, after, usual, :bytes64), Wind { x: 1.0, y: 0.5 })
+  expect_drift(between(before, after, usual, :sixteen), Wind { x: 1.0, y: 0.5 })
 }
 
 test "a straight front drifts straight ahead" {
-  reading = between(cloud((x, _) => x - 20.0), cloud((x, _) => x - 21.0), usual, :bytes64)
+  reading = between(cloud((x, _) => x - 20.0), cloud((x, _) => x - 21.0), usual, :sixteen)
   expect_drift(reading, Wind { x: 1.0, y: 0.0 })
 }
 
@@ -49,17 +49,17 @@ test "a sky that never changes shows no drift" (
   grain: u8,
   smoothing: motion.Smoothing,
   rounds: Small,
-  vectors: VectorWidth,
+  lanes: Lanes,
 ) {
   frame = Sky { seed, wind: Wind { x: 0.0, y: 0.0 }, grain }.frame(width, height, 0)
-  reading = between(frame, frame, Refinement { smoothing, rounds }, vectors)
+  reading = between(frame, frame, Refinement { smoothing, rounds }, lanes)
   expect reading == :steady(Drift { x: 0, y: 0 }) or reading == :no_edges
 }
 
 test "still clouds read as still, and a blank sky as having no edges" {
   expect reading_of(Sky { seed: 1, wind: Wind { x: 0.0, y: 0.0 } }) == :steady(Drift { x: 0, y: 0 })
   speckled = grid.filled_by(48, 48, (x, y) => u8(198 + (7 * x * x + 3 * y * x + y) % 5))
-  expect between(speckled, cloud((_, _) => 99.0), usual, :bytes64) == :no_edges
+  expect between(speckled, cloud((_, _) => 99.0), usual, :sixteen) == :no_edges
 }
 
 test "a gale is too fast to follow" {
@@ -69,7 +69,7 @@ test "a gale is too fast to follow" {
 test "clouds that rush apart have no one drift" {
   before = cloud((x, _) => (x - 24.0).abs() - 10.0)
   after = cloud((x, _) => (x - 24.0).abs() - 12.0)
-  expect between(before, after, usual, :bytes64) == :scattered
+  expect between(before, after, usual, :sixteen) == :scattered
 }
 
 // The same totals, one cell at a time.
@@ -101,10 +101,10 @@ fn mean_level(pair: Pair, x: Int, y: Int) -> F64 {
   F64(Int(pair.before.at(x, y)) + pair.after.at(x, y)) / F64(2 * steps_per_level)
 }
 
-fn expect_plain_totals(pair: Pair, vectors: VectorWidth) {
+fn expect_plain_totals(pair: Pair, lanes: Lanes) {
   refinement = Refinement { smoothing: 5, rounds: 2 }
-  expect totals_of(flow.field_of(pair, refinement, vectors), pair)
-    == plain_totals(flow.velocities(pair, refinement, vectors), pair)
+  expect totals_of(flow.field_of(pair, refinement, lanes), pair)
+    == plain_totals(flow.velocities(pair, refinement, lanes), pair)
 }
 
 fn pair_in(sky: Sky, width: grid.Side, height: grid.Side) -> Pair {
@@ -119,16 +119,16 @@ test "any sky gives exactly the plain totals" (
   height: Small,
   seed: u32,
   grain: u8,
-  vectors: VectorWidth,
+  lanes: Lanes,
 ) {
   sky = Sky { seed, wind: Wind { x: 0.8, y: -0.3 }, grain }
-  expect_plain_totals(pair_in(sky, 5 * width, height), vectors)
+  expect_plain_totals(pair_in(sky, 5 * width, height), lanes)
 }
 
 test "the totals stop at the margin, wherever it falls in a group of cells" {
   sky = Sky { seed: 1, wind: Wind { x: 0.8, y: -0.3 }, grain: 255 }
   for width in [1, 3, 6, 7, 8, 9, 10, 11, 12, 13, 14, 131, 4096] {
-    expect_plain_totals(pair_in(sky, width, 7), :bytes64)
+    expect_plain_totals(pair_in(sky, width, 7), :sixteen)
   }
 }
 
@@ -143,6 +143,6 @@ test "a slope of one level per cell is an edge, and any less isn't" {
     (255, 23),
   ] {
     ramp = grid.filled_by(8, 8, (x, y) => u16(across * x + down * y))
-    expect_plain_totals(Pair { before: ramp, after: ramp }, :bytes32)
+    expect_plain_totals(Pair { before: ramp, after: ramp }, :eight)
   }
 }

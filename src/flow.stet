@@ -7,7 +7,6 @@
 // - There's only one field. A row's new velocities go where the row behind it was, which nothing
 //   reads any more. So each round moves the field by a row, and the next sweep moves it back by
 //   going the other way.
-import chip { VectorWidth }
 import cpu/simd
 import cpu/simd512
 import ./folding { Folding }
@@ -27,6 +26,9 @@ type Depth = Int where 1 <= it <= max_depth
 const lowest_top = max_depth + 1
 const highest_top = 1
 
+// How many cells are refined at once, which only changes the speed.
+pub type Lanes = eight | sixteen
+
 // Every cell's velocity, as the rounds left it. Reading it a row at a time saves a copy.
 pub type Field = narrow(Folded<8>) | wide(Folded<16>)
 
@@ -36,10 +38,10 @@ type Folded<n> { layout: Folding<n>, blocks: List<Velocities<n>>, first: Size }
 // The velocities of a row's cells. Only as many as the picture is wide mean anything.
 pub data Row { x: [F32; max_side] = [0.0; max_side], y: [F32; max_side] = [0.0; max_side] }
 
-pub fn velocities(pair: Pair, refinement: Refinement, vectors: VectorWidth) -> Grid<Velocity> {
+pub fn velocities(pair: Pair, refinement: Refinement, lanes: Lanes) -> Grid<Velocity> {
   tested claim same as plain_flow.velocities
 
-  field = field_of(pair, refinement, vectors)
+  field = field_of(pair, refinement, lanes)
   (width, height) = (pair.before.width, pair.before.height)
   var cells = List<Velocity>(), row = Row {}
   cells.reserve(width * height)
@@ -51,9 +53,9 @@ pub fn velocities(pair: Pair, refinement: Refinement, vectors: VectorWidth) -> G
   Grid { width, height, cells }
 }
 
-// `vectors` only changes the speed. Only AVX-512 has the registers for two rows at once.
-pub fn field_of(pair: Pair, refinement: Refinement, vectors: VectorWidth) -> Field {
-  if vectors is :bytes64 {
+// Sixteen lanes are meant for AVX-512, which also has the registers for two rows at once.
+pub fn field_of(pair: Pair, refinement: Refinement, lanes: Lanes) -> Field {
+  if lanes is :sixteen {
     :wide(solve<16, 2>(pair, refinement))
   } else {
     :narrow(solve<8, 1>(pair, refinement))

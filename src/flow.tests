@@ -28,9 +28,7 @@ fn bits_of(field: Grid<Velocity>) -> List<(u32, u32)> {
 
 fn expect_plain_answer(pair: Pair, refinement: Refinement) {
   plain = bits_of(plain_flow.velocities(pair, refinement))
-  for vectors in VectorWidth.all {
-    expect bits_of(velocities(pair, refinement, vectors)) == plain
-  }
+  for lanes in Lanes.all { expect bits_of(velocities(pair, refinement, lanes)) == plain }
 }
 
 test "every way that a row can fill its lanes gives the plain version's bits" {
@@ -78,9 +76,9 @@ test "a sky that never changes has no velocity anywhere" (
   seed: Int,
   smoothing: Smoothing,
   rounds: Small,
-  vectors: VectorWidth,
+  lanes: Lanes,
 ) {
   sky = any_pair(width, height, texture, seed).before
-  field = velocities(Pair { before: sky, after: sky }, Refinement { smoothing, rounds }, vectors)
+  field = velocities(Pair { before: sky, after: sky }, Refinement { smoothing, rounds }, lanes)
   expect field.cells.all(velocity => velocity.x == 0.0 and velocity.y == 0.0)
 }

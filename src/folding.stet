@@ -10,7 +10,7 @@
 // and last blocks need a shuffle. Half of the lanes have left and right exchanged, which makes no
 // difference to their sum.
 //
-// Where the row is shorter than the lanes, some folds repeat the cell that they turn on, as with 3
+// Where the row doesn't fill the lanes, some folds repeat the cell that they turn on, as with 3
 // and 6. A row that's very short is first made longer with mirror images of itself, in which an
 // edge cell is next to its own copy, just as if the edge went on outward.
 import ./grid { Side }
@@ -33,6 +33,8 @@ pub fn of_width<n>(width: Side) -> Folding<n> {
   require n >= 2, n % 2 == 0
 
   run = max(width.ceil_div(n), 2)
+
+  // This is less than n, so there are folds enough.
   var repeats_left = (n * run) % width, start = 0
   var columns = List.filled(run, [Column(0); n])
   var repeats_first = [u32(0); n], repeats_last = [u32(0); n]

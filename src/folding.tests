@@ -1,13 +1,17 @@
-import arrays
-
 test "a row goes back and forth, and repeats a cell at as many folds as it has to" {
   expect of_width<4>(12).columns == [[0, 5, 6, 11], [1, 4, 7, 10], [2, 3, 8, 9]]
   expect of_width<4>(10).columns == [[0, 4, 4, 9], [1, 3, 5, 8], [2, 2, 6, 7]]
 }
 
+fn as_floats<n>(block: [Column; n]) -> [F32; n] {
+  var floats = [F32(0); n]
+  for lane, x in block { floats[lane] = F32(x) }
+  floats
+}
+
 fn expect_neighbors<n>(width: Side) {
   folding = of_width<n>(width)
-  var blocks = folding.columns.map(block => arrays.map(block, x => F32(x)))
+  var blocks = folding.columns.map(block => as_floats(block))
   blocks.push(folding.after_last(blocks[folding.run - 2], blocks[folding.run - 1]))
   blocks.insert(0, folding.before_first(blocks[0], blocks[1]))
   var seen = Set<Int>()

@@ -1,4 +1,3 @@
-import chip
 import cli
 import cores
 import io
@@ -14,6 +13,7 @@ import ./motion { Pair, Refinement }
 import ./options { Command, Forecast, MakeSky, Velocities }
 import ./pgm
 import ./plain_flow
+import ./trial
 
 // The input can't be used. Frames are numbered from 1.
 type BadInput = bad_frame(number: Int, pgm.Problem) | too_few_frames | sun_outside(Cell)
@@ -69,7 +69,7 @@ fn print_forecasts(options: Forecast) {
   var stream = pgm.Stream(io.reader_or_stdin(options.file?.path()))
   first = next_frame(edit stream) else return
   setup = setup_for(first, options)
-  vectors = Chip.vector_width()
+  lanes = trial.fastest_lanes()
   cores.at_most(cells_at_once.ceil_div(first.cells.size))
   _ = cores.fold_stream(
     Jobs { stream, latest: first },
@@ -77,7 +77,7 @@ fn print_forecasts(options: Forecast) {
     :in_order,
     (),
     job => {
-      reading = drift.between(job.before, job.after, refinement, vectors)
+      reading = drift.between(job.before, job.after, refinement, lanes)
       "frame {job.number}: {bulletin.line(job.after, reading, setup)}\n"
     },
     (edit _, take line) => io.write_stdout(line),
@@ -89,12 +89,13 @@ fn print_velocities(options: Velocities) {
   refinement = Refinement { smoothing: options.smoothing, rounds: options.rounds }
   var stream = pgm.Stream(io.reader_or_stdin(options.file?.path()))
   var before = next_frame(edit stream) else return
+  lanes = trial.fastest_lanes()
   while next_frame(edit stream) is some(after) {
     pair = Pair { before: blur.blurred(before), after: blur.blurred(after) }
     field = if options.plain {
       plain_flow.velocities(pair, refinement)
     } else {
-      flow.velocities(pair, refinement, Chip.vector_width())
+      flow.velocities(pair, refinement, lanes)
     }
 
     io.write_stdout("frame {stream.count}\n")
