@@ -3,8 +3,7 @@ import ./flow { Lanes }
 import ./grid
 import ./motion { Pair, Refinement }
 
-// The best of several tries leaves out a cold cache or an interruption. Together they take under 1
-// ms.
+// The best of several tries leaves out a cold cache or an interruption. All take under 1 ms.
 const tries = 5
 
 // Sixteen lanes take about 0.7 times as long as eight with AVX-512, and 3 times as long with AVX2.
