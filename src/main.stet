@@ -69,7 +69,7 @@ fn print_forecasts(options: Forecast) {
   var stream = pgm.Stream(io.reader_or_stdin(options.file?.path()))
   first = next_frame(edit stream) else return
   setup = setup_for(first, options)
-  lanes = trial.fastest_lanes()
+  lanes = options.lanes else trial.fastest_lanes()
   cores.at_most(cells_at_once.ceil_div(first.cells.size))
   _ = cores.fold_stream(
     Jobs { stream, latest: first },
@@ -89,7 +89,7 @@ fn print_velocities(options: Velocities) {
   refinement = Refinement { smoothing: options.smoothing, rounds: options.rounds }
   var stream = pgm.Stream(io.reader_or_stdin(options.file?.path()))
   var before = next_frame(edit stream) else return
-  lanes = trial.fastest_lanes()
+  lanes = options.lanes else trial.fastest_lanes()
   while next_frame(edit stream) is some(after) {
     pair = Pair { before: blur.blurred(before), after: blur.blurred(after) }
     field = if options.plain {

@@ -22,6 +22,20 @@ test "velocities prints a grid for each pair" with scenarios {
   })
 }
 
+test "the lanes can be chosen, and change no answer" with scenarios {
+  with_tool(() => {
+    for command in ["forecast --rounds 5", "velocities --rounds 5"] {
+      usual = run_command(command, input: front(13) + front(14))
+      expect usual.exit_code == 0
+      for lanes in ["eight", "sixteen"] {
+        expect run_command("{command} --lanes {lanes}", input: front(13) + front(14)) == usual
+      }
+
+      expect run_command("{command} --lanes four").exit_code == 2
+    }
+  })
+}
+
 fn failure(exit_code: Int, message: Str) -> CommandResult {
   CommandResult { exit_code, stderr: "cloudwarn: {message}\n" }
 }

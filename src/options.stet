@@ -1,5 +1,6 @@
 // The command line. The comments on commands and fields are the text of --help.
 import cli
+import ./flow { Lanes }
 import ./forecast { Coordinate, Period }
 import ./grid { Side }
 import ./motion { Rounds, Smoothing }
@@ -23,18 +24,20 @@ pub data Forecast {
   horizon: Period = 600,  // the most seconds to look ahead
   smoothing: Smoothing = usual_smoothing,  // Horn-Schunck's alpha, in levels
   rounds: Rounds = usual_rounds,  // rounds of refinement for each pair
+  lanes: Lanes?,  // cells to refine at once, or else whichever is faster
 }
 
-Forecast is cli.Cli { file as "FILE", sun as "--sun X,Y" }
+Forecast is cli.Cli { file as "FILE", sun as "--sun X,Y", lanes as "--lanes" }
 
 pub data Velocities {
   file: cli.File?,                         // PGM frames, or else standard input
   smoothing: Smoothing = usual_smoothing,  // Horn-Schunck's alpha, in levels
   rounds: Rounds = usual_rounds,           // rounds of refinement for each pair
+  lanes: Lanes?,                           // cells to refine at once, or else whichever is faster
   plain: Bool,                             // work one cell at a time, to compare
 }
 
-Velocities is cli.Cli { file as "FILE" }
+Velocities is cli.Cli { file as "FILE", lanes as "--lanes" }
 
 pub data MakeSky {
   frames: Size = 60,                                  // how many frames

@@ -1,13 +1,20 @@
 #!/bin/sh
 # Only an optimized build runs real vector instructions, so compare it with the plain version here.
+# A user's machine may pick either number of lanes, so this asks for each in turn.
 set -e
 
 compare() {
   "$PROGRAM" make-sky "$@" > sky.pgm
-  "$PROGRAM" velocities sky.pgm > fast
   "$PROGRAM" velocities sky.pgm --plain > plain
-  test -s fast
-  cmp fast plain
+  test -s plain
+  for lanes in eight sixteen; do
+    "$PROGRAM" velocities sky.pgm --lanes $lanes > fast
+    cmp fast plain
+    "$PROGRAM" forecast sky.pgm --lanes $lanes > $lanes
+  done
+
+  test -s eight
+  cmp eight sixteen
 }
 
 compare --frames 60 --width 200 --height 200
