@@ -54,24 +54,27 @@ fn next_round(field: Grid<Velocity>, constraints: Grid<Constraint>) -> Grid<Velo
 fn constraint_at(pair: Pair, smoothing: Smoothing, x: Int, y: Int) -> Constraint {
   claim if pair.before == pair.after { is_met_at_rest(result) }
 
-  across = level(pair.before, x + 1, y)
-    - level(pair.before, x - 1, y)
-    + level(pair.after, x + 1, y)
-    - level(pair.after, x - 1, y)
-  down = level(pair.before, x, y + 1)
-    - level(pair.before, x, y - 1)
-    + level(pair.after, x, y + 1)
-    - level(pair.after, x, y - 1)
-  (slope_x, slope_y) = (across / 4.0, down / 4.0)
-  change = level(pair.after, x, y) - level(pair.before, x, y)
+  across = steps(pair.before, x + 1, y)
+    - steps(pair.before, x - 1, y)
+    + steps(pair.after, x + 1, y)
+    - steps(pair.after, x - 1, y)
+  down = steps(pair.before, x, y + 1)
+    - steps(pair.before, x, y - 1)
+    + steps(pair.after, x, y + 1)
+    - steps(pair.after, x, y - 1)
+  slope_x = F32(across) / F32(4 * steps_per_level)
+  slope_y = F32(down) / F32(4 * steps_per_level)
+  change = to_levels(steps(pair.after, x, y) - steps(pair.before, x, y))
   scale = 1.0 / (F32(smoothing * smoothing) + slope_x * slope_x + slope_y * slope_y).sqrt()
   Constraint { x: slope_x * scale, y: slope_y * scale, time: change * scale }
 }
 
-fn level(brightness: Brightness, x: Int, y: Int) -> F32 {
-  claim 0.0 <= result <= 256.0
+fn steps(brightness: Brightness, x: Int, y: Int) -> Int { brightness.nearest(x, y) }
 
-  F32(brightness.nearest(x, y)) / F32(steps_per_level)
+fn to_levels(count: Int) -> F32 {
+  claim if count == 0 { result == 0.0 }
+
+  F32(count) / F32(steps_per_level)
 }
 
 fn neighbors_average(field: Grid<Velocity>, x: Int, y: Int) -> Velocity {
@@ -85,9 +88,9 @@ fn neighbors_average(field: Grid<Velocity>, x: Int, y: Int) -> Velocity {
 
 // The four neighbors that share a side count 1/6 each, and the four at the corners 1/12.
 fn weighted_average(neighbor: fn(Int, Int) -> F32) -> F32 {
-  left = neighbor(-1, -1) + neighbor(-1, 1) + 2.0 * neighbor(-1, 0)
-  right = neighbor(1, -1) + neighbor(1, 1) + 2.0 * neighbor(1, 0)
-  total = left + right + 2.0 * (neighbor(0, -1) + neighbor(0, 1))
+  left = neighbor(-1, 0).mul_add(2.0, neighbor(-1, -1) + neighbor(-1, 1))
+  right = neighbor(1, 0).mul_add(2.0, neighbor(1, -1) + neighbor(1, 1))
+  total = (neighbor(0, -1) + neighbor(0, 1)).mul_add(2.0, left + right)
   total.mul_add(1.0 / 12.0, trace_guard) - trace_guard
 }
 

@@ -41,3 +41,32 @@ test "velocities that fade into blank sky never become subnormal" {
     expect velocity.x == 0.0 or velocity.x.abs() >= F32.smallest_normal()
   }
 }
+
+// These two tests have the formulas as a textbook gives them. Working in whole steps and fusing a
+// doubling with an addition both round nothing, so they change no bit.
+test "the slopes are those of levels that are subtracted as floats" (
+  cells: [u16; 18],
+  smoothing: Smoothing,
+) {
+  before = grid.filled_by(3, 3, (x, y) => cells[3 * y + x])
+  after = grid.filled_by(3, 3, (x, y) => cells[9 + 3 * y + x])
+  (old_levels, new_levels) = (in_levels(before), in_levels(after))
+  slope_x = (old_levels[5] - old_levels[3] + new_levels[5] - new_levels[3]) / 4.0
+  slope_y = (old_levels[7] - old_levels[1] + new_levels[7] - new_levels[1]) / 4.0
+  scale = 1.0 / (F32(smoothing * smoothing) + slope_x * slope_x + slope_y * slope_y).sqrt()
+  constraint = constraint_at(Pair { before, after }, smoothing, 1, 1)
+  expect constraint.x.bits() == (slope_x * scale).bits()
+  expect constraint.y.bits() == (slope_y * scale).bits()
+  expect constraint.time.bits() == ((new_levels[4] - old_levels[4]) * scale).bits()
+}
+
+fn in_levels(brightness: Brightness) -> List<F32> {
+  brightness.cells.map(cell => F32(cell) / 256.0)
+}
+
+test "the average is that of sides that are doubled and then added" (numbers: [i32; 9]) {
+  v = numbers.map(number => F32(number) / 977.0)
+  total = (v[0] + v[6] + 2.0 * v[3]) + (v[2] + v[8] + 2.0 * v[5]) + 2.0 * (v[1] + v[7])
+  expect weighted_average((right, down) => v[3 * (down + 1) + right + 1]).bits()
+    == (total.mul_add(1.0 / 12.0, trace_guard) - trace_guard).bits()
+}

@@ -136,7 +136,6 @@ inline fn sum<n>(a: Velocities<n>, b: Velocities<n>) -> Velocities<n> {
   Velocities { x, y }
 }
 
-// Doubling is exact, so fusing it with the addition changes no bit.
 inline fn plus_twice<n>(a: Velocities<n>, b: Velocities<n>) -> Velocities<n> {
   var x = b.x, y = b.y
   for k in 0..n {
