@@ -5,9 +5,11 @@ import ./motion { Brightness, Pair, Refinement, Smoothing, Velocity, steps_per_l
 
 // A velocity v keeps a cell's brightness constant if x * v.x + y * v.y + time is zero. All three
 // are divided by the square root of Horn and Schunck's denominator, so that no round has to divide.
-data Constraint { x: F32, y: F32, time: F32 }
+pub data Constraint { x: F32, y: F32, time: F32 }
 
 pub fn velocities(pair: Pair, refinement: Refinement) -> Grid<Velocity> {
+  claim is_field_after(result, pair, refinement.smoothing, refinement.rounds)
+
   // A sky that never changes has no velocity anywhere.
   claim if pair.before == pair.after { is_still(result.cells) }
 
@@ -19,7 +21,13 @@ pub fn velocities(pair: Pair, refinement: Refinement) -> Grid<Velocity> {
     cells: List.filled(width * height, Velocity { x: 0.0, y: 0.0 }),
   }
 
-  for _ in 0..refinement.rounds { field = next_round(field, constraints) }
+  for round in 0..refinement.rounds {
+    invariant is_field_after(field, pair, refinement.smoothing, round)
+
+    spec last = field
+    field = next_round(field, constraints)
+    proof one_more_round(last, field, constraints, pair, refinement.smoothing, round)
+  }
 
   field
 }
@@ -29,20 +37,34 @@ fn constraints_of(pair: Pair, smoothing: Smoothing) -> Grid<Constraint> {
     every cell in result.cells { is_met_at_rest(cell) }
   }
 
+  claim are_constraints(result, pair, smoothing)
+
   var cells = List<Constraint>()
   for y in 0..pair.before.height {
-    for x in 0..pair.before.width { cells.push(constraint_at(pair, smoothing, x, y)) }
+    invariant cells.size == y * pair.before.width, starts_constraints(cells, pair, smoothing)
+
+    for x in 0..pair.before.width {
+      invariant cells.size == y * pair.before.width + x, starts_constraints(cells, pair, smoothing)
+
+      cells.push(constraint_at(pair, smoothing, x, y))
+    }
   }
 
   Grid { width: pair.before.width, height: pair.before.height, cells }
 }
 
 fn next_round(field: Grid<Velocity>, constraints: Grid<Constraint>) -> Grid<Velocity> {
+  require constraints.width == field.width, constraints.height == field.height
   claim if is_settled(field, constraints) { is_still(result.cells) }
+  claim is_next_round(result, field, constraints)
 
   var cells = List<Velocity>()
   for y in 0..field.height {
+    invariant cells.size == y * field.width, starts_next_round(cells, field, constraints)
+
     for x in 0..field.width {
+      invariant cells.size == y * field.width + x, starts_next_round(cells, field, constraints)
+
       cells.push(refined(neighbors_average(field, x, y), constraints.at(x, y)))
     }
   }
@@ -51,7 +73,9 @@ fn next_round(field: Grid<Velocity>, constraints: Grid<Constraint>) -> Grid<Velo
 }
 
 // The slopes are central differences, averaged over the two frames.
-fn constraint_at(pair: Pair, smoothing: Smoothing, x: Int, y: Int) -> Constraint {
+pub fn constraint_at(pair: Pair, smoothing: Smoothing, x: Int, y: Int) -> Constraint {
+  require 0 <= x < pair.before.width, 0 <= y < pair.before.height
+  claim never panics
   claim if pair.before == pair.after { is_met_at_rest(result) }
 
   across = steps(pair.before, x + 1, y)
@@ -118,4 +142,114 @@ spec fn is_met_at_rest(constraint: Constraint) -> Bool {
 
 spec fn is_settled(field: Grid<Velocity>, constraints: Grid<Constraint>) -> Bool {
   is_still(field.cells) and every cell in constraints.cells { is_met_at_rest(cell) }
+}
+
+// One cell's velocity after some rounds. Both versions are proved to give just this.
+pub spec fn velocity_after(
+  pair: Pair,
+  smoothing: Smoothing,
+  rounds: Int,
+  x: Int,
+  y: Int,
+) -> Velocity {
+  opaque
+
+  require 0 <= x < pair.before.width, 0 <= y < pair.before.height
+  decreases rounds
+
+  if rounds <= 0 { return Velocity { x: 0.0, y: 0.0 } }
+  (left, right) = (max(x - 1, 0), min(x + 1, pair.before.width - 1))
+  (above, below) = (max(y - 1, 0), min(y + 1, pair.before.height - 1))
+  around = [
+    velocity_after(pair, smoothing, rounds - 1, left, above),
+    velocity_after(pair, smoothing, rounds - 1, x, above),
+    velocity_after(pair, smoothing, rounds - 1, right, above),
+    velocity_after(pair, smoothing, rounds - 1, left, y),
+    velocity_after(pair, smoothing, rounds - 1, x, y),
+    velocity_after(pair, smoothing, rounds - 1, right, y),
+    velocity_after(pair, smoothing, rounds - 1, left, below),
+    velocity_after(pair, smoothing, rounds - 1, x, below),
+    velocity_after(pair, smoothing, rounds - 1, right, below),
+  ]
+  average = Velocity {
+    x: weighted_average((across, down) => around[4 + 3 * down + across].x),
+    y: weighted_average((across, down) => around[4 + 3 * down + across].y),
+  }
+
+  refined(average, constraint_at(pair, smoothing, x, y))
+}
+
+pub spec fn is_field_after(
+  field: Grid<Velocity>,
+  pair: Pair,
+  smoothing: Smoothing,
+  rounds: Int,
+) -> Bool {
+  field.width == pair.before.width
+    and field.height == pair.before.height
+    and every y in 0..field.height {
+      every x in 0..field.width {
+        identical(field.at(x, y), velocity_after(pair, smoothing, rounds, x, y))
+      }
+    }
+}
+
+spec fn are_constraints(constraints: Grid<Constraint>, pair: Pair, smoothing: Smoothing) -> Bool {
+  constraints.width == pair.before.width
+    and constraints.height == pair.before.height
+    and starts_constraints(constraints.cells, pair, smoothing)
+}
+
+spec fn starts_constraints(cells: [Constraint], pair: Pair, smoothing: Smoothing) -> Bool {
+  every y in 0..pair.before.height {
+    every x in 0..pair.before.width {
+      if y * pair.before.width + x < cells.size {
+        identical(cells[y * pair.before.width + x], constraint_at(pair, smoothing, x, y))
+      }
+    }
+  }
+}
+
+spec fn is_next_round(
+  next: Grid<Velocity>,
+  field: Grid<Velocity>,
+  constraints: Grid<Constraint>,
+) -> Bool {
+  next.width == field.width
+    and next.height == field.height
+    and starts_next_round(next.cells, field, constraints)
+}
+
+spec fn starts_next_round(
+  cells: [Velocity],
+  field: Grid<Velocity>,
+  constraints: Grid<Constraint>,
+) -> Bool {
+  constraints.width == field.width
+    and constraints.height == field.height
+    and every y in 0..field.height {
+      every x in 0..field.width {
+        if y * field.width + x < cells.size {
+          identical(
+            cells[y * field.width + x],
+            refined(neighbors_average(field, x, y), constraints.at(x, y)),
+          )
+        }
+      }
+    }
+}
+
+proof fn one_more_round(
+  field: Grid<Velocity>,
+  next: Grid<Velocity>,
+  constraints: Grid<Constraint>,
+  pair: Pair,
+  smoothing: Smoothing,
+  rounds: Int,
+) {
+  require rounds >= 0,
+    is_field_after(field, pair, smoothing, rounds),
+    are_constraints(constraints, pair, smoothing),
+    is_next_round(next, field, constraints)
+  claim is_field_after(next, pair, smoothing, rounds + 1)
 }
