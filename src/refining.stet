@@ -6,6 +6,8 @@
 import ./folding { Folding, Run }
 import ./motion { trace_guard }
 
+part proofs/refining
+
 pub data Velocities<n> { x: [F32; n], y: [F32; n] }
 
 // These are scaled as plain_flow's Constraint is.
@@ -33,24 +35,37 @@ pub inline fn refine_rows<n, rows>(
 ) {
   require window.size == (rows + 2) * layout.run, constraints.size == rows * layout.run
 
+  // Each row is worked out from the window as it was, and the other two rows are left alone.
+  claim is_written<n, rows>(window, old window, constraints, layout, is_downward, layout.run)
+
   run = layout.run
   out = if is_downward { 0 } else { 2 * run }
+  task: ProofOnly<Task<n, rows>> =
+    proof_only(Task<n, rows> { original: window, constraints, layout, is_downward })
   var progress = begin<n, rows>(window, layout), i = 0
   while i + 4 <= run {  // Two at a time, so that the sums move between registers half as often.
-    progress.advance(edit window, constraints, run, out, i)
-    progress.advance(edit window, constraints, run, out, i + 1)
+    invariant 0 <= i <= run - 2,
+      progress.is_at(task.original, layout, i),
+      task.has_written(window, i)
+
+    progress.advance(edit window, constraints, run, out, i, task)
+    progress.advance(edit window, constraints, run, out, i + 1, task)
     i += 2
   }
 
-  if i + 3 <= run { progress.advance(edit window, constraints, run, out, i) }
+  if i + 3 <= run {
+    progress.advance(edit window, constraints, run, out, i, task)
+  }
 
-  lasts = progress.last_averages(layout)
-  write(progress.averages, edit window, constraints, run, out, run - 2)
-  write(lasts, edit window, constraints, run, out, run - 1)
+  prove progress.is_at(task.original, layout, run - 2), task.has_written(window, run - 2)
+  lasts = progress.last_averages(layout, task)
+  write(progress.averages, edit window, constraints, run, out, run - 2, task)
+  write(lasts, edit window, constraints, run, out, run - 1, task)
 }
 
 inline fn begin<n, rows>(window: [Velocities<n>], layout: Folding<n>) -> Progress<n, rows> {
   require window.size == (rows + 2) * layout.run
+  claim result.is_at(window, layout, 0)
 
   here = columns_at<n, rows>(window, layout.run, 0)
   next = columns_at<n, rows>(window, layout.run, 1)
@@ -75,12 +90,20 @@ inline fn Progress.advance<n, rows>(
   run: Run,
   out: Int,
   i: Int,
+  task: ProofOnly<Task<n, rows>>,
 ) {
   require window.size == (rows + 2) * run, constraints.size == rows * run
   require 0 <= out <= 2 * run, 0 <= i < run - 2
+  proved require task.is_for(constraints, run, out)
+  proved require @is_at(task.original, task.layout, i), task.has_written(window, i)
+  claim @is_at(task.original, task.layout, i + 1), task.has_written(window, i + 1)
 
   after_next = columns_at<n, rows>(window, run, i + 2)
-  write(@averages, edit window, constraints, run, out, i)
+  prove every j in 0..rows {
+    identical(after_next[j], stencil_at(task.original, run, j).column(i + 2))
+  }
+
+  write(@averages, edit window, constraints, run, out, i, task)
   for j in 0..rows {
     @averages[j] = neighbors_average(@here[j].all, @next[j].ends, after_next[j].all)
   }
@@ -89,7 +112,14 @@ inline fn Progress.advance<n, rows>(
 }
 
 // The averages at the next block, if that's the last.
-inline fn Progress.last_averages<n, rows>(self, layout: Folding<n>) -> [Velocities<n>; rows] {
+inline fn Progress.last_averages<n, rows>(
+  self,
+  layout: Folding<n>,
+  task: ProofOnly<Task<n, rows>>,
+) -> [Velocities<n>; rows] {
+  proved require @is_at(task.original, layout, layout.run - 2)
+  claim are_averages(result, task.original, layout, layout.run - 1)
+
   var averages = [at_rest<n>(); rows]
   for j in 0..rows {
     outer = Velocities {
@@ -105,6 +135,12 @@ inline fn Progress.last_averages<n, rows>(self, layout: Folding<n>) -> [Velociti
 
 inline fn columns_at<n, rows>(window: [Velocities<n>], run: Run, i: Int) -> [Column<n>; rows] {
   require window.size == (rows + 2) * run, 0 <= i < run
+  claim every j in 0..rows {
+    identical(
+      result[j],
+      column_of(window[j * run + i], window[(j + 1) * run + i], window[(j + 2) * run + i]),
+    )
+  }
 
   var blocks = [at_rest<n>(); rows + 2]
   var columns = [Column { ends: at_rest<n>(), all: at_rest<n>() }; rows]
@@ -121,9 +157,13 @@ inline fn write<n, rows>(
   run: Run,
   out: Int,
   i: Int,
+  task: ProofOnly<Task<n, rows>>,
 ) {
   require window.size == (rows + 2) * run, constraints.size == rows * run
   require 0 <= out <= 2 * run, 0 <= i < run
+  proved require task.is_for(constraints, run, out), task.has_written(window, i)
+  proved require are_averages(averages, task.original, task.layout, i)
+  claim task.has_written(window, i + 1)
 
   for j in 0..rows {
     window[out + j * run + i] = refined(averages[j], constraints[j * run + i])
@@ -170,4 +210,102 @@ inline fn refined<n>(average: Velocities<n>, constraint: Constraints<n>) -> Velo
   }
 
   Velocities { x, y }
+}
+
+// A row's blocks, with those of the rows above and below it.
+pub spec data Stencil<n> { above: [Velocities<n>], middle: [Velocities<n>], below: [Velocities<n>] }
+
+pub spec fn Stencil.has_run<n>(self, run: Int) -> Bool {
+  @above.size == run and @middle.size == run and @below.size == run
+}
+
+spec fn column_of<n>(
+  above: Velocities<n>,
+  middle: Velocities<n>,
+  below: Velocities<n>,
+) -> Column<n> {
+  opaque
+
+  Column { ends: sum(above, below), all: plus_twice(sum(above, below), middle) }
+}
+
+spec fn Stencil.column<n>(self, i: Int) -> Column<n> {
+  require 0 <= i < @middle.size, @has_run(@middle.size)
+
+  column_of(@above[i], @middle[i], @below[i])
+}
+
+spec fn Stencil.average<n>(self, layout: Folding<n>, i: Int) -> Velocities<n> {
+  require @has_run(layout.run), 0 <= i < layout.run
+
+  here = @column(i)
+  previous = if i > 0 {
+    @column(i - 1).all
+  } else {
+    Velocities {
+      x: layout.before_first(here.all.x, @column(1).all.x),
+      y: layout.before_first(here.all.y, @column(1).all.y),
+    }
+  }
+
+  following = if i < layout.run - 1 {
+    @column(i + 1).all
+  } else {
+    Velocities {
+      x: layout.after_last(@column(i - 1).all.x, here.all.x),
+      y: layout.after_last(@column(i - 1).all.y, here.all.y),
+    }
+  }
+
+  neighbors_average(previous, here.ends, following)
+}
+
+// What a round makes of the middle row's block i.
+pub spec fn Stencil.next_block<n>(
+  self,
+  constraint: Constraints<n>,
+  layout: Folding<n>,
+  i: Int,
+) -> Velocities<n> {
+  require @has_run(layout.run), 0 <= i < layout.run
+
+  refined(@average(layout, i), constraint)
+}
+
+pub spec fn stencil_at<n>(window: [Velocities<n>], run: Run, j: Int) -> Stencil<n> {
+  require 0 <= j, (j + 3) * run <= window.size
+
+  Stencil {
+    above: window[j * run..(j + 1) * run],
+    middle: window[(j + 1) * run..(j + 2) * run],
+    below: window[(j + 2) * run..(j + 3) * run],
+  }
+}
+
+// The first `count` blocks of each row have been refined, and nothing else has changed.
+pub spec fn is_written<n, rows>(
+  window: [Velocities<n>],
+  original: [Velocities<n>],
+  constraints: [Constraints<n>],
+  layout: Folding<n>,
+  is_downward: Bool,
+  count: Int,
+) -> Bool {
+  run = layout.run
+  window.size == (rows + 2) * run
+    and original.size == window.size
+    and constraints.size == rows * run
+    and every row in 0..rows + 2 {
+      every i in 0..run {
+        j = if is_downward { row } else { row - 2 }
+        identical(
+          window[row * run + i],
+          if 0 <= j < rows and i < count {
+            stencil_at(original, run, j).next_block(constraints[j * run + i], layout, i)
+          } else {
+            original[row * run + i]
+          },
+        )
+      }
+    }
 }
