@@ -119,7 +119,7 @@ fn weighted_average(neighbor: fn(Int, Int) -> F32) -> F32 {
 }
 
 // Moves the neighbors' average toward the velocities that meet the cell's constraint.
-fn refined(average: Velocity, constraint: Constraint) -> Velocity {
+pub fn refined(average: Velocity, constraint: Constraint) -> Velocity {
   claim if is_zero(average) and is_met_at_rest(constraint) { is_zero(result) }
 
   error = constraint.x.mul_add(average.x, constraint.y.mul_add(average.y, constraint.time))

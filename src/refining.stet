@@ -4,9 +4,10 @@
 // stay in registers for their three uses. Reading, averaging and writing are each a block apart, so
 // that none of them waits for another's result.
 import ./folding { Folding, Run }
-import ./motion { trace_guard }
+import ./motion { Pair, Smoothing, Velocity, trace_guard }
+import ./plain_flow
 
-part proofs/refining
+part proofs/lanes, proofs/refining
 
 pub data Velocities<n> { x: [F32; n], y: [F32; n] }
 
@@ -191,6 +192,10 @@ inline fn neighbors_average<n>(
   ends: Velocities<n>,
   right: Velocities<n>,
 ) -> Velocities<n> {
+  claim every k in 0..n {
+    identical(result.lane(k), average_of(left.lane(k), ends.lane(k), right.lane(k)))
+  }
+
   total = plus_twice(sum(left, right), ends)
   var x = total.x, y = total.y
   for k in 0..n {
@@ -235,29 +240,33 @@ spec fn Stencil.column<n>(self, i: Int) -> Column<n> {
   column_of(@above[i], @middle[i], @below[i])
 }
 
+// The sums down the columns on either side of block i.
+spec fn Stencil.previous<n>(self, layout: Folding<n>, i: Int) -> Velocities<n> {
+  require @has_run(layout.run), 0 <= i < layout.run
+
+  if i > 0 { return @column(i - 1).all }
+  (first, second) = (@column(0).all, @column(1).all)
+  Velocities {
+    x: layout.before_first(first.x, second.x),
+    y: layout.before_first(first.y, second.y),
+  }
+}
+
+spec fn Stencil.following<n>(self, layout: Folding<n>, i: Int) -> Velocities<n> {
+  require @has_run(layout.run), 0 <= i < layout.run
+
+  if i < layout.run - 1 { return @column(i + 1).all }
+  (second_last, last) = (@column(i - 1).all, @column(i).all)
+  Velocities {
+    x: layout.after_last(second_last.x, last.x),
+    y: layout.after_last(second_last.y, last.y),
+  }
+}
+
 spec fn Stencil.average<n>(self, layout: Folding<n>, i: Int) -> Velocities<n> {
   require @has_run(layout.run), 0 <= i < layout.run
 
-  here = @column(i)
-  previous = if i > 0 {
-    @column(i - 1).all
-  } else {
-    Velocities {
-      x: layout.before_first(here.all.x, @column(1).all.x),
-      y: layout.before_first(here.all.y, @column(1).all.y),
-    }
-  }
-
-  following = if i < layout.run - 1 {
-    @column(i + 1).all
-  } else {
-    Velocities {
-      x: layout.after_last(@column(i - 1).all.x, here.all.x),
-      y: layout.after_last(@column(i - 1).all.y, here.all.y),
-    }
-  }
-
-  neighbors_average(previous, here.ends, following)
+  neighbors_average(@previous(layout, i), @column(i).ends, @following(layout, i))
 }
 
 // What a round makes of the middle row's block i.
