@@ -13,8 +13,10 @@ import ./folding { Folding }
 import ./grid { Grid, Side, max_side }
 import ./motion { Pair, Refinement, Rounds, Smoothing, Velocity, steps_per_level }
 import ./plain_flow
-import ./refining { Constraints, Velocities, refine_rows }
+import ./refining { Constraints, Problem, Velocities, refine_rows }
 import ./slopes { Slopes, steps_per_slope }
+
+part proofs/constraints
 
 // The most rounds in a sweep. With rows of a few hundred cells, more would overflow the L1 cache.
 const max_depth = 4
@@ -93,14 +95,28 @@ simd fn constraints_of<n>(
   smoothing: Smoothing,
   layout: Folding<n>,
 ) -> List<Constraints<n>> {
+  spec problem = Problem { pair, smoothing, layout }
+  proved require problem.is_valid()
+  claim are_constraints(result, problem, pair.before.height)
+  claim result.size == pair.before.height * layout.run
+
   simd512.enable()
   simd.enable_gathers()
   smoothing_squared = F32(smoothing * smoothing)
   var blocks = List<Constraints<n>>(), row = Slopes {}
   blocks.reserve(pair.before.height * layout.run)
   for row_number in 0..pair.before.height {
+    invariant blocks.size == row_number * layout.run, are_constraints(blocks, problem, row_number)
+
     row.measure(pair, row_number)
-    for columns in layout.columns {
+    spec above = blocks
+    for i, columns in layout.columns {
+      invariant blocks.size == above.size + i,
+        every at in 0..above.size { identical(blocks[at], above[at]) }
+      invariant every done in 0..i {
+        problem.is_constraint(blocks[above.size + done], row_number, done)
+      }
+
       var x = [F32(0); n], y = [F32(0); n], time = [F32(0); n]
       for k in 0..n {
         x[k] = F32(row.across[columns[k]]) / F32(steps_per_slope)
@@ -113,8 +129,37 @@ simd fn constraints_of<n>(
         (x[k], y[k], time[k]) = (x[k] * scale, y[k] * scale, time[k] * scale)
       }
 
+      prove every k in 0..n {
+        problem.is_cell_constraint(x[k], y[k], time[k], columns[k], row_number)
+      } by {
+        columns_are_inside(problem, i, k)
+        prove is_scaled(
+          x[k],
+          y[k],
+          time[k],
+          row.across[columns[k]],
+          row.down[columns[k]],
+          row.change[columns[k]],
+          smoothing,
+        )
+        scaled_is_plain(
+          problem,
+          x[k],
+          y[k],
+          time[k],
+          row.across[columns[k]],
+          row.down[columns[k]],
+          row.change[columns[k]],
+          columns[k],
+          row_number,
+        )
+      }
+
+      prove problem.is_constraint(Constraints { x, y, time }, row_number, i)
       blocks.push(Constraints { x, y, time })
     }
+
+    proof constraints_are_kept(above, blocks, problem, row_number)
   }
 
   blocks

@@ -13,6 +13,13 @@ pub data Slopes {
 }
 
 pub simd fn Slopes.measure(edit self, pair: Pair, y: Int) {
+  require 0 <= y < pair.before.height
+  claim every x in 0..pair.before.width {
+    @across[x] == across_at(pair, x, y)
+      and @down[x] == down_at(pair, x, y)
+      and @change[x] == change_at(pair, x, y)
+  }
+
   (before, after) = (pair.before.row(y), pair.after.row(y))
   (above, below) = (max(y - 1, 0), min(y + 1, pair.before.height - 1))
   last = before.size - 1
@@ -45,8 +52,25 @@ pub inline fn Slopes.flatten_margins(edit self, width: Side, margin: Size) {
 
 inline fn subtract(a: [u16], b: [u16], less_a: [u16], less_b: [u16], edit out: [i32]) {
   require a.size == out.size, b.size == out.size, less_a.size == out.size, less_b.size == out.size
+  claim every x in 0..out.size { out[x] == Int(a[x]) + b[x] - less_a[x] - less_b[x] }
 
   for x in 0..out.size {
     out[x] = i32(a[x]) + i32(b[x]) - i32(less_a[x]) - i32(less_b[x])
   }
+}
+
+pub spec fn across_at(pair: Pair, x: Int, y: Int) -> Int {
+  both_at(pair, x + 1, y) - both_at(pair, x - 1, y)
+}
+
+pub spec fn down_at(pair: Pair, x: Int, y: Int) -> Int {
+  both_at(pair, x, y + 1) - both_at(pair, x, y - 1)
+}
+
+pub spec fn change_at(pair: Pair, x: Int, y: Int) -> Int {
+  Int(pair.after.nearest(x, y)) - pair.before.nearest(x, y)
+}
+
+spec fn both_at(pair: Pair, x: Int, y: Int) -> Int {
+  Int(pair.before.nearest(x, y)) + pair.after.nearest(x, y)
 }
