@@ -16,7 +16,7 @@ import ./plain_flow
 import ./refining { Constraints, Problem, Velocities, refine_rows }
 import ./slopes { Slopes, steps_per_slope }
 
-part proofs/constraints
+part proofs/constraints, proofs/sweeps
 
 // The most rounds in a sweep. With rows of a few hundred cells, more would overflow the L1 cache.
 const max_depth = 4
@@ -83,9 +83,12 @@ fn Folded.copy_row<n>(self, y: Int, edit row: Row) {
 fn solve<n, rows>(pair: Pair, refinement: Refinement) -> Folded<n> {
   height = pair.before.height
   layout = folding.of_width<n>(pair.before.width)
+  problem: ProofOnly<Problem<n>> =
+    proof_only(Problem { pair, smoothing: refinement.smoothing, layout })
   constraints = constraints_of(pair, refinement.smoothing, layout)
   var blocks = List.filled((lowest_top + height + 1) * layout.run, refining.at_rest<n>())
-  top = refine<n, rows>(edit blocks, constraints, layout, height, refinement.rounds)
+  proof starts_at_rest(blocks, problem)
+  top = refine<n, rows>(edit blocks, constraints, layout, height, refinement.rounds, problem)
   Folded { first: top * layout.run, layout, blocks }
 }
 
@@ -172,17 +175,44 @@ simd fn refine<n, rows>(
   layout: Folding<n>,
   height: Side,
   rounds: Rounds,
+  problem: ProofOnly<Problem<n>>,
 ) -> Int {
+  proved require is_set_up(problem, field, constraints, layout, height)
+  proved require has_picture(field, problem, lowest_top, 0)
+  claim highest_top <= result <= lowest_top, has_picture(field, problem, result, rounds)
+
   simd512.enable()
   var rounds_left: Int = rounds
   loop {
+    invariant 1 <= rounds_left <= rounds,
+      has_picture(field, problem, lowest_top, rounds - rounds_left)
+    decreases rounds_left
+
     down = min(rounds_left, max_depth)
-    sweep<n, rows>(edit field, constraints, layout, height, down, is_downward: true)
+    sweep<n, rows>(
+      edit field,
+      constraints,
+      layout,
+      height,
+      down,
+      is_downward: true,
+      problem: problem,
+      made: proof_only(rounds - rounds_left),
+    )
     rounds_left -= down
     if rounds_left == 0 { return lowest_top - down }
 
     up = min(rounds_left, max_depth)
-    sweep<n, rows>(edit field, constraints, layout, height, up, is_downward: false)
+    sweep<n, rows>(
+      edit field,
+      constraints,
+      layout,
+      height,
+      up,
+      is_downward: false,
+      problem: problem,
+      made: proof_only(rounds - rounds_left),
+    )
     rounds_left -= up
     if rounds_left == 0 { return highest_top + up }
   }
@@ -196,22 +226,58 @@ inline fn sweep<n, rows>(
   height: Side,
   depth: Depth,
   is_downward: Bool,
+  problem: ProofOnly<Problem<n>>,
+  made: ProofOnly<Int>,
 ) {
+  spec plan = Sweep { problem, made, depth, is_downward }
+  proved require made >= 0, is_set_up(problem, field, constraints, layout, height)
+  proved require has_picture(field, problem, plan.top(0), made)
+  claim has_picture(field, problem, plan.top(depth), made + depth)
+
   run = layout.run
   (first_top, step) = if is_downward { (lowest_top, -1) } else { (highest_top, 1) }
+  spec var counts: [Int] = [0, 0, 0, 0]
+  proof sweep_begins(plan, field, counts)
   for front in 0..height + depth - 1 by rows {
+    invariant plan.has_got_to(field, counts), plan.is_at(counts, front, 0, rows)
+
     if depth <= front < height - rows {
       // No round is at an edge. Each is a row behind the last, in a field that has moved by a row.
       y = if is_downward { front } else { height - rows - front }
       var window_at = (first_top + y - 1) * run, constraints_at = y * run
-      for _ in 0..depth {
+      for round in 0..depth {
+        invariant plan.has_got_to(field, counts), plan.is_at(counts, front, round, rows)
+        invariant constraints_at == plan.first_row(front - round, rows) * run
+        invariant window_at == (plan.top(round) + plan.first_row(front - round, rows) - 1) * run
+
+        proof window_fits(
+          plan,
+          field,
+          constraints,
+          round,
+          plan.first_row(front - round, rows),
+          rows,
+        )
+        spec before = field
         edit window = field[window_at..][..(rows + 2) * run]
+        spec given = window
         refine_rows<n, rows>(
           edit window,
           constraints[constraints_at..][..rows * run],
           layout,
           is_downward,
         )
+        proof rows_are_done<n, rows>(
+          plan,
+          before,
+          given,
+          field,
+          constraints,
+          counts,
+          round,
+          plan.first_row(front - round, rows),
+        )
+        spec counts = counts.with_item_at(round, front - round + rows)
         (window_at, constraints_at) = (window_at + 2 * step * run, constraints_at + step * run)
       }
 
@@ -219,22 +285,36 @@ inline fn sweep<n, rows>(
     }
 
     for round in 0..depth {
+      invariant plan.has_got_to(field, counts), plan.is_at(counts, front, round, rows)
+
+      spec earlier = counts
       for done in max(front - round, 0)..min(front - round + rows, height) {
+        invariant plan.has_got_to(field, counts),
+          counts == earlier.with_item_at(round, min(done, height))
+
         y = if is_downward { done } else { height - 1 - done }
+        proof window_fits(plan, field, constraints, round, y, 1)
+        spec before = field
         edit window = field[(first_top + step * round + y - 1) * run..][..3 * run]
 
         // An edge's row is its own neighbor.
         if y == 0 { copy_blocks(window[run..][..run], edit window[..run]) }
         if y == height - 1 { copy_blocks(window[run..][..run], edit window[run..][run..]) }
+        spec given = window
         refine_rows<n, 1>(edit window, constraints.chunk(y, run), layout, is_downward)
+        proof rows_are_done<n, 1>(plan, before, given, field, constraints, counts, round, y)
+        spec counts = counts.with_item_at(round, done + 1)
       }
     }
   }
+
+  proof sweep_ends(plan, field, counts)
 }
 
 // Unlike `copy_from`, this makes no call, which would cost more than a short row's arithmetic.
 inline fn copy_blocks<n>(from: [Velocities<n>], edit to: [Velocities<n>]) {
   require from.size == to.size
+  claim every i in 0..to.size { identical(to[i], from[i]) }
 
   for i, block in from { to[i] = Velocities { x: block.x, y: block.y } }
 }
