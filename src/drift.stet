@@ -79,6 +79,8 @@ data Terms {
 
 // The terms are worked out in vectors, but added one by one, since the order decides the rounding.
 simd fn totals_of(field: flow.Field, pair: Pair) -> Totals {
+  proved require identical(field.source().pair, pair)
+
   simd512.enable()
   (width, height) = (pair.before.width, pair.before.height)
   if width <= 2 * margin { return Totals {} }

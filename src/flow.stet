@@ -16,7 +16,7 @@ import ./plain_flow
 import ./refining { Constraints, Problem, Velocities, refine_rows }
 import ./slopes { Slopes, steps_per_slope }
 
-part proofs/constraints, proofs/sweeps
+part proofs/constraints, proofs/sweeps, proofs/unfolding
 
 // The most rounds in a sweep. With rows of a few hundred cells, more would overflow the L1 cache.
 const max_depth = 4
@@ -35,28 +35,48 @@ pub type Lanes = eight | sixteen
 pub type Field = narrow(Folded<8>) | wide(Folded<16>)
 
 // `first` is the first block of the picture's first row.
-type Folded<n> { layout: Folding<n>, blocks: List<Velocities<n>>, first: Size }
+type Folded<n> {
+  layout: Folding<n>,
+  blocks: List<Velocities<n>>,
+  first: Size,
+  source: ProofOnly<Source>,
+}
+  claim is_solved(@blocks, @first, @layout, @source)
+
+// What a field was worked out from.
+pub spec data Source { pair: Pair, refinement: Refinement }
 
 // The velocities of a row's cells. Only as many as the picture is wide mean anything.
 pub data Row { x: [F32; max_side] = [0.0; max_side], y: [F32; max_side] = [0.0; max_side] }
 
 pub fn velocities(pair: Pair, refinement: Refinement, lanes: Lanes) -> Grid<Velocity> {
-  tested claim same as plain_flow.velocities
+  claim same as plain_flow.velocities
 
   field = field_of(pair, refinement, lanes)
   (width, height) = (pair.before.width, pair.before.height)
   var cells = List<Velocity>(), row = Row {}
   cells.reserve(width * height)
   for y in 0..height {
+    invariant cells.size == y * width, starts_field(cells, field.source())
+
     field.copy_row(y, edit row)
-    for x in 0..width { cells.push(Velocity { x: row.x[x], y: row.y[x] }) }
+    for x in 0..width {
+      invariant cells.size == y * width + x, starts_field(cells, field.source())
+
+      cells.push(Velocity { x: row.x[x], y: row.y[x] })
+    }
   }
 
+  proof only_one_field(cells, plain_flow.velocities(pair, refinement), field.source())
   Grid { width, height, cells }
 }
 
 // Sixteen lanes are meant for AVX-512, which also has the registers for two rows at once.
 pub fn field_of(pair: Pair, refinement: Refinement, lanes: Lanes) -> Field {
+  claim identical(result.source(), Source { pair, refinement })
+  claim never panics
+  claim terminates
+
   if lanes is :sixteen {
     :wide(solve<16, 2>(pair, refinement))
   } else {
@@ -65,6 +85,12 @@ pub fn field_of(pair: Pair, refinement: Refinement, lanes: Lanes) -> Field {
 }
 
 pub fn Field.copy_row(self, y: Int, edit row: Row) {
+  proved require 0 <= y < @source().pair.before.height
+  claim never panics
+
+  // These are the plain version's velocities, bit for bit.
+  claim every x in 0..@source().pair.before.width { row.is_plain_at(@source(), x, y) }
+
   match self {
     :narrow(folded) => folded.copy_row(y, edit row)
     :wide(folded) => folded.copy_row(y, edit row)
@@ -72,15 +98,32 @@ pub fn Field.copy_row(self, y: Int, edit row: Row) {
 }
 
 fn Folded.copy_row<n>(self, y: Int, edit row: Row) {
+  proved require 0 <= y < @source.pair.before.height
+  claim every x in 0..@source.pair.before.width { row.is_plain_at(@source, x, y) }
+
+  proof row_is_solved(@blocks, @first, @layout, @source, y)
   for i, block in @blocks[@first..].chunk(y, @layout.run) {
+    invariant every done in 0..i {
+      every k in 0..n { row.is_plain_at(@source, @layout.columns[done][k], y) }
+    }
+
     columns = @layout.columns[i]
+    prove every k in 0..n { @source.is_plain(block.x[k], block.y[k], columns[k], y) }
     for k in 0..n {
+      invariant every done in 0..i {
+        every lane in 0..n { row.is_plain_at(@source, @layout.columns[done][lane], y) }
+      }
+
+      invariant every lane in 0..k { row.is_plain_at(@source, columns[lane], y) }
+
       (row.x[columns[k]], row.y[columns[k]]) = (block.x[k], block.y[k])
     }
   }
 }
 
 fn solve<n, rows>(pair: Pair, refinement: Refinement) -> Folded<n> {
+  claim identical(result.source, Source { pair, refinement })
+
   height = pair.before.height
   layout = folding.of_width<n>(pair.before.width)
   problem: ProofOnly<Problem<n>> =
@@ -89,7 +132,9 @@ fn solve<n, rows>(pair: Pair, refinement: Refinement) -> Folded<n> {
   var blocks = List.filled((lowest_top + height + 1) * layout.run, refining.at_rest<n>())
   proof starts_at_rest(blocks, problem)
   top = refine<n, rows>(edit blocks, constraints, layout, height, refinement.rounds, problem)
-  Folded { first: top * layout.run, layout, blocks }
+  source: ProofOnly<Source> = proof_only(Source { pair, refinement })
+  proof picture_is_solved(blocks, top, layout, source)
+  Folded { first: top * layout.run, layout, blocks, source }
 }
 
 // Returns `layout.run` blocks for each row.
@@ -317,4 +362,25 @@ inline fn copy_blocks<n>(from: [Velocities<n>], edit to: [Velocities<n>]) {
   claim every i in 0..to.size { identical(to[i], from[i]) }
 
   for i, block in from { to[i] = Velocities { x: block.x, y: block.y } }
+}
+
+pub spec fn Field.source(self) -> Source {
+  match self {
+    :narrow(folded) => folded.source
+    :wide(folded) => folded.source
+  }
+}
+
+pub spec fn Row.is_plain_at(self, source: Source, x: Int, y: Int) -> Bool {
+  0 <= x < source.pair.before.width and source.is_plain(@x[x], @y[x], x, y)
+}
+
+// The plain version gives cell (x, y) the velocity (u, v).
+pub spec fn Source.is_plain(self, u: F32, v: F32, x: Int, y: Int) -> Bool {
+  0 <= x < @pair.before.width
+    and 0 <= y < @pair.before.height
+    and identical(
+      Velocity { x: u, y: v },
+      plain_flow.velocity_after(@pair, @refinement.smoothing, @refinement.rounds, x, y),
+    )
 }
