@@ -11,10 +11,16 @@ type ColumnSum = u16 where it <= 16 * 255
 
 // Each of the two passes multiplies by 16, which makes up motion's 256 steps per level.
 pub simd fn blurred(frame: Frame) -> Brightness {
+  claim result.width == frame.width, result.height == frame.height
+  claim has_rows(result.cells, frame, frame.height)
+  claim never panics
+
   (width, height) = (frame.width, frame.height)
   var cells = List.filled(width * height, u16(0))
   var sums = List.filled(width + 2 * radius, ColumnSum(0))
   for y in 0..height {
+    invariant has_rows(cells, frame, y)
+
     add_down(frame, y, edit sums[radius..][..width])
 
     // The edges go on outward.
@@ -22,7 +28,15 @@ pub simd fn blurred(frame: Frame) -> Brightness {
       (sums[x], sums[radius + width + x]) = (sums[radius], sums[radius + width - 1])
     }
 
+    prove every x in 0..width + 2 * radius { sums[x] == column_sum(frame, x - radius, y) }
+    spec earlier = cells
     add_across(sums, edit cells.chunk(y, width))
+    prove every x in 0..width { cells[y * width + x] == blurred_at(frame, x, y) }
+    prove every row in 0..y {
+      every x in 0..width { cells[row * width + x] == earlier[row * width + x] }
+    } by {
+      mul_monotonic(row + 1, y, width)
+    }
   }
 
   Brightness { width, height, cells }
@@ -30,6 +44,7 @@ pub simd fn blurred(frame: Frame) -> Brightness {
 
 inline fn add_down(frame: Frame, y: Int, edit sums: [ColumnSum]) {
   require 0 <= y < frame.height, sums.size == frame.width
+  claim every x in 0..sums.size { sums[x] == column_sum(frame, x, y) }
 
   last = frame.height - 1
   (a, b, c) = (frame.row(max(y - 2, 0)), frame.row(max(y - 1, 0)), frame.row(y))
@@ -45,4 +60,35 @@ inline fn add_across(sums: [ColumnSum], edit row: [u16]) {
   for x in 0..row.size {
     row[x] = sums[x] + 4 * (sums[x + 1] + sums[x + 3]) + 6 * sums[x + 2] + sums[x + 4]
   }
+}
+
+// The first `rows` rows have been blurred.
+spec fn has_rows(cells: [u16], frame: Frame, rows: Int) -> Bool {
+  cells.size == frame.cells.size and rows <= frame.height and every y in 0..rows {
+    every x in 0..frame.width { cells[y * frame.width + x] == blurred_at(frame, x, y) }
+  }
+}
+
+// The 5 by 5 cells around (x, y) count 1, 4, 6, 4 and 1 in each direction.
+spec fn blurred_at(frame: Frame, x: Int, y: Int) -> Int {
+  column_sum(frame, x - 2, y)
+    + 4 * column_sum(frame, x - 1, y)
+    + 6 * column_sum(frame, x, y)
+    + 4 * column_sum(frame, x + 1, y)
+    + column_sum(frame, x + 2, y)
+}
+
+spec fn column_sum(frame: Frame, x: Int, y: Int) -> Int {
+  opaque
+
+  level(frame, x, y - 2)
+    + 4 * level(frame, x, y - 1)
+    + 6 * level(frame, x, y)
+    + 4 * level(frame, x, y + 1)
+    + level(frame, x, y + 2)
+}
+
+// The edges go on outward.
+spec fn level(frame: Frame, x: Int, y: Int) -> Int {
+  frame.at(min(max(x, 0), frame.width - 1), min(max(y, 0), frame.height - 1))
 }
