@@ -5,10 +5,13 @@
 // cell's velocity counts by the steepness of its edge, and almost wholly across that edge.
 import cpu/simd512
 import ./blur
-import ./flow { Lanes }
+import ./flow { Lanes, Source }
 import ./grid { Frame }
 import ./motion { Pair, Refinement }
+import ./plain_flow
 import ./slopes { Slopes, steps_per_slope }
+
+part proofs/drift
 
 // Drift and positions are counted in thousandths of a cell, so that a forecast is exact arithmetic.
 pub const parts_per_cell = 1000
@@ -43,13 +46,17 @@ const margin = blur.radius + 1
 pub fn between(before: Frame, after: Frame, refinement: Refinement, lanes: Lanes) -> Reading {
   require before.width == after.width, before.height == after.height
 
+  // It's what the plain version's velocities give, if they're weighed one cell at a time.
+  claim result == plain_reading(before, after, refinement)
+
   pair = Pair { before: blur.blurred(before), after: blur.blurred(after) }
   totals_of(flow.field_of(pair, refinement, lanes), pair).reading()
 }
 
+data Totals { edge_cells: Size = 0, sums: Sums = Sums {} }
+
 // For weighted least squares. Each cell's weight is the symmetric matrix [xx xy; xy yy].
-data Totals {
-  edge_cells: Size = 0,
+data Sums {
   xx: F64 = 0.0,
   xy: F64 = 0.0,
   yy: F64 = 0.0,
@@ -79,32 +86,77 @@ data Terms {
 
 // The terms are worked out in vectors, but added one by one, since the order decides the rounding.
 simd fn totals_of(field: flow.Field, pair: Pair) -> Totals {
-  proved require identical(field.source().pair, pair)
+  spec source = field.source()
+  proved require identical(source.pair, pair)
+  claim result.edge_cells == edges_above(pair, pair.before.height - margin)
+  claim identical(result.sums, sums_above(source, pair.before.height - margin))
 
   simd512.enable()
   (width, height) = (pair.before.width, pair.before.height)
-  if width <= 2 * margin { return Totals {} }
+  if width <= 2 * margin {
+    proof narrow_has_no_edges(source, height - margin)
+    return Totals {}
+  }
 
   var totals = Totals {}, row = Slopes {}, velocities = flow.Row {}
   var terms = List.filled(width.ceil_div(group), Terms {})
   for y in margin..height - margin {
+    invariant totals.edge_cells == edges_above(pair, y),
+      identical(totals.sums, sums_above(source, y))
+    invariant every x in width..grid.max_side { row.across[x] == 0 and row.down[x] == 0 }
+
     row.measure(pair, y)
     row.flatten_margins(width, margin)
     field.copy_row(y, edit velocities)
+    prove is_row(row, velocities, source, y)
     var used = 0
+    spec var stages: [Sums] = [totals.sums]
+    spec var reached = 0
     for start in 0..width - margin by group {
+      invariant stages.size == used + 1,
+        are_stages(stages, terms),
+        identical(stages[0], totals.sums)
+      invariant reached == start, identical(stages[used], sums_before(source, reached, y))
+      invariant totals.edge_cells == edges_above(pair, y) + edges_before(pair, reached, y)
+
+      spec reached = start + group
+
       (slope_x, slope_y) =
         (in_levels(row.across[start..][..group]), in_levels(row.down[start..][..group]))
+      proof group_is_read(row, velocities, source, start, y, slope_x, slope_y)
       edge_cells = count_edges(slope_x, slope_y)
-      if edge_cells == 0 { continue }
+      proof group_is_counted(pair, start, y, slope_x, slope_y)
+      if edge_cells == 0 {
+        proof none_are_added(source, start, start + group, y)
+        continue
+      }
 
       terms[used] =
         terms_of(slope_x, slope_y, velocities.x[start..][..group], velocities.y[start..][..group])
+      proof group_is_added(
+        source,
+        start,
+        y,
+        slope_x,
+        slope_y,
+        velocities.x[start..][..group],
+        velocities.y[start..][..group],
+        terms[used],
+        group,
+      )
+      spec stages = stages + [sums_before(source, start + group, y)]
       totals.edge_cells += edge_cells
       used += 1
     }
 
-    for next in terms[..used] { totals.add(next) }
+    proof row_ends(source, reached, y)
+    prove identical(stages[used], sums_above(source, y + 1)),
+      totals.edge_cells == edges_above(pair, y + 1)
+    for at, next in terms[..used] {
+      invariant identical(totals.sums, stages[at]), totals.edge_cells == edges_above(pair, y + 1)
+
+      totals.sums.add(next)
+    }
   }
 
   totals
@@ -112,6 +164,7 @@ simd fn totals_of(field: flow.Field, pair: Pair) -> Totals {
 
 inline fn in_levels(steps: [i32]) -> Group {
   require steps.size == group
+  claim every k in 0..group { identical(result[k], slope_of(steps[k])) }
 
   var levels = zeros
   for k in 0..group { levels[k] = F64(steps[k]) / F64(steps_per_slope) }
@@ -123,6 +176,8 @@ inline fn is_edge(slope_x: F64, slope_y: F64) -> Bool {
 }
 
 inline fn count_edges(slope_x: Group, slope_y: Group) -> Int {
+  claim result == edges_in(slope_x, slope_y)
+
   var edges: u32 = 0
   for k in 0..group {
     edges |= if is_edge(slope_x[k], slope_y[k]) { u32(1) << k } else { 0 }
@@ -133,6 +188,7 @@ inline fn count_edges(slope_x: Group, slope_y: Group) -> Int {
 
 inline fn terms_of(slope_x: Group, slope_y: Group, us: [F32], vs: [F32]) -> Terms {
   require us.size == group, vs.size == group
+  claim every k in 0..group { result.weighs(k, slope_x[k], slope_y[k], us[k], vs[k]) }
 
   var terms = Terms {}
   for k in 0..group {
@@ -140,7 +196,8 @@ inline fn terms_of(slope_x: Group, slope_y: Group, us: [F32], vs: [F32]) -> Term
     y = if is_edge(slope_x[k], slope_y[k]) { slope_y[k] } else { 0.0 }
     along_edge = weight_along_edge * (x * x + y * y)
     (xx, xy, yy) = (x * x + along_edge, x * y, y * y + along_edge)
-    (u, v) = (F64(us[k]), F64(vs[k]))
+    u = if is_edge(slope_x[k], slope_y[k]) { F64(us[k]) } else { 0.0 }
+    v = if is_edge(slope_x[k], slope_y[k]) { F64(vs[k]) } else { 0.0 }
     (terms.xx[k], terms.xy[k], terms.yy[k]) = (xx, xy, yy)
     (terms.xx_u[k], terms.xy_v[k], terms.xy_u[k], terms.yy_v[k]) = (xx * u, xy * v, xy * u, yy * v)
     terms.squares[k] = xx * u * u + 2.0 * xy * u * v + yy * v * v
@@ -149,8 +206,12 @@ inline fn terms_of(slope_x: Group, slope_y: Group, us: [F32], vs: [F32]) -> Term
   terms
 }
 
-inline fn Totals.add(edit self, terms: Terms) {
+inline fn Sums.add(edit self, terms: Terms) {
+  claim identical(self, (old self).plus_terms(terms, group))
+
   for k in 0..group {
+    invariant identical(self, (old self).plus_terms(terms, k))
+
     (@xx, @xy, @yy) = (@xx + terms.xx[k], @xy + terms.xy[k], @yy + terms.yy[k])
     @pull_x = @pull_x + terms.xx_u[k] + terms.xy_v[k]
     @pull_y = @pull_y + terms.xy_u[k] + terms.yy_v[k]
@@ -159,8 +220,10 @@ inline fn Totals.add(edit self, terms: Terms) {
 }
 
 fn Totals.reading(self) -> Reading {
-  if @edge_cells < min_edge_cells { return :no_edges }
+  if @edge_cells < min_edge_cells { :no_edges } else { @sums.reading() }
+}
 
+fn Sums.reading(self) -> Reading {
   determinant = @xx * @yy - @xy * @xy  // The weight along edges keeps this above zero.
   mean_x = (@yy * @pull_x - @xy * @pull_y) / determinant
   mean_y = (@xx * @pull_y - @xy * @pull_x) / determinant
@@ -173,4 +236,84 @@ fn Totals.reading(self) -> Reading {
 
 fn in_parts(cells: F64) -> Int {
   (cells * F64(parts_per_cell)).round().to_int() else panic("an average of velocities is finite")
+}
+
+// The rest is the plain way to find a drift, which takes the cells in the order that they're
+// stored.
+
+pub spec fn plain_reading(before: Frame, after: Frame, refinement: Refinement) -> Reading {
+  require before.width == after.width, before.height == after.height
+
+  pair = Pair { before: blur.blurred(before), after: blur.blurred(after) }
+  if edges_above(pair, before.height - margin) < min_edge_cells { return :no_edges }
+  sums_above(Source { pair, refinement }, before.height - margin).reading()
+}
+
+spec fn slope_of(steps: Int) -> F64 { F64(steps) / F64(steps_per_slope) }
+
+spec fn is_weighed(pair: Pair, x: Int, y: Int) -> Bool {
+  opaque
+
+  margin <= x < pair.before.width - margin
+    and margin <= y < pair.before.height - margin
+    and is_edge(slope_of(slopes.across_at(pair, x, y)), slope_of(slopes.down_at(pair, x, y)))
+}
+
+spec fn edges_above(pair: Pair, y: Int) -> Int {
+  if y <= margin {
+    0
+  } else {
+    edges_above(pair, y - 1) + edges_before(pair, pair.before.width - margin, y - 1)
+  }
+}
+
+spec fn edges_before(pair: Pair, x: Int, y: Int) -> Int {
+  if x <= 0 {
+    0
+  } else {
+    edges_before(pair, x - 1, y) + Int(is_weighed(pair, x - 1, y))
+  }
+}
+
+spec fn sums_above(source: Source, y: Int) -> Sums {
+  decreases (y, 0)
+
+  if y <= margin {
+    Sums {}
+  } else {
+    sums_before(source, source.pair.before.width - margin, y - 1)
+  }
+}
+
+spec fn sums_before(source: Source, x: Int, y: Int) -> Sums {
+  decreases (y, max(x, 0) + 1)
+
+  if x <= 0 { return sums_above(source, y) }
+  (pair, sums) = (source.pair, sums_before(source, x - 1, y))
+  if not is_weighed(pair, x - 1, y) { return sums }
+  prove 0 <= x - 1 < pair.before.width, 0 <= y < pair.before.height
+  velocity =
+    plain_flow.velocity_after(pair, source.refinement.smoothing, source.refinement.rounds, x - 1, y)
+  sums.plus_cell(
+    slope_of(slopes.across_at(pair, x - 1, y)),
+    slope_of(slopes.down_at(pair, x - 1, y)),
+    F64(velocity.x),
+    F64(velocity.y),
+  )
+}
+
+// (x, y) is the cell's slope, and (u, v) is its velocity.
+spec fn Sums.plus_cell(self, x: F64, y: F64, u: F64, v: F64) -> Sums {
+  opaque
+
+  along_edge = weight_along_edge * (x * x + y * y)
+  (xx, xy, yy) = (x * x + along_edge, x * y, y * y + along_edge)
+  Sums {
+    xx: @xx + xx,
+    xy: @xy + xy,
+    yy: @yy + yy,
+    pull_x: @pull_x + xx * u + xy * v,
+    pull_y: @pull_y + xy * u + yy * v,
+    squares: @squares + (xx * u * u + 2.0 * xy * u * v + yy * v * v),
+  }
 }

@@ -94,7 +94,7 @@ fn plain_totals(field: Grid<Velocity>, pair: Pair) -> Totals {
     }
   }
 
-  Totals { edge_cells, xx: sum_xx, xy: sum_xy, yy: sum_yy, pull_x, pull_y, squares }
+  Totals { edge_cells, sums: Sums { xx: sum_xx, xy: sum_xy, yy: sum_yy, pull_x, pull_y, squares } }
 }
 
 fn mean_level(pair: Pair, x: Int, y: Int) -> F64 {

@@ -20,6 +20,10 @@ pub simd fn Slopes.measure(edit self, pair: Pair, y: Int) {
       and @change[x] == change_at(pair, x, y)
   }
 
+  claim every x in pair.before.width..max_side {
+    @across[x] == (old @across)[x] and @down[x] == (old @down)[x]
+  }
+
   (before, after) = (pair.before.row(y), pair.after.row(y))
   (above, below) = (max(y - 1, 0), min(y + 1, pair.before.height - 1))
   last = before.size - 1
@@ -44,6 +48,13 @@ pub simd fn Slopes.measure(edit self, pair: Pair, y: Int) {
 // Gives the first and last `margin` cells no slope.
 pub inline fn Slopes.flatten_margins(edit self, width: Side, margin: Size) {
   require margin <= width
+  claim every x in 0..max_side {
+    if x < margin or width - margin <= x < width {
+      @across[x] == 0 and @down[x] == 0
+    } else {
+      @across[x] == (old @across)[x] and @down[x] == (old @down)[x]
+    }
+  }
 
   for x in 0..margin {
     (@across[x], @down[x], @across[width - 1 - x], @down[width - 1 - x]) = (0, 0, 0, 0)

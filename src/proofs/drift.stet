@@ -1,0 +1,303 @@
+// Why weighing a group of cells at once gives the sums that one cell at a time would.
+part of drift
+
+// The slopes are flat outside the margins.
+spec fn is_row(row: Slopes, velocities: flow.Row, source: Source, y: Int) -> Bool {
+  opaque
+
+  every x in 0..grid.max_side {
+    if margin <= x < source.pair.before.width - margin {
+      row.across[x] == slopes.across_at(source.pair, x, y)
+        and row.down[x] == slopes.down_at(source.pair, x, y)
+        and velocities.is_plain_at(source, x, y)
+    } else {
+      row.across[x] == 0 and row.down[x] == 0
+    }
+  }
+}
+
+spec fn is_cell(
+  source: Source,
+  x: Int,
+  y: Int,
+  slope_x: F64,
+  slope_y: F64,
+  u: F32,
+  v: F32,
+) -> Bool {
+  is_edge(slope_x, slope_y) == is_weighed(source.pair, x, y)
+    and (not is_edge(slope_x, slope_y)
+      or (identical(slope_x, slope_of(slopes.across_at(source.pair, x, y)))
+        and identical(slope_y, slope_of(slopes.down_at(source.pair, x, y)))
+        and source.is_plain(u, v, x, y)))
+}
+
+proof fn flat_is_no_edge(across: i32, down: i32) {
+  require across == 0, down == 0
+  claim not is_edge(slope_of(across), slope_of(down))
+}
+
+proof fn group_is_read(
+  row: Slopes,
+  velocities: flow.Row,
+  source: Source,
+  start: Int,
+  y: Int,
+  slope_x: Group,
+  slope_y: Group,
+) {
+  require is_row(row, velocities, source, y),
+    0 <= start <= grid.max_side - group,
+    margin <= y < source.pair.before.height - margin
+  require every k in 0..group {
+    identical(slope_x[k], slope_of(row.across[start + k]))
+      and identical(slope_y[k], slope_of(row.down[start + k]))
+  }
+
+  claim every k in 0..group {
+    is_cell(
+      source,
+      start + k,
+      y,
+      slope_x[k],
+      slope_y[k],
+      velocities.x[start + k],
+      velocities.y[start + k],
+    )
+  } by {
+    cell_is_read(row, velocities, source, start + k, y)
+  }
+}
+
+proof fn cell_is_read(row: Slopes, velocities: flow.Row, source: Source, x: Int, y: Int) {
+  require is_row(row, velocities, source, y),
+    0 <= x < grid.max_side,
+    margin <= y < source.pair.before.height - margin
+  claim is_cell(
+    source,
+    x,
+    y,
+    slope_of(row.across[x]),
+    slope_of(row.down[x]),
+    velocities.x[x],
+    velocities.y[x],
+  )
+
+  unfold is_row(row, velocities, source, y)
+  unfold is_weighed(source.pair, x, y)
+  if not (margin <= x < source.pair.before.width - margin) {
+    flat_is_no_edge(row.across[x], row.down[x])
+  }
+}
+
+spec fn edges_in(slope_x: Group, slope_y: Group) -> Int {
+  var count = 0
+  for k in 0..group { count += Int(is_edge(slope_x[k], slope_y[k])) }
+  count
+}
+
+proof fn group_is_counted(pair: Pair, start: Int, y: Int, slope_x: Group, slope_y: Group) {
+  require start >= 0,
+    every k in 0..group {
+      is_edge(slope_x[k], slope_y[k]) == is_weighed(pair, start + k, y)
+    }
+
+  claim edges_before(pair, start + group, y)
+    == edges_before(pair, start, y) + edges_in(slope_x, slope_y)
+  claim if edges_in(slope_x, slope_y) == 0 {
+    every x in start..start + group { not is_weighed(pair, x, y) }
+  }
+
+  unfold edges_before(pair, start + group, y) 8
+}
+
+proof fn none_are_added(source: Source, from: Int, to: Int, y: Int) {
+  require from <= to, every x in from..to { not is_weighed(source.pair, x, y) }
+  decreases to - from
+  claim identical(sums_before(source, to, y), sums_before(source, from, y))
+  claim edges_before(source.pair, to, y) == edges_before(source.pair, from, y)
+
+  if from < to { none_are_added(source, from, to - 1, y) }
+}
+
+// The last group may reach past the margin.
+proof fn row_ends(source: Source, end: Int, y: Int) {
+  require y >= margin, end >= source.pair.before.width - margin
+  claim identical(sums_before(source, end, y), sums_above(source, y + 1))
+  claim edges_above(source.pair, y) + edges_before(source.pair, end, y)
+    == edges_above(source.pair, y + 1)
+
+  prove every x in source.pair.before.width - margin..end { not is_weighed(source.pair, x, y) } by {
+    unfold is_weighed(source.pair, x, y)
+  }
+
+  none_are_added(source, source.pair.before.width - margin, end, y)
+}
+
+proof fn narrow_has_no_edges(source: Source, y: Int) {
+  spec end = source.pair.before.width - margin
+
+  require end <= margin
+  decreases y
+
+  claim edges_above(source.pair, y) == 0, identical(sums_above(source, y), Sums {})
+
+  if y > margin {
+    narrow_has_no_edges(source, y - 1)
+    prove every x in 0..end { not is_weighed(source.pair, x, y - 1) } by {
+      unfold is_weighed(source.pair, x, y - 1)
+    }
+
+    if end > 0 { none_are_added(source, 0, end, y - 1) }
+  }
+}
+
+spec fn Terms.weighs(self, k: Int, x: F64, y: F64, u: F32, v: F32) -> Bool {
+  require 0 <= k < group
+
+  if is_edge(x, y) { @holds(k, x, y, F64(u), F64(v)) } else { @holds(k, 0.0, 0.0, 0.0, 0.0) }
+}
+
+spec fn Terms.holds(self, k: Int, x: F64, y: F64, u: F64, v: F64) -> Bool {
+  require 0 <= k < group
+
+  along_edge = weight_along_edge * (x * x + y * y)
+  (xx, xy, yy) = (x * x + along_edge, x * y, y * y + along_edge)
+  identical((@xx[k], @xy[k], @yy[k]), (xx, xy, yy))
+    and identical((@xx_u[k], @xy_v[k], @xy_u[k], @yy_v[k]), (xx * u, xy * v, xy * u, yy * v))
+    and identical(@squares[k], xx * u * u + 2.0 * xy * u * v + yy * v * v)
+}
+
+spec fn Sums.plus_terms(self, terms: Terms, count: Int) -> Sums {
+  require 0 <= count <= group
+
+  if count == 0 { self } else { @plus_terms(terms, count - 1).plus_term(terms, count - 1) }
+}
+
+spec fn Sums.plus_term(self, terms: Terms, k: Int) -> Sums {
+  opaque
+
+  require 0 <= k < group
+
+  Sums {
+    xx: @xx + terms.xx[k],
+    xy: @xy + terms.xy[k],
+    yy: @yy + terms.yy[k],
+    pull_x: @pull_x + terms.xx_u[k] + terms.xy_v[k],
+    pull_y: @pull_y + terms.xy_u[k] + terms.yy_v[k],
+    squares: @squares + terms.squares[k],
+  }
+}
+
+// Each of the stages is the one before it, plus a group's terms.
+spec fn are_stages(stages: [Sums], terms: [Terms]) -> Bool {
+  stages.size <= terms.size + 1 and every at in 0..stages.size - 1 {
+    identical(stages[at + 1], stages[at].plus_terms(terms[at], group))
+  }
+}
+
+// Adding zero changes a float only if that's a negative zero.
+spec fn is_negative_zero(sum: F64) -> Bool {
+  opaque
+
+  identical(sum, -0.0)
+}
+
+proof fn adding_to_sum(sum: F64, term: F64) {
+  require not is_negative_zero(sum)
+  claim not is_negative_zero(sum + term), identical(sum + 0.0, sum)
+
+  unfold is_negative_zero(sum)
+  unfold is_negative_zero(sum + term)
+}
+
+spec fn Sums.has_no_negative_zero(self) -> Bool {
+  every sum in [@xx, @xy, @yy, @pull_x, @pull_y, @squares] { not is_negative_zero(sum) }
+}
+
+proof fn no_sum_is_negative_zero(source: Source, x: Int, y: Int) {
+  decreases (y, max(x, 0))
+  claim sums_before(source, x, y).has_no_negative_zero()
+
+  if x > 0 {
+    no_sum_is_negative_zero(source, x - 1, y)
+  } else if y > margin {
+    no_sum_is_negative_zero(source, source.pair.before.width - margin, y - 1)
+  }
+}
+
+proof fn cell_makes_no_negative_zero(sums: Sums, x: F64, y: F64, u: F64, v: F64) {
+  about sums.plus_cell(x, y, u, v)
+  claim if sums.has_no_negative_zero() { sums.plus_cell(x, y, u, v).has_no_negative_zero() }
+
+  along_edge = weight_along_edge * (x * x + y * y)
+  (xx, xy, yy) = (x * x + along_edge, x * y, y * y + along_edge)
+  if sums.has_no_negative_zero() {
+    adding_to_sum(sums.xx, xx)
+    adding_to_sum(sums.xy, xy)
+    adding_to_sum(sums.yy, yy)
+    adding_to_sum(sums.pull_x, xx * u)
+    adding_to_sum(sums.pull_x + xx * u, xy * v)
+    adding_to_sum(sums.pull_y, xy * u)
+    adding_to_sum(sums.pull_y + xy * u, yy * v)
+    adding_to_sum(sums.squares, xx * u * u + 2.0 * xy * u * v + yy * v * v)
+  }
+
+  unfold sums.plus_cell(x, y, u, v)
+}
+
+proof fn term_is_added(sums: Sums, terms: Terms, k: Int, x: F64, y: F64, u: F32, v: F32) {
+  require 0 <= k < group, sums.has_no_negative_zero(), terms.weighs(k, x, y, u, v)
+  claim identical(
+    sums.plus_term(terms, k),
+    if is_edge(x, y) { sums.plus_cell(x, y, F64(u), F64(v)) } else { sums },
+  )
+
+  if not is_edge(x, y) {
+    prove identical((terms.xx[k], terms.xy[k], terms.yy[k], terms.squares[k]), (0.0, 0.0, 0.0, 0.0))
+    prove identical(
+      (terms.xx_u[k], terms.xy_v[k], terms.xy_u[k], terms.yy_v[k]),
+      (0.0, 0.0, 0.0, 0.0),
+    )
+    adding_to_sum(sums.xx, 0.0)
+    adding_to_sum(sums.xy, 0.0)
+    adding_to_sum(sums.yy, 0.0)
+    adding_to_sum(sums.pull_x, 0.0)
+    adding_to_sum(sums.pull_y, 0.0)
+    adding_to_sum(sums.squares, 0.0)
+  }
+
+  unfold sums.plus_term(terms, k)
+  unfold sums.plus_cell(x, y, F64(u), F64(v))
+}
+
+proof fn group_is_added(
+  source: Source,
+  start: Int,
+  y: Int,
+  slope_x: Group,
+  slope_y: Group,
+  us: [F32],
+  vs: [F32],
+  terms: Terms,
+  count: Int,
+) {
+  require start >= 0, us.size == group, vs.size == group, 0 <= count <= group
+  require every k in 0..group {
+    is_cell(source, start + k, y, slope_x[k], slope_y[k], us[k], vs[k])
+  }
+
+  require every k in 0..group { terms.weighs(k, slope_x[k], slope_y[k], us[k], vs[k]) }
+  decreases count
+  claim identical(
+    sums_before(source, start + count, y),
+    sums_before(source, start, y).plus_terms(terms, count),
+  )
+
+  if count > 0 {
+    k = count - 1
+    group_is_added(source, start, y, slope_x, slope_y, us, vs, terms, k)
+    no_sum_is_negative_zero(source, start + k, y)
+    term_is_added(sums_before(source, start + k, y), terms, k, slope_x[k], slope_y[k], us[k], vs[k])
+  }
+}
