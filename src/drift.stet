@@ -11,7 +11,7 @@ import ./motion { Pair, Refinement }
 import ./plain_flow
 import ./slopes { Slopes, steps_per_slope }
 
-part proofs/drift
+part proofs/drift, proofs/still_sky
 
 // Drift and positions are counted in thousandths of a cell, so that a forecast is exact arithmetic.
 pub const parts_per_cell = 1000
@@ -49,8 +49,19 @@ pub fn between(before: Frame, after: Frame, refinement: Refinement, lanes: Lanes
   // It's what the plain version's velocities give, if they're weighed one cell at a time.
   claim result == plain_reading(before, after, refinement)
 
+  // A sky that never changes shows no drift.
+  claim if before == after { is_still(result) }
+
   pair = Pair { before: blur.blurred(before), after: blur.blurred(after) }
+  proof if before == after {
+    still_sky_pulls_nowhere(Source { pair, refinement }, 0, before.height - margin)
+  }
+
   totals_of(flow.field_of(pair, refinement, lanes), pair).reading()
+}
+
+pub spec fn is_still(reading: Reading) -> Bool {
+  reading == :steady(Drift { x: 0, y: 0 }) or reading == :no_edges
 }
 
 data Totals { edge_cells: Size = 0, sums: Sums = Sums {} }
@@ -224,6 +235,8 @@ fn Totals.reading(self) -> Reading {
 }
 
 fn Sums.reading(self) -> Reading {
+  claim if @is_at_rest() { result == :steady(Drift { x: 0, y: 0 }) }
+
   determinant = @xx * @yy - @xy * @xy  // The weight along edges keeps this above zero.
   mean_x = (@yy * @pull_x - @xy * @pull_y) / determinant
   mean_y = (@xx * @pull_y - @xy * @pull_x) / determinant
@@ -235,6 +248,8 @@ fn Sums.reading(self) -> Reading {
 }
 
 fn in_parts(cells: F64) -> Int {
+  claim not cells.is_nan(), if cells == 0.0 { result == 0 }
+
   (cells * F64(parts_per_cell)).round().to_int() else panic("an average of velocities is finite")
 }
 

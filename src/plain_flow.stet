@@ -129,7 +129,7 @@ pub fn refined(average: Velocity, constraint: Constraint) -> Velocity {
   }
 }
 
-spec fn is_zero(velocity: Velocity) -> Bool { velocity.x == 0.0 and velocity.y == 0.0 }
+pub spec fn is_zero(velocity: Velocity) -> Bool { velocity.x == 0.0 and velocity.y == 0.0 }
 
 spec fn is_still(cells: [Velocity]) -> Bool {
   every velocity in cells { is_zero(velocity) }
@@ -252,4 +252,28 @@ proof fn one_more_round(
     are_constraints(constraints, pair, smoothing),
     is_next_round(next, field, constraints)
   claim is_field_after(next, pair, smoothing, rounds + 1)
+}
+
+pub proof fn still_cell_has_no_velocity(
+  pair: Pair,
+  smoothing: Smoothing,
+  rounds: Int,
+  x: Int,
+  y: Int,
+) {
+  require pair.before == pair.after, 0 <= x < pair.before.width, 0 <= y < pair.before.height
+  decreases rounds
+  claim is_zero(velocity_after(pair, smoothing, rounds, x, y))
+
+  if rounds > 0 {
+    prove every row in 0..pair.before.height {
+      every column in 0..pair.before.width {
+        is_zero(velocity_after(pair, smoothing, rounds - 1, column, row))
+      }
+    } by {
+      still_cell_has_no_velocity(pair, smoothing, rounds - 1, column, row)
+    }
+  }
+
+  unfold velocity_after(pair, smoothing, rounds, x, y)
 }
