@@ -6,6 +6,16 @@ import ./grid { Frame }
 pub fn line(frame: Frame, reading: Reading, setup: Setup) -> Text {
   require setup.sun.x < frame.width, setup.sun.y < frame.height
 
+  // It gives the whole forecast and how far ahead that looks. With no drift to go by, it only says
+  // how things are now.
+  claim if reading is :steady(wind) {
+    result == wording(forecast.predict(frame, wind, setup), wind, setup.horizon)
+  } else {
+    result == now_in(frame, setup) + " now; looks 0s ahead (" + reason_for(reading) + ")"
+  }
+
+  claim if drift.is_still(reading) { result == still_wording(frame, reading, setup) }
+
   match reading {
     :steady(wind) => with_drift(forecast.predict(frame, wind, setup), wind, setup)
     :no_edges => without_drift(frame, setup, "no cloud edges to follow")
@@ -15,8 +25,13 @@ pub fn line(frame: Frame, reading: Reading, setup: Setup) -> Text {
 }
 
 fn with_drift(outlook: Forecast, wind: Drift, setup: Setup) -> Text {
+  claim result == wording(outlook, wind, setup.horizon)
+
   var text = "{state(outlook.is_shaded)} now"
-  for change in outlook.changes {
+  for at, change in outlook.changes {
+    invariant text
+      == shade_word(outlook.is_shaded) + " now" + changes_wording(outlook.changes[..at])
+
     text.add(", {state(change.is_shaded)} in {span(change.after)}")
   }
 
@@ -40,7 +55,85 @@ fn state(is_shaded: Bool) -> Str {
 }
 
 fn span(seconds: Seconds) -> Text {
+  claim result == time_wording(seconds)
+
   if seconds < 60 { "{seconds}s" } else { "{seconds / 60}m{(seconds % 60).zero_pad(2)}s" }
 }
 
-fn speed(parts: Speed) -> Text { (F64(parts) / F64(parts_per_cell)).to_fixed(3) }
+fn speed(parts: Speed) -> Text {
+  claim result == speed_wording(parts)
+
+  (whole, fraction) = (parts.abs() / parts_per_cell, parts.abs() % parts_per_cell)
+  "{if parts < 0 { "-" } else { "" }}{whole}.{fraction.zero_pad(3)}"
+}
+
+// The rest is what the claims hold a line to.
+
+spec fn wording(outlook: Forecast, wind: Drift, horizon: Int) -> [u8] {
+  why = if outlook.reach < horizon { " (edge of picture)" } else { "" }
+  shade_word(outlook.is_shaded)
+    + " now"
+    + changes_wording(outlook.changes)
+    + "; looks "
+    + time_wording(outlook.reach)
+    + " ahead"
+    + why
+    + drift_wording(wind)
+}
+
+// No change is forecast, and a sky that has clouds to go by is good to the horizon.
+pub spec fn still_wording(frame: Frame, reading: Reading, setup: Setup) -> [u8] {
+  require setup.sun.x < frame.width, setup.sun.y < frame.height
+
+  if reading is :no_edges {
+    now_in(frame, setup) + " now; looks 0s ahead (no cloud edges to follow)"
+  } else {
+    now_in(frame, setup) + " now; looks " + time_wording(setup.horizon) + " ahead; no drift"
+  }
+}
+
+spec fn now_in(frame: Frame, setup: Setup) -> [u8] {
+  require setup.sun.x < frame.width, setup.sun.y < frame.height
+
+  shade_word(frame.at(setup.sun.x, setup.sun.y) < setup.threshold)
+}
+
+spec fn shade_word(is_shaded: Bool) -> [u8] {
+  if is_shaded { "shaded" } else { "clear" }
+}
+
+spec fn changes_wording(changes: [forecast.Change]) -> [u8] {
+  changes.flat_map(
+    change => ", " + shade_word(change.is_shaded) + " in " + time_wording(change.after)
+  )
+}
+
+spec fn time_wording(seconds: Int) -> [u8] {
+  opaque
+
+  if seconds < 60 { "{seconds}s" } else { "{seconds / 60}m" + zero_padded(seconds % 60, 2) + "s" }
+}
+
+spec fn drift_wording(wind: Drift) -> [u8] {
+  if wind.x == 0 and wind.y == 0 {
+    "; no drift"
+  } else {
+    "; drift " + speed_wording(wind.x) + "," + speed_wording(wind.y)
+  }
+}
+
+spec fn speed_wording(thousandths: Int) -> [u8] {
+  opaque
+
+  digits = "{thousandths.abs() / 1000}." + zero_padded(thousandths.abs() % 1000, 3)
+  if thousandths < 0 { "-" + digits } else { digits }
+}
+
+spec fn reason_for(reading: Reading) -> [u8] {
+  match reading {
+    :no_edges => "no cloud edges to follow"
+    :too_fast => "clouds too fast to follow"
+    :scattered => "clouds not moving together"
+    :steady(_) => ""
+  }
+}

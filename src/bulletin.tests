@@ -24,3 +24,22 @@ test "without a drift, a line promises nothing and says why" {
   expect line(strip, :scattered, Setup { ..usual, threshold: 201 })
     == "shaded now; looks 0s ahead (clouds not moving together)"
 }
+
+test "every speed prints as a decimal number of cells" {
+  for parts in -3000..=3000 { expect speed(parts) == (F64(parts) / 1000.0).to_fixed(3) }
+}
+
+fn seconds_in(text: Str) -> Int? {
+  (first, rest) = (try text.strip_suffix("s")).cut('m')
+  if rest is some(seconds) {
+    60 * (try first.to_int()) + (try seconds.to_int())
+  } else {
+    first.to_int()
+  }
+}
+
+test "a reader gets back the very second of any time" (seconds: Seconds) {
+  for time in [seconds, 0, 59, 60, 61, 599, 600, 3600, forecast.max_seconds] {
+    expect seconds_in(span(time)) == time
+  }
+}
