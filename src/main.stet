@@ -5,7 +5,7 @@ import system
 import ./blur
 import ./bulletin
 import ./drift
-import ./flow
+import ./flow { Lanes }
 import ./forecast { Cell, Setup }
 import ./grid { Frame }
 import ./made_up { Sky, Wind }
@@ -27,6 +27,16 @@ fn BadInput.message(self) -> Text {
 }
 
 fn next_frame(edit stream: pgm.Stream) -> Frame? {
+  // A frame's problem is never passed over, and comes with that frame's number.
+  claim if succeeds {
+    any pgm.Stream.next_frame(_) returned frame { frame == result }
+  }
+
+  claim pgm.Stream.next_frame.calls.size == 1
+  claim if fails BadInput(:bad_frame(number, _)) { number == old stream.count + 1 }
+  claim if succeeds and result is not none { stream.count == old stream.count + 1 }
+  claim if succeeds and result is none { stream.count >= 2 }
+
   frame = stream.next_frame() catch pgm.Problem(problem) {
     fail BadInput.bad_frame(stream.count + 1, problem)
   }
@@ -36,6 +46,8 @@ fn next_frame(edit stream: pgm.Stream) -> Frame? {
 }
 
 fn setup_for(frame: Frame, options: Forecast) -> Setup {
+  claim if succeeds { is_as_asked(result, frame, options) }
+
   sun = if options.sun is some(given) {
     Cell { x: given.x, y: given.y }
   } else {
@@ -44,6 +56,22 @@ fn setup_for(frame: Frame, options: Forecast) -> Setup {
 
   if sun.x >= frame.width or sun.y >= frame.height { fail BadInput.sun_outside(sun) }
   Setup { sun, threshold: options.threshold, interval: options.interval, horizon: options.horizon }
+}
+
+spec fn is_as_asked(setup: Setup, frame: Frame, options: Forecast) -> Bool {
+  (x, y) = if options.sun is some(sun) {
+    (sun.x, sun.y)
+  } else {
+    (frame.width / 2, frame.height / 2)
+  }
+
+  setup.sun.x == x
+    and setup.sun.y == y
+    and x < frame.width
+    and y < frame.height
+    and setup.threshold == options.threshold
+    and setup.interval == options.interval
+    and setup.horizon == options.horizon
 }
 
 // Large frames get fewer cores, so that about this many cells are being worked on at once.
@@ -56,15 +84,56 @@ type Jobs { stream: pgm.Stream, latest: Frame }
 
 // A job has frames of its own, since memory that another core frees is slow to be used again.
 fn Jobs.next(edit self) -> Job? {
+  // Each frame that's read is paired with the one just before it, and none is skipped.
+  claim next_frame.calls.size == 1
+  claim if succeeds {
+    any next_frame(_) returned frame { frame == result?.after }
+  }
+
+  claim if succeeds and result is some(job) {
+    job.before == old @latest
+      and @latest.cells == job.after.cells
+      and job.number == old @stream.count + 1
+  }
+
   after = try next_frame(edit @stream)
   before = copy @latest
   @latest.cells.copy_from(after.cells)
   Job { before, after, number: @stream.count }
 }
 
+fn Job.line(self, refinement: Refinement, setup: Setup, lanes: Lanes) -> Text {
+  require @before.width == @after.width, @before.height == @after.height
+  require setup.sun.x < @after.width, setup.sun.y < @after.height
+  spec reading = drift.plain_reading(@before, @after, refinement)
+
+  // It carries the later frame forward, by the drift that the plain version would find.
+  claim result == "frame {@number}: " + bulletin.line(@after, reading, setup) + "\n"
+
+  // A sky that never changes is given no drift, and no change of shade.
+  claim if @before == @after {
+    drift.is_still(reading)
+      and result == "frame {@number}: " + bulletin.still_wording(@after, reading, setup) + "\n"
+  }
+
+  "frame {@number}: {bulletin.line(@after, drift.between(@before, @after, refinement, lanes), setup)}\n"
+}
+
 // Each core reads a frame and works on the pair that it ends. A line is printed as soon as it and
 // those before it are ready, even while another core waits for a camera's next frame.
 fn print_forecasts(options: Forecast) {
+  // Lines are only made for pairs that were read whole, and under the options as they were given.
+  claim before Job.line(job, _, _, _) {
+    any Jobs.next(_) returned next { next == job }
+  }
+
+  claim before Job.line(_, refinement, setup, lanes) {
+    refinement.smoothing == options.smoothing
+      and refinement.rounds == options.rounds
+      and (options.lanes is none or options.lanes == lanes)
+      and any next_frame(_) returned some(first) { is_as_asked(setup, first, options) }
+  }
+
   refinement = Refinement { smoothing: options.smoothing, rounds: options.rounds }
   var stream = pgm.Stream(io.reader_or_stdin(options.file?.path()))
   first = next_frame(edit stream) else return
@@ -76,16 +145,19 @@ fn print_forecasts(options: Forecast) {
     Jobs.next,
     :in_order,
     (),
-    job => {
-      reading = drift.between(job.before, job.after, refinement, lanes)
-      "frame {job.number}: {bulletin.line(job.after, reading, setup)}\n"
-    },
+    job => job.line(refinement, setup, lanes),
     (edit _, take line) => io.write_stdout(line),
   )
 }
 
 // A float prints as the shortest text that reads back the same, so equal text means equal floats.
 fn print_velocities(options: Velocities) {
+  // The scripts that compare the versions rely on getting the one that they ask for.
+  claim before plain_flow.velocities(_, _) { options.plain }
+  claim before flow.velocities(_, _, lanes) {
+    not options.plain and (options.lanes is none or options.lanes == lanes)
+  }
+
   refinement = Refinement { smoothing: options.smoothing, rounds: options.rounds }
   var stream = pgm.Stream(io.reader_or_stdin(options.file?.path()))
   var before = next_frame(edit stream) else return

@@ -123,3 +123,61 @@ test "a reader that goes away ends the tool quietly" with scenarios {
     expect process.wait_for_exit(1m) == 141 and process.stderr() == ""
   })
 }
+
+type FrameCount = Int where 2 <= it <= 9
+
+// The wind picks up from frame to frame, so that a line that's out of place shows.
+fn gusty_frames(count: Size, seed: u32) -> List<Frame> {
+  sky = Sky { seed, wind: Wind { x: 0.1, y: -0.05 }, grain: 2 }
+  List.filled_by(count, index => sky.frame(18, 16, index * index))
+}
+
+// What `forecast --rounds 3` prints, worked out one pair after another.
+fn lines_for(frames: [Frame]) -> Text {
+  setup = Setup { sun: Cell { x: 9, y: 8 }, threshold: 128, interval: 10, horizon: 600 }
+  var lines = ""
+  for at in 1..frames.size {
+    reading =
+      drift.between(frames[at - 1], frames[at], Refinement { smoothing: 5, rounds: 3 }, :eight)
+    lines.add("frame {at + 1}: {bulletin.line(frames[at], reading, setup)}\n")
+  }
+
+  lines
+}
+
+test "wherever the input ends, each whole pair gets its line in order, and no other does" (
+  count: FrameCount,
+  seed: u32,
+  missing: u8,
+) with scenarios {
+  frames = gusty_frames(count, seed)
+  input = frames.flat_map(frame => pgm.encode(frame))
+  expected = if missing == 0 {
+    CommandResult { stdout: lines_for(frames) }
+  } else {
+    CommandResult {
+      ..failure(1, "frame {count}: it's cut short"),
+      stdout: lines_for(frames[..count - 1]),
+    }
+  }
+
+  with_tool(() => {
+    expect run_command("forecast --rounds 3", input: input[..input.size - missing]) == expected
+  })
+}
+
+test "frames may trickle in, in pieces of any size" (size: u8) with scenarios {
+  frames = gusty_frames(3, 1)
+  expect lines_for(frames).count("; drift ") == 2
+  with_tool(() => {
+    process = start_command("forecast --rounds 3", has_piped_output: true)
+    for piece in frames.flat_map(frame => pgm.encode(frame)).chunks(Int(size) + 1) {
+      process.type_bytes(piece)
+      scenarios.wait(10ms)
+    }
+
+    expect becomes_true(1s, () => process.stdout() == lines_for(frames))
+    process.close_input()
+    expect process.wait_for_exit(1s) == 0
+  })
+}
