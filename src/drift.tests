@@ -1,3 +1,4 @@
+import random
 import ./grid { Grid }
 import ./made_up { Sky, Wind }
 import ./motion { Velocity, steps_per_level }
@@ -70,6 +71,37 @@ test "clouds that rush apart have no one drift" {
   before = cloud((x, _) => (x - 24.0).abs() - 10.0)
   after = cloud((x, _) => (x - 24.0).abs() - 12.0)
   expect between(before, after, usual, :sixteen) == :scattered
+}
+
+// Straight stripes come closest to leaving the drift undecided, and noise breaks every assumption.
+type Pattern = blank | noise | stripes(across: i8, down: i8) | ramp(across: i8, down: i8)
+
+fn drawn(pattern: Pattern, edit rng: random.Rng) -> Frame {
+  grid.filled_by(16, 14, (x, y) => u8(match pattern {
+    :blank => 255
+    :noise => 255 * rng.below(2)
+    :stripes(across, down) => if (x * across + y * down).floor_mod(512) < 256 { 0 } else { 255 }
+    :ramp(across, down) => (x * across + y * down).clamp(0, 255)
+  }))
+}
+
+// No proof rules out a drift that's infinite or not a number, which would panic.
+test "any two frames get a reading, and any one frame gets a still one" (
+  first: Pattern,
+  second: Pattern,
+  seed: Int,
+  smoothing: motion.Smoothing,
+  rounds: Small,
+  lanes: Lanes,
+) {
+  var rng = random.new(seed)
+  (before, after) = (drawn(first, edit rng), drawn(second, edit rng))
+  refinement = Refinement { smoothing, rounds }
+  if between(before, after, refinement, lanes) is :steady(drift) {
+    expect drift.x * drift.x + drift.y * drift.y <= 3000 * 3000
+  }
+
+  expect between(before, before, refinement, lanes) is :no_edges | :steady(Drift { x: 0, y: 0 })
 }
 
 // The same totals, one cell at a time.
