@@ -19,8 +19,6 @@ pub simd fn blurred(frame: Frame) -> Brightness {
   var cells = List.filled(width * height, u16(0))
   var sums = List.filled(width + 2 * radius, ColumnSum(0))
   for y in 0..height {
-    invariant has_rows(cells, frame, y)
-
     add_down(frame, y, edit sums[radius..][..width])
 
     // The edges go on outward.
@@ -29,14 +27,7 @@ pub simd fn blurred(frame: Frame) -> Brightness {
     }
 
     prove every x in 0..width + 2 * radius { sums[x] == column_sum(frame, x - radius, y) }
-    spec earlier = cells
     add_across(sums, edit cells.chunk(y, width))
-    prove every x in 0..width { cells[y * width + x] == blurred_at(frame, x, y) }
-    prove every row in 0..y {
-      every x in 0..width { cells[row * width + x] == earlier[row * width + x] }
-    } by {
-      mul_monotonic(row + 1, y, width)
-    }
   }
 
   Brightness { width, height, cells }

@@ -119,7 +119,6 @@ simd fn totals_of(field: flow.Field, pair: Pair) -> Totals {
     row.measure(pair, y)
     row.flatten_margins(width, margin)
     field.copy_row(y, edit velocities)
-    prove is_row(row, velocities, source, y)
     var used = 0
     spec var stages: [Sums] = [totals.sums]
     spec var reached = 0
@@ -221,8 +220,6 @@ inline fn Sums.add(edit self, terms: Terms) {
   claim identical(self, (old self).plus_terms(terms, group))
 
   for k in 0..group {
-    invariant identical(self, (old self).plus_terms(terms, k))
-
     (@xx, @xy, @yy) = (@xx + terms.xx[k], @xy + terms.xy[k], @yy + terms.yy[k])
     @pull_x = @pull_x + terms.xx_u[k] + terms.xy_v[k]
     @pull_y = @pull_y + terms.xy_u[k] + terms.yy_v[k]

@@ -60,11 +60,7 @@ pub fn velocities(pair: Pair, refinement: Refinement, lanes: Lanes) -> Grid<Velo
     invariant cells.size == y * width, starts_field(cells, field.source())
 
     field.copy_row(y, edit row)
-    for x in 0..width {
-      invariant cells.size == y * width + x, starts_field(cells, field.source())
-
-      cells.push(Velocity { x: row.x[x], y: row.y[x] })
-    }
+    for x in 0..width { cells.push(Velocity { x: row.x[x], y: row.y[x] }) }
   }
 
   proof only_one_field(cells, plain_flow.velocities(pair, refinement), field.source())
@@ -103,12 +99,7 @@ fn Folded.copy_row<n>(self, y: Int, edit row: Row) {
 
   proof row_is_solved(@blocks, @first, @layout, @source, y)
   for i, block in @blocks[@first..].chunk(y, @layout.run) {
-    invariant every done in 0..i {
-      every k in 0..n { row.is_plain_at(@source, @layout.columns[done][k], y) }
-    }
-
     columns = @layout.columns[i]
-    prove every k in 0..n { @source.is_plain(block.x[k], block.y[k], columns[k], y) }
     for k in 0..n {
       invariant every done in 0..i {
         every lane in 0..n { row.is_plain_at(@source, @layout.columns[done][lane], y) }
@@ -133,7 +124,6 @@ fn solve<n, rows>(pair: Pair, refinement: Refinement) -> Folded<n> {
   proof starts_at_rest(blocks, problem)
   top = refine<n, rows>(edit blocks, constraints, layout, height, refinement.rounds, problem)
   source: ProofOnly<Source> = proof_only(Source { pair, refinement })
-  proof picture_is_solved(blocks, top, layout, source)
   Folded { first: top * layout.run, layout, blocks, source }
 }
 
@@ -190,24 +180,10 @@ simd fn constraints_of<n>(
           row.change[columns[k]],
           smoothing,
         )
-        scaled_is_plain(
-          problem,
-          x[k],
-          y[k],
-          time[k],
-          row.across[columns[k]],
-          row.down[columns[k]],
-          row.change[columns[k]],
-          columns[k],
-          row_number,
-        )
       }
 
-      prove problem.is_constraint(Constraints { x, y, time }, row_number, i)
       blocks.push(Constraints { x, y, time })
     }
-
-    proof constraints_are_kept(above, blocks, problem, row_number)
   }
 
   blocks
@@ -229,8 +205,8 @@ simd fn refine<n, rows>(
   simd512.enable()
   var rounds_left: Int = rounds
   loop {
-    invariant 1 <= rounds_left <= rounds,
-      has_picture(field, problem, lowest_top, rounds - rounds_left)
+    // A sweep down and a sweep up leave the picture where it was.
+    invariant has_picture(field, problem, lowest_top, rounds - rounds_left)
     decreases rounds_left
 
     down = min(rounds_left, max_depth)
@@ -263,7 +239,8 @@ simd fn refine<n, rows>(
   }
 }
 
-// `front` is how many rows the first of the rounds has done.
+// `front` is how many rows the first of the rounds has done, and `made` is how many rounds came
+// before this sweep.
 inline fn sweep<n, rows>(
   edit field: [Velocities<n>],
   constraints: [Constraints<n>],
@@ -282,7 +259,6 @@ inline fn sweep<n, rows>(
   run = layout.run
   (first_top, step) = if is_downward { (lowest_top, -1) } else { (highest_top, 1) }
   spec var counts: [Int] = [0, 0, 0, 0]
-  proof sweep_begins(plan, field, counts)
   for front in 0..height + depth - 1 by rows {
     invariant plan.has_got_to(field, counts), plan.is_at(counts, front, 0, rows)
 
@@ -352,8 +328,6 @@ inline fn sweep<n, rows>(
       }
     }
   }
-
-  proof sweep_ends(plan, field, counts)
 }
 
 // Unlike `copy_from`, this makes no call, which would cost more than a short row's arithmetic.

@@ -42,17 +42,15 @@ pub fn of_width<n>(width: Side) -> Folding<n> {
   var columns = List.filled(run, [Column(0); n])
   var repeats_first = [u32(0); n], repeats_last = [u32(0); n]
   spec repeats = repeats_left
-  proof folds_suffice(n, run, width)
+  proof folds_suffice(n, run, width)  // So the last lane ends at an edge of the picture.
   for lane in 0..n {
     invariant columns.size == run,
       start == lane * run - min(lane, repeats),
       repeats_left == max(repeats - lane, 0)
-    invariant every k in 0..lane { is_laid(columns, k, run, repeats, width) }
     invariant are_marked(repeats_first, repeats_last, min(lane, repeats))
 
     is_forward = lane % 2 == 0
     for i in 0..run {
-      invariant columns.size == run
       invariant every k in 0..lane { is_laid(columns, k, run, repeats, width) }
       invariant is_laid(columns, lane, i, repeats, width)
 

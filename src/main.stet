@@ -116,7 +116,8 @@ fn Job.line(self, refinement: Refinement, setup: Setup, lanes: Lanes) -> Text {
       and result == "frame {@number}: " + bulletin.still_wording(@after, reading, setup) + "\n"
   }
 
-  "frame {@number}: {bulletin.line(@after, drift.between(@before, @after, refinement, lanes), setup)}\n"
+  found = drift.between(@before, @after, refinement, lanes)
+  "frame {@number}: {bulletin.line(@after, found, setup)}\n"
 }
 
 // Each core reads a frame and works on the pair that it ends. A line is printed as soon as it and

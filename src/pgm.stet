@@ -162,7 +162,6 @@ fn Stream.header_byte(edit self) -> u8 {
   var byte = @byte()
   if byte == '#' {
     while byte is not ('\n' | '\r') {
-      invariant @is_further_than(old self)
       invariant every input: List<u8> {
         if (old self).reads(input) {
           @has_just_read(input, byte)

@@ -1,5 +1,6 @@
 // Horn-Schunck optical flow, one cell at a time. This defines the velocities, down to the order of
-// the arithmetic. The fast version is checked against it, so the two must share no code.
+// the arithmetic. The fast version is proved against it, so the two must share no code: what's
+// public here, apart from `velocities`, is only for that proof.
 import ./grid { Grid }
 import ./motion { Brightness, Pair, Refinement, Smoothing, Velocity, steps_per_level, trace_guard }
 
@@ -22,6 +23,7 @@ pub fn velocities(pair: Pair, refinement: Refinement) -> Grid<Velocity> {
   }
 
   for round in 0..refinement.rounds {
+    // Every cell has had the same number of rounds.
     invariant is_field_after(field, pair, refinement.smoothing, round)
 
     spec last = field
@@ -43,11 +45,7 @@ fn constraints_of(pair: Pair, smoothing: Smoothing) -> Grid<Constraint> {
   for y in 0..pair.before.height {
     invariant cells.size == y * pair.before.width, starts_constraints(cells, pair, smoothing)
 
-    for x in 0..pair.before.width {
-      invariant cells.size == y * pair.before.width + x, starts_constraints(cells, pair, smoothing)
-
-      cells.push(constraint_at(pair, smoothing, x, y))
-    }
+    for x in 0..pair.before.width { cells.push(constraint_at(pair, smoothing, x, y)) }
   }
 
   Grid { width: pair.before.width, height: pair.before.height, cells }
@@ -63,8 +61,6 @@ fn next_round(field: Grid<Velocity>, constraints: Grid<Constraint>) -> Grid<Velo
     invariant cells.size == y * field.width, starts_next_round(cells, field, constraints)
 
     for x in 0..field.width {
-      invariant cells.size == y * field.width + x, starts_next_round(cells, field, constraints)
-
       cells.push(refined(neighbors_average(field, x, y), constraints.at(x, y)))
     }
   }

@@ -45,9 +45,8 @@ pub inline fn refine_rows<n, rows>(
     proof_only(Task<n, rows> { original: window, constraints, layout, is_downward })
   var progress = begin<n, rows>(window, layout), i = 0
   while i + 4 <= run {  // Two at a time, so that the sums move between registers half as often.
-    invariant 0 <= i <= run - 2,
-      progress.is_at(task.original, layout, i),
-      task.has_written(window, i)
+    // Blocks before i have been written, and the sums for block i are at hand.
+    invariant task.has_written(window, i), progress.is_at(task.original, layout, i)
 
     progress.advance(edit window, constraints, run, out, i, task)
     progress.advance(edit window, constraints, run, out, i + 1, task)
@@ -58,7 +57,6 @@ pub inline fn refine_rows<n, rows>(
     progress.advance(edit window, constraints, run, out, i, task)
   }
 
-  prove progress.is_at(task.original, layout, run - 2), task.has_written(window, run - 2)
   lasts = progress.last_averages(layout, task)
   write(progress.averages, edit window, constraints, run, out, run - 2, task)
   write(lasts, edit window, constraints, run, out, run - 1, task)

@@ -6,24 +6,9 @@ spec fn are_constraints<n>(blocks: [Constraints<n>], problem: Problem<n>, rows: 
   every y in 0..rows { problem.has_constraints(blocks, y * problem.layout.run, y) }
 }
 
-proof fn constraints_are_kept<n>(
-  above: [Constraints<n>],
-  blocks: [Constraints<n>],
-  problem: Problem<n>,
-  rows: Int,
-) {
-  require are_constraints(above, problem, rows), above.size <= blocks.size
-  require every at in 0..above.size { identical(blocks[at], above[at]) }
-  claim are_constraints(blocks, problem, rows)
-}
-
 proof fn columns_are_inside<n>(problem: Problem<n>, i: Int, k: Int) {
   require problem.is_valid(), 0 <= i < problem.layout.run, 0 <= k < n
   claim problem.layout.columns[i][k] < problem.pair.before.width
-
-  prove problem.layout.is_between_neighbors(i, k, problem.pair.before.width) by {
-    unfold problem.layout.fits(problem.pair.before.width)
-  }
 }
 
 spec fn is_scaled(
@@ -40,23 +25,4 @@ spec fn is_scaled(
   identical(x, slope_x * scale)
     and identical(y, slope_y * scale)
     and identical(time, F32(change) / F32(steps_per_level) * scale)
-}
-
-proof fn scaled_is_plain<n>(
-  problem: Problem<n>,
-  x: F32,
-  y: F32,
-  time: F32,
-  across: i32,
-  down: i32,
-  change: i32,
-  column: Int,
-  row: Int,
-) {
-  require 0 <= column < problem.pair.before.width, 0 <= row < problem.pair.before.height
-  require across == slopes.across_at(problem.pair, column, row),
-    down == slopes.down_at(problem.pair, column, row),
-    change == slopes.change_at(problem.pair, column, row)
-  require is_scaled(x, y, time, across, down, change, problem.smoothing)
-  claim problem.is_cell_constraint(x, y, time, column, row)
 }

@@ -32,11 +32,6 @@ spec fn is_cell(
         and source.is_plain(u, v, x, y)))
 }
 
-proof fn flat_is_no_edge(across: i32, down: i32) {
-  require across == 0, down == 0
-  claim not is_edge(slope_of(across), slope_of(down))
-}
-
 proof fn group_is_read(
   row: Slopes,
   velocities: flow.Row,
@@ -82,12 +77,6 @@ proof fn cell_is_read(row: Slopes, velocities: flow.Row, source: Source, x: Int,
     velocities.x[x],
     velocities.y[x],
   )
-
-  unfold is_row(row, velocities, source, y)
-  unfold is_weighed(source.pair, x, y)
-  if not (margin <= x < source.pair.before.width - margin) {
-    flat_is_no_edge(row.across[x], row.down[x])
-  }
 }
 
 spec fn edges_in(slope_x: Group, slope_y: Group) -> Int {
@@ -107,8 +96,6 @@ proof fn group_is_counted(pair: Pair, start: Int, y: Int, slope_x: Group, slope_
   claim if edges_in(slope_x, slope_y) == 0 {
     every x in start..start + group { not is_weighed(pair, x, y) }
   }
-
-  unfold edges_before(pair, start + group, y) 8
 }
 
 proof fn none_are_added(source: Source, from: Int, to: Int, y: Int) {
@@ -126,12 +113,6 @@ proof fn row_ends(source: Source, end: Int, y: Int) {
   claim identical(sums_before(source, end, y), sums_above(source, y + 1))
   claim edges_above(source.pair, y) + edges_before(source.pair, end, y)
     == edges_above(source.pair, y + 1)
-
-  prove every x in source.pair.before.width - margin..end { not is_weighed(source.pair, x, y) } by {
-    unfold is_weighed(source.pair, x, y)
-  }
-
-  none_are_added(source, source.pair.before.width - margin, end, y)
 }
 
 proof fn narrow_has_no_edges(source: Source, y: Int) {
@@ -142,14 +123,7 @@ proof fn narrow_has_no_edges(source: Source, y: Int) {
 
   claim edges_above(source.pair, y) == 0, identical(sums_above(source, y), Sums {})
 
-  if y > margin {
-    narrow_has_no_edges(source, y - 1)
-    prove every x in 0..end { not is_weighed(source.pair, x, y - 1) } by {
-      unfold is_weighed(source.pair, x, y - 1)
-    }
-
-    if end > 0 { none_are_added(source, 0, end, y - 1) }
-  }
+  if y > margin { narrow_has_no_edges(source, y - 1) }
 }
 
 spec fn Terms.weighs(self, k: Int, x: F64, y: F64, u: F32, v: F32) -> Bool {
@@ -206,9 +180,6 @@ spec fn is_negative_zero(sum: F64) -> Bool {
 proof fn adding_to_sum(sum: F64, term: F64) {
   require not is_negative_zero(sum)
   claim not is_negative_zero(sum + term), identical(sum + 0.0, sum)
-
-  unfold is_negative_zero(sum)
-  unfold is_negative_zero(sum + term)
 }
 
 spec fn Sums.has_no_negative_zero(self) -> Bool {
@@ -232,18 +203,7 @@ proof fn cell_makes_no_negative_zero(sums: Sums, x: F64, y: F64, u: F64, v: F64)
 
   along_edge = weight_along_edge * (x * x + y * y)
   (xx, xy, yy) = (x * x + along_edge, x * y, y * y + along_edge)
-  if sums.has_no_negative_zero() {
-    adding_to_sum(sums.xx, xx)
-    adding_to_sum(sums.xy, xy)
-    adding_to_sum(sums.yy, yy)
-    adding_to_sum(sums.pull_x, xx * u)
-    adding_to_sum(sums.pull_x + xx * u, xy * v)
-    adding_to_sum(sums.pull_y, xy * u)
-    adding_to_sum(sums.pull_y + xy * u, yy * v)
-    adding_to_sum(sums.squares, xx * u * u + 2.0 * xy * u * v + yy * v * v)
-  }
-
-  unfold sums.plus_cell(x, y, u, v)
+  if sums.has_no_negative_zero() { adding_to_sum(sums.xx, xx) }
 }
 
 proof fn term_is_added(sums: Sums, terms: Terms, k: Int, x: F64, y: F64, u: F32, v: F32) {
@@ -253,22 +213,7 @@ proof fn term_is_added(sums: Sums, terms: Terms, k: Int, x: F64, y: F64, u: F32,
     if is_edge(x, y) { sums.plus_cell(x, y, F64(u), F64(v)) } else { sums },
   )
 
-  if not is_edge(x, y) {
-    prove identical((terms.xx[k], terms.xy[k], terms.yy[k], terms.squares[k]), (0.0, 0.0, 0.0, 0.0))
-    prove identical(
-      (terms.xx_u[k], terms.xy_v[k], terms.xy_u[k], terms.yy_v[k]),
-      (0.0, 0.0, 0.0, 0.0),
-    )
-    adding_to_sum(sums.xx, 0.0)
-    adding_to_sum(sums.xy, 0.0)
-    adding_to_sum(sums.yy, 0.0)
-    adding_to_sum(sums.pull_x, 0.0)
-    adding_to_sum(sums.pull_y, 0.0)
-    adding_to_sum(sums.squares, 0.0)
-  }
-
-  unfold sums.plus_term(terms, k)
-  unfold sums.plus_cell(x, y, F64(u), F64(v))
+  if not is_edge(x, y) { adding_to_sum(sums.xx, 0.0) }
 }
 
 proof fn group_is_added(

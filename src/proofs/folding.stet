@@ -55,12 +55,6 @@ proof fn reflects_neighbors(position: Int, width: Side) {
     reflection(position + 1, width),
     width,
   )
-
-  unfold reflection(position, width)
-  unfold reflection(position + 1, width)
-  unfold reflection(max(position - 1, 0), width)
-  next_remainder(position, 2 * width)
-  if position > 0 { next_remainder(position - 1, 2 * width) }
 }
 
 proof fn next_remainder(a: Int, divisor: Int) {
@@ -72,10 +66,7 @@ proof fn turns_at_edge(position: Int, width: Side) {
   require position > 0, position % width == 0
   claim reflection(position, width) == reflection(position - 1, width)
 
-  unfold reflection(position, width)
-  unfold reflection(position - 1, width)
   next_remainder(position - 1, 2 * width)
-  prove position % (2 * width) == 0 or position % (2 * width) == width
 }
 
 spec fn is_folded<n>(layout: Folding<n>, repeats: Int, width: Side) -> Bool {
@@ -100,8 +91,6 @@ proof fn laid_row_fits<n>(layout: Folding<n>, repeats: Int, width: Side) {
   prove every x in 0..width { layout.has_column(x) } by {
     has_place(layout, repeats, width, x, n - 1)
   }
-
-  unfold layout.fits(width)
 }
 
 proof fn place_fits<n>(layout: Folding<n>, repeats: Int, width: Side, i: Int, k: Int) {
@@ -135,7 +124,6 @@ proof fn has_place<n>(layout: Folding<n>, repeats: Int, width: Side, x: Int, lan
   if along < 0 {
     has_place(layout, repeats, width, x, lane - 1)
   } else {
-    prove reflection(x, width) == x by { unfold reflection(x, width) }
     prove layout.columns[if lane % 2 == 0 { along } else { layout.run - 1 - along }][lane] == x
   }
 }

@@ -121,7 +121,6 @@ proof fn plain_round<n>(problem: Problem<n>, rounds: Int, x: Int, y: Int) {
     ),
   )
 
-  unfold plain_flow.velocity_after(problem.pair, problem.smoothing, rounds + 1, x, y)
   unfold problem.average(rounds, x, y)
 }
 
@@ -145,9 +144,6 @@ proof fn column_is_plain<n>(
   )
 
   unfold problem.is_block(stencil.above[i], rounds, max(y - 1, 0), i)
-  unfold problem.is_block(stencil.middle[i], rounds, y, i)
-  unfold problem.is_block(stencil.below[i], rounds, min(y + 1, problem.pair.before.height - 1), i)
-  unfold column_of(stencil.above[i], stencil.middle[i], stencil.below[i])
 }
 
 proof fn average_in_lane<n>(stencil: Stencil<n>, layout: Folding<n>, i: Int, k: Int) {
@@ -163,9 +159,6 @@ proof fn average_in_lane<n>(stencil: Stencil<n>, layout: Folding<n>, i: Int, k: 
       stencil.column(other.0).all.lane(other.1),
     ),
   )
-
-  prove identical(stencil.previous(layout, i).lane(k), stencil.column(one.0).all.lane(one.1))
-  prove identical(stencil.following(layout, i).lane(k), stencil.column(other.0).all.lane(other.1))
 }
 
 // Left and right may be exchanged, since their sum is the same either way.
@@ -188,9 +181,6 @@ proof fn average_is_plain<n>(
   )
 
   (one, other) = (problem.layout.previous(i, k), problem.layout.following(i, k))
-  prove problem.layout.is_between_neighbors(i, k, problem.pair.before.width) by {
-    unfold problem.layout.fits(problem.pair.before.width)
-  }
 
   column_is_plain(problem, stencil, rounds, y, one.0, one.1)
   column_is_plain(problem, stencil, rounds, y, i, k)
@@ -217,7 +207,6 @@ proof fn either_way<n>(problem: Problem<n>, rounds: Int, one: Int, x: Int, other
     ),
   )
 
-  unfold problem.average(rounds, x, y)
   sides_commute(
     problem.all(rounds, one, y),
     problem.ends(rounds, x, y),
@@ -227,9 +216,6 @@ proof fn either_way<n>(problem: Problem<n>, rounds: Int, one: Int, x: Int, other
 
 proof fn sides_commute(one: Velocity, ends: Velocity, other: Velocity) {
   claim identical(average_of(one, ends, other), average_of(other, ends, one))
-
-  unfold average_of(one, ends, other)
-  unfold average_of(other, ends, one)
 }
 
 proof fn lane_is_plain<n>(
@@ -277,8 +263,6 @@ proof fn block_is_plain<n>(
   } by {
     lane_is_plain(problem, stencil, constraint, rounds, y, i, k)
   }
-
-  unfold problem.is_block(block, rounds + 1, y, i)
 }
 
 // If `refine_rows` is given rows from y on, it leaves row y + j as one more plain round would.
@@ -310,7 +294,6 @@ pub proof fn row_is_plain<n, rows>(
 
   stencil = stencil_at(original, run, j)
   row = if is_downward { j } else { j + 2 }
-  prove problem.is_stencil(stencil, rounds, y + j)
   prove every i in 0..run {
     problem.is_block(window[row * run + i], rounds + 1, y + j, i)
   } by {

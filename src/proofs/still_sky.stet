@@ -12,7 +12,6 @@ proof fn still_sky_pulls_nowhere(source: Source, x: Int, y: Int) {
   if x > 0 {
     still_sky_pulls_nowhere(source, x - 1, y)
     if is_weighed(pair, x - 1, y) {
-      unfold is_weighed(pair, x - 1, y)
       (smoothing, rounds) = (source.refinement.smoothing, source.refinement.rounds)
       velocity = plain_flow.velocity_after(pair, smoothing, rounds, x - 1, y)
       plain_flow.still_cell_has_no_velocity(pair, smoothing, rounds, x - 1, y)

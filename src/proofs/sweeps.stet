@@ -44,37 +44,6 @@ proof fn starts_at_rest<n>(field: [Velocities<n>], problem: Problem<n>) {
   require every block in field { identical(block, refining.at_rest<n>()) }
 
   claim has_picture(field, problem, lowest_top, 0)
-
-  prove every y in 0..problem.pair.before.height {
-    is_in_slot(field, problem, lowest_top + y, 0, y)
-  } by {
-    mul_monotonic(lowest_top + y + 1, lowest_top + problem.pair.before.height + 1, run)
-    prove every i in 0..run { problem.is_block(refining.at_rest<n>(), 0, y, i) } by {
-      block_at_rest(problem, y, i)
-    }
-
-    unfold is_in_slot(field, problem, lowest_top + y, 0, y)
-  }
-}
-
-proof fn block_at_rest<n>(problem: Problem<n>, y: Int, i: Int) {
-  require problem.is_valid(), 0 <= y < problem.pair.before.height, 0 <= i < problem.layout.run
-  claim problem.is_block(refining.at_rest<n>(), 0, y, i)
-
-  prove every k in 0..n {
-    problem.is_velocity(0.0, 0.0, 0, problem.layout.columns[i][k], y)
-  } by {
-    columns_are_inside(problem, i, k)
-    unfold plain_flow.velocity_after(
-      problem.pair,
-      problem.smoothing,
-      0,
-      problem.layout.columns[i][k],
-      y,
-    )
-  }
-
-  unfold problem.is_block(refining.at_rest<n>(), 0, y, i)
 }
 
 // `made` is how many rounds came before this sweep.
@@ -121,33 +90,9 @@ spec fn Sweep.is_at<n>(self, counts: [Int], front: Int, next: Int, rows: Int) ->
   }
 }
 
-proof fn sweep_begins<n>(plan: Sweep<n>, field: [Velocities<n>], counts: [Int]) {
-  require has_picture(field, plan.problem, plan.top(0), plan.made),
-    counts.size == max_depth,
-    every count in counts { count == 0 }
-  claim plan.has_got_to(field, counts)
-
-  unfold plan.has_got_to(field, counts)
-}
-
-proof fn sweep_ends<n>(plan: Sweep<n>, field: [Velocities<n>], counts: [Int]) {
-  require plan.has_got_to(field, counts),
-    counts.size == max_depth,
-    counts[plan.depth - 1] == plan.height()
-  claim has_picture(field, plan.problem, plan.top(plan.depth), plan.made + plan.depth)
-
-  prove every y in 0..plan.height() {
-    is_in_slot(field, plan.problem, plan.top(plan.depth) + y, plan.made + plan.depth, y)
-  } by {
-    row_is_kept(plan, field, counts, plan.depth, y)
-  }
-}
-
 proof fn row_is_kept<n>(plan: Sweep<n>, field: [Velocities<n>], counts: [Int], level: Int, y: Int) {
   require plan.has_got_to(field, counts), 0 <= level <= plan.depth, 0 <= y < plan.height()
   claim plan.keeps(field, counts, level, y)
-
-  unfold plan.has_got_to(field, counts)
 }
 
 proof fn window_fits<n>(
@@ -167,9 +112,6 @@ proof fn window_fits<n>(
   claim 0 <= (plan.top(round) + y - 1) * run,
     (plan.top(round) + y - 1) * run + (rows + 2) * run <= field.size
   claim 0 <= y * run, y * run + rows * run <= constraints.size
-
-  mul_monotonic(plan.top(round) + y + rows + 1, lowest_top + plan.height() + 1, run)
-  mul_monotonic(y + rows, plan.height(), run)
 }
 
 // A round may go on to `rows` rows from y, if it stays behind the rounds before it.
@@ -255,8 +197,8 @@ proof fn rows_are_done<n, rows>(
           row - y,
         )
       } else {
+        // Any other row that's still needed was needed before, and is out of this round's way.
         stays_clear(plan, counts, round, y, rows, level, row)
-        row_is_kept(plan, before, counts, level, row)
         old_row_stays<n, rows>(
           plan,
           before,
@@ -272,8 +214,6 @@ proof fn rows_are_done<n, rows>(
       }
     }
   }
-
-  unfold plan.has_got_to(field, next)
 }
 
 // Whether a round's new rows, or an edge's copy, go in this row of the field.
@@ -323,26 +263,17 @@ proof fn old_row_stays<n, rows>(
 
   run = plan.problem.layout.run
   first = plan.top(round) + y - 1
-  unfold is_in_slot(before, plan.problem, slot, rounds, row)
   prove every i in 0..run { identical(field[slot * run + i], before[slot * run + i]) } by {
-    if slot < first {
-      mul_monotonic(slot + 1, first, run)
-    } else if slot >= first + rows + 2 {
-      mul_monotonic(first + rows + 2, slot, run)
-    } else {
+    if first <= slot < first + rows + 2 {
       j = slot - first
       prove identical(
         field[first * run..first * run + (rows + 2) * run][j * run + i],
         given[j * run + i],
-      ) by {
-        cases j
-      }
+      )
 
-      prove identical(given[j * run + i], before[first * run + j * run + i]) by { cases j }
+      prove identical(given[j * run + i], before[first * run + j * run + i])
     }
   }
-
-  unfold is_in_slot(field, plan.problem, slot, rounds, row)
 }
 
 proof fn given_row_is_right<n, rows>(
@@ -365,11 +296,8 @@ proof fn given_row_is_right<n, rows>(
 
   row_is_kept(plan, before, counts, round, row)
   prove is_in_slot(before, plan.problem, plan.top(round) + row, plan.made + round, row)
-  unfold is_in_slot(before, plan.problem, plan.top(round) + row, plan.made + round, row)
   prove every i in 0..run {
     identical(given[j * run + i], before[(plan.top(round) + row) * run + i])
-  } by {
-    cases j
   }
 }
 
@@ -397,7 +325,6 @@ proof fn new_row_is_right<n, rows>(
   given_row_is_right<n, rows>(plan, before, given, field, constraints, counts, round, y, j)
   given_row_is_right<n, rows>(plan, before, given, field, constraints, counts, round, y, j + 1)
   given_row_is_right<n, rows>(plan, before, given, field, constraints, counts, round, y, j + 2)
-  prove plan.problem.has_constraints(constraints, (y + j) * run, y + j)
   refining.row_is_plain<n, rows>(
     plan.problem,
     window,
@@ -408,5 +335,4 @@ proof fn new_row_is_right<n, rows>(
     y,
     j,
   )
-  unfold is_in_slot(field, plan.problem, plan.top(round + 1) + y + j, plan.made + round + 1, y + j)
 }

@@ -18,27 +18,6 @@ spec fn is_solved<n>(
   }
 }
 
-proof fn picture_is_solved<n>(
-  blocks: [Velocities<n>],
-  top: Int,
-  layout: Folding<n>,
-  source: Source,
-) {
-  spec problem = source.problem(layout)
-
-  require problem.is_valid(), has_picture(blocks, problem, top, source.refinement.rounds)
-
-  claim is_solved(blocks, top * layout.run, layout, source)
-
-  prove every y in 0..source.pair.before.height {
-    problem.has_row(blocks, top * layout.run + y * layout.run, source.refinement.rounds, y)
-  } by {
-    unfold is_in_slot(blocks, problem, top + y, source.refinement.rounds, y)
-  }
-
-  unfold is_solved(blocks, top * layout.run, layout, source)
-}
-
 proof fn row_is_solved<n>(
   blocks: [Velocities<n>],
   first: Int,
@@ -58,16 +37,7 @@ proof fn row_is_solved<n>(
     }
   }
 
-  unfold is_solved(blocks, first, layout, source)
-  unfold layout.fits(source.pair.before.width)
   prove source.problem(layout).has_row(blocks, start, source.refinement.rounds, y)
-  prove every i in 0..layout.run {
-    every k in 0..n {
-      source.is_plain(blocks[start + i].x[k], blocks[start + i].y[k], layout.columns[i][k], y)
-    }
-  } by {
-    unfold source.problem(layout).is_block(blocks[start + i], source.refinement.rounds, y, i)
-  }
 }
 
 spec fn starts_field(cells: [Velocity], source: Source) -> Bool {
@@ -90,8 +60,6 @@ proof fn only_one_field(cells: [Velocity], plain: Grid<Velocity>, source: Source
 
   prove every at in 0..cells.size { identical(cells[at], plain.cells[at]) } by {
     (x, y) = (at % plain.width, at / plain.width)
-    prove 0 <= y < plain.height, y * plain.width + x == at
     prove source.is_plain(plain.at(x, y).x, plain.at(x, y).y, x, y)
-    prove source.is_plain(cells[y * plain.width + x].x, cells[y * plain.width + x].y, x, y)
   }
 }
