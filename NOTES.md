@@ -7,6 +7,8 @@
   compromise that fits neither, or no forecast if they differ widely.
 - **What is the forecast for a blank sky?** It shows no drift, but the wind may still be bringing
   clouds from outside the picture. Its forecast looks 0s ahead and says why, and promises no sun.
+- **Does shade that lasts under a second need a warning?** Times are whole seconds, and the carried
+  sky is read once for each. A thin cloud that comes and goes between two of them isn't listed.
 
 ## Rules that must always hold
 1. The fast velocities are exactly those of the plain version, bit for bit.
