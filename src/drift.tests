@@ -63,6 +63,28 @@ test "still clouds read as still, and a blank sky as having no edges" {
   expect between(speckled, cloud((_, _) => 99.0), usual, :sixteen) == :no_edges
 }
 
+// What a camera with this much grain makes of a sky.
+fn grainy(frame: Frame, grain: u8, edit rng: random.Rng) -> Frame {
+  grid.filled_by(frame.width, frame.height, (x, y) => {
+    u8((Int(frame.at(x, y)) + rng.below(2 * Int(grain) + 1) - grain).clamp(0, 255))
+  })
+}
+
+fn grainy_reading(before: Frame, after: Frame, grain: u8, seed: Int) -> Reading {
+  var rng = random.new(seed)
+  between(grainy(before, grain, edit rng), grainy(after, grain, edit rng), usual, :sixteen)
+}
+
+test "a grainy blank sky has no edges" {
+  blank = cloud((_, _) => 99.0)
+  expect grainy_reading(blank, blank, 8, 1) == :no_edges
+}
+
+test "a soft front in heavy grain isn't taken for a slow one" {
+  (before, after) = (cloud((x, _) => (x - 20.0) / 8.0), cloud((x, _) => (x - 21.0) / 8.0))
+  expect grainy_reading(before, after, 12, 1) == :no_edges
+}
+
 test "a gale is too fast to follow" {
   expect reading_of(Sky { seed: 1, wind: Wind { x: 3.0, y: 3.0 } }) == :too_fast
 }
