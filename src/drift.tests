@@ -85,6 +85,31 @@ test "a soft front in heavy grain isn't taken for a slow one" {
   expect grainy_reading(before, after, 12, 1) == :no_edges
 }
 
+test "no amount of grain gives a blank sky edges" (level: u8, grain: u8, seed: Int) {
+  blank = grid.filled_by(48, 48, (_, _) => level)
+  expect grainy_reading(blank, blank, grain, seed) == :no_edges
+}
+
+type Slope = Int where 2 <= it <= 10
+type Tenths = Int where -12 <= it <= 12
+type Grain = u8 where it <= 40
+
+test "a front shows its true speed, unless there's so much grain that it shows none" (
+  slope: Slope,
+  speed: Tenths,
+  grain: Grain,
+  seed: Int,
+) {
+  (steepness, moved) = (F64(slope) / 12.0, F64(speed) / 10.0)
+  before = cloud((x, _) => steepness * (x - 24.0))
+  after = cloud((x, _) => steepness * (x - 24.0 - moved))
+  if grainy_reading(before, after, grain, seed) is :steady(drift) {
+    expect (F64(drift.x) / 1000.0).is_near(moved, 0.3)
+  } else {
+    expect grain > slope
+  }
+}
+
 test "a gale is too fast to follow" {
   expect reading_of(Sky { seed: 1, wind: Wind { x: 3.0, y: 3.0 } }) == :too_fast
 }
