@@ -24,8 +24,11 @@
 - Each forecast uses only the latest two frames, and each pair's rounds start from rest.
 - Motion is measured on frames that are blurred over 5 by 5 cells. Shade is read from the frame as it
   came, so a grainy cloud edge that creeps over the sun may be listed as several quick changes.
-- The drift comes from cells on a slope of at least one level per cell, and at least 3 cells inside
-  the border. With fewer than 25 of those, there are "no cloud edges to follow".
+- A camera's grain is measured in each pair, as a standard deviation in levels. It's taken to differ
+  from cell to cell and from frame to frame, and to be about as strong all over the picture.
+- The drift comes from cells that are at least 3 inside the border, on a slope of at least one level
+  per cell, or of the grain if that's more. There are "no cloud edges to follow" if fewer than 25
+  cells count, or if their squared slopes add up to less than 1000 times the grain's square.
 - Clouds are "not moving together" if those cells' velocities typically differ from the drift by more
   than one cell per frame.
 - It takes at least two frames. A bad frame ends the run, after the lines for the frames before it.

@@ -6,6 +6,7 @@
 import cpu/simd512
 import ./blur
 import ./flow { Lanes, Source }
+import ./grain
 import ./grid { Frame }
 import ./motion { Pair, Refinement }
 import ./plain_flow
@@ -26,11 +27,18 @@ pub data Drift { x: Speed, y: Speed }
 
 pub type Reading = steady(Drift) | no_edges | too_fast | scattered
 
-// A gentler slope than this, in levels per cell, may be only grain.
-const min_slope = 1.0
+// A gentler slope than this, in levels per cell, may be only the rounding to whole levels.
+const min_clean_slope = 1.0
+
+// The gentlest slope that counts as a cloud's edge.
+type MinSlope = F64 where it >= min_clean_slope
 
 // Fewer cells on an edge than this may be only specks.
 const min_edge_cells = 25
+
+// The edges' squared slopes have to add up to this many times the grain's variance. Grain then
+// moves the drift across them by only about a twentieth of a cell per frame.
+const min_weight_over_grain = 1000.0
 
 // How much a velocity counts along its edge, compared with across it. This settles the drift when
 // all edges run the same way.
@@ -53,11 +61,19 @@ pub fn between(before: Frame, after: Frame, refinement: Refinement, lanes: Lanes
   claim if before == after { is_still(result) }
 
   pair = Pair { before: blur.blurred(before), after: blur.blurred(after) }
+  noise = grain.deviation(before, after)
+  min_slope = min_slope_in(noise)
   proof if before == after {
-    still_sky_pulls_nowhere(Source { pair, refinement }, 0, before.height - margin)
+    still_sky_pulls_nowhere(Source { pair, refinement }, min_slope, 0, before.height - margin)
   }
 
-  totals_of(flow.field_of(pair, refinement, lanes), pair).reading()
+  totals_of(flow.field_of(pair, refinement, lanes), pair, min_slope).reading(noise)
+}
+
+// Blurred grain has slopes too, which don't move with the clouds. They're typically a seventh of
+// `noise`, the grain's standard deviation, so even in the largest picture they stay below it.
+fn min_slope_in(noise: F64) -> MinSlope {
+  if noise > min_clean_slope { noise } else { min_clean_slope }
 }
 
 pub spec fn is_still(reading: Reading) -> Bool {
@@ -96,24 +112,24 @@ data Terms {
 }
 
 // The terms are worked out in vectors, but added one by one, since the order decides the rounding.
-simd fn totals_of(field: flow.Field, pair: Pair) -> Totals {
+simd fn totals_of(field: flow.Field, pair: Pair, min_slope: MinSlope) -> Totals {
   spec source = field.source()
   proved require identical(source.pair, pair)
-  claim result.edge_cells == edges_above(pair, pair.before.height - margin)
-  claim identical(result.sums, sums_above(source, pair.before.height - margin))
+  claim result.edge_cells == edges_above(pair, min_slope, pair.before.height - margin)
+  claim identical(result.sums, sums_above(source, min_slope, pair.before.height - margin))
 
   simd512.enable()
   (width, height) = (pair.before.width, pair.before.height)
   if width <= 2 * margin {
-    proof narrow_has_no_edges(source, height - margin)
+    proof narrow_has_no_edges(source, min_slope, height - margin)
     return Totals {}
   }
 
   var totals = Totals {}, row = Slopes {}, velocities = flow.Row {}
   var terms = List.filled(width.ceil_div(group), Terms {})
   for y in margin..height - margin {
-    invariant totals.edge_cells == edges_above(pair, y),
-      identical(totals.sums, sums_above(source, y))
+    invariant totals.edge_cells == edges_above(pair, min_slope, y),
+      identical(totals.sums, sums_above(source, min_slope, y))
     invariant every x in width..grid.max_side { row.across[x] == 0 and row.down[x] == 0 }
 
     row.measure(pair, y)
@@ -126,25 +142,33 @@ simd fn totals_of(field: flow.Field, pair: Pair) -> Totals {
       invariant stages.size == used + 1,
         are_stages(stages, terms),
         identical(stages[0], totals.sums)
-      invariant reached == start, identical(stages[used], sums_before(source, reached, y))
-      invariant totals.edge_cells == edges_above(pair, y) + edges_before(pair, reached, y)
+      invariant reached == start,
+        identical(stages[used], sums_before(source, min_slope, reached, y))
+      invariant totals.edge_cells
+        == edges_above(pair, min_slope, y) + edges_before(pair, min_slope, reached, y)
 
       spec reached = start + group
 
       (slope_x, slope_y) =
         (in_levels(row.across[start..][..group]), in_levels(row.down[start..][..group]))
-      proof group_is_read(row, velocities, source, start, y, slope_x, slope_y)
-      edge_cells = count_edges(slope_x, slope_y)
-      proof group_is_counted(pair, start, y, slope_x, slope_y)
+      proof group_is_read(row, velocities, source, min_slope, start, y, slope_x, slope_y)
+      edge_cells = count_edges(slope_x, slope_y, min_slope)
+      proof group_is_counted(pair, min_slope, start, y, slope_x, slope_y)
       if edge_cells == 0 {
-        proof none_are_added(source, start, start + group, y)
+        proof none_are_added(source, min_slope, start, start + group, y)
         continue
       }
 
-      terms[used] =
-        terms_of(slope_x, slope_y, velocities.x[start..][..group], velocities.y[start..][..group])
+      terms[used] = terms_of(
+        slope_x,
+        slope_y,
+        velocities.x[start..][..group],
+        velocities.y[start..][..group],
+        min_slope,
+      )
       proof group_is_added(
         source,
+        min_slope,
         start,
         y,
         slope_x,
@@ -154,16 +178,17 @@ simd fn totals_of(field: flow.Field, pair: Pair) -> Totals {
         terms[used],
         group,
       )
-      spec stages = stages + [sums_before(source, start + group, y)]
+      spec stages = stages + [sums_before(source, min_slope, start + group, y)]
       totals.edge_cells += edge_cells
       used += 1
     }
 
-    proof row_ends(source, reached, y)
-    prove identical(stages[used], sums_above(source, y + 1)),
-      totals.edge_cells == edges_above(pair, y + 1)
+    proof row_ends(source, min_slope, reached, y)
+    prove identical(stages[used], sums_above(source, min_slope, y + 1)),
+      totals.edge_cells == edges_above(pair, min_slope, y + 1)
     for at, next in terms[..used] {
-      invariant identical(totals.sums, stages[at]), totals.edge_cells == edges_above(pair, y + 1)
+      invariant identical(totals.sums, stages[at]),
+        totals.edge_cells == edges_above(pair, min_slope, y + 1)
 
       totals.sums.add(next)
     }
@@ -181,33 +206,41 @@ inline fn in_levels(steps: [i32]) -> Group {
   levels
 }
 
-inline fn is_edge(slope_x: F64, slope_y: F64) -> Bool {
+inline fn is_edge(slope_x: F64, slope_y: F64, min_slope: MinSlope) -> Bool {
   slope_x * slope_x + slope_y * slope_y >= min_slope * min_slope
 }
 
-inline fn count_edges(slope_x: Group, slope_y: Group) -> Int {
-  claim result == edges_in(slope_x, slope_y)
+inline fn count_edges(slope_x: Group, slope_y: Group, min_slope: MinSlope) -> Int {
+  claim result == edges_in(slope_x, slope_y, min_slope)
 
   var edges: u32 = 0
   for k in 0..group {
-    edges |= if is_edge(slope_x[k], slope_y[k]) { u32(1) << k } else { 0 }
+    edges |= if is_edge(slope_x[k], slope_y[k], min_slope) { u32(1) << k } else { 0 }
   }
 
   edges.count_ones()
 }
 
-inline fn terms_of(slope_x: Group, slope_y: Group, us: [F32], vs: [F32]) -> Terms {
+inline fn terms_of(
+  slope_x: Group,
+  slope_y: Group,
+  us: [F32],
+  vs: [F32],
+  min_slope: MinSlope,
+) -> Terms {
   require us.size == group, vs.size == group
-  claim every k in 0..group { result.weighs(k, slope_x[k], slope_y[k], us[k], vs[k]) }
+  claim every k in 0..group {
+    result.weighs(k, slope_x[k], slope_y[k], us[k], vs[k], min_slope)
+  }
 
   var terms = Terms {}
   for k in 0..group {
-    x = if is_edge(slope_x[k], slope_y[k]) { slope_x[k] } else { 0.0 }
-    y = if is_edge(slope_x[k], slope_y[k]) { slope_y[k] } else { 0.0 }
+    x = if is_edge(slope_x[k], slope_y[k], min_slope) { slope_x[k] } else { 0.0 }
+    y = if is_edge(slope_x[k], slope_y[k], min_slope) { slope_y[k] } else { 0.0 }
     along_edge = weight_along_edge * (x * x + y * y)
     (xx, xy, yy) = (x * x + along_edge, x * y, y * y + along_edge)
-    u = if is_edge(slope_x[k], slope_y[k]) { F64(us[k]) } else { 0.0 }
-    v = if is_edge(slope_x[k], slope_y[k]) { F64(vs[k]) } else { 0.0 }
+    u = if is_edge(slope_x[k], slope_y[k], min_slope) { F64(us[k]) } else { 0.0 }
+    v = if is_edge(slope_x[k], slope_y[k], min_slope) { F64(vs[k]) } else { 0.0 }
     (terms.xx[k], terms.xy[k], terms.yy[k]) = (xx, xy, yy)
     (terms.xx_u[k], terms.xy_v[k], terms.xy_u[k], terms.yy_v[k]) = (xx * u, xy * v, xy * u, yy * v)
     terms.squares[k] = xx * u * u + 2.0 * xy * u * v + yy * v * v
@@ -227,9 +260,11 @@ inline fn Sums.add(edit self, terms: Terms) {
   }
 }
 
-fn Totals.reading(self) -> Reading {
-  if @edge_cells < min_edge_cells { :no_edges } else { @sums.reading() }
+fn Totals.reading(self, noise: F64) -> Reading {
+  if @edge_cells < min_edge_cells or @sums.is_lost_in(noise) { :no_edges } else { @sums.reading() }
 }
+
+fn Sums.is_lost_in(self, noise: F64) -> Bool { @xx + @yy < min_weight_over_grain * noise * noise }
 
 fn Sums.reading(self) -> Reading {
   claim if @is_at_rest() { result == :steady(Drift { x: 0, y: 0 }) }
@@ -257,52 +292,60 @@ pub spec fn plain_reading(before: Frame, after: Frame, refinement: Refinement) -
   require before.width == after.width, before.height == after.height
 
   pair = Pair { before: blur.blurred(before), after: blur.blurred(after) }
-  if edges_above(pair, before.height - margin) < min_edge_cells { return :no_edges }
-  sums_above(Source { pair, refinement }, before.height - margin).reading()
+  noise = grain.deviation(before, after)
+  min_slope = min_slope_in(noise)
+  if edges_above(pair, min_slope, before.height - margin) < min_edge_cells { return :no_edges }
+  sums = sums_above(Source { pair, refinement }, min_slope, before.height - margin)
+  if sums.is_lost_in(noise) { :no_edges } else { sums.reading() }
 }
 
 spec fn slope_of(steps: Int) -> F64 { F64(steps) / F64(steps_per_slope) }
 
-spec fn is_weighed(pair: Pair, x: Int, y: Int) -> Bool {
+spec fn is_weighed(pair: Pair, min_slope: MinSlope, x: Int, y: Int) -> Bool {
   opaque
 
   margin <= x < pair.before.width - margin
     and margin <= y < pair.before.height - margin
-    and is_edge(slope_of(slopes.across_at(pair, x, y)), slope_of(slopes.down_at(pair, x, y)))
+    and is_edge(
+      slope_of(slopes.across_at(pair, x, y)),
+      slope_of(slopes.down_at(pair, x, y)),
+      min_slope,
+    )
 }
 
-spec fn edges_above(pair: Pair, y: Int) -> Int {
+spec fn edges_above(pair: Pair, min_slope: MinSlope, y: Int) -> Int {
   if y <= margin {
     0
   } else {
-    edges_above(pair, y - 1) + edges_before(pair, pair.before.width - margin, y - 1)
+    edges_above(pair, min_slope, y - 1)
+      + edges_before(pair, min_slope, pair.before.width - margin, y - 1)
   }
 }
 
-spec fn edges_before(pair: Pair, x: Int, y: Int) -> Int {
+spec fn edges_before(pair: Pair, min_slope: MinSlope, x: Int, y: Int) -> Int {
   if x <= 0 {
     0
   } else {
-    edges_before(pair, x - 1, y) + Int(is_weighed(pair, x - 1, y))
+    edges_before(pair, min_slope, x - 1, y) + Int(is_weighed(pair, min_slope, x - 1, y))
   }
 }
 
-spec fn sums_above(source: Source, y: Int) -> Sums {
+spec fn sums_above(source: Source, min_slope: MinSlope, y: Int) -> Sums {
   decreases (y, 0)
 
   if y <= margin {
     Sums {}
   } else {
-    sums_before(source, source.pair.before.width - margin, y - 1)
+    sums_before(source, min_slope, source.pair.before.width - margin, y - 1)
   }
 }
 
-spec fn sums_before(source: Source, x: Int, y: Int) -> Sums {
+spec fn sums_before(source: Source, min_slope: MinSlope, x: Int, y: Int) -> Sums {
   decreases (y, max(x, 0) + 1)
 
-  if x <= 0 { return sums_above(source, y) }
-  (pair, sums) = (source.pair, sums_before(source, x - 1, y))
-  if not is_weighed(pair, x - 1, y) { return sums }
+  if x <= 0 { return sums_above(source, min_slope, y) }
+  (pair, sums) = (source.pair, sums_before(source, min_slope, x - 1, y))
+  if not is_weighed(pair, min_slope, x - 1, y) { return sums }
   prove 0 <= x - 1 < pair.before.width, 0 <= y < pair.before.height
   velocity =
     plain_flow.velocity_after(pair, source.refinement.smoothing, source.refinement.rounds, x - 1, y)

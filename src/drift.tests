@@ -152,7 +152,7 @@ test "any two frames get a reading, and any one frame gets a still one" (
 }
 
 // The same totals, one cell at a time.
-fn plain_totals(field: Grid<Velocity>, pair: Pair) -> Totals {
+fn plain_totals(field: Grid<Velocity>, pair: Pair, min_slope: MinSlope) -> Totals {
   var edge_cells = 0, sum_xx = 0.0, sum_xy = 0.0, sum_yy = 0.0, pull_x = 0.0, pull_y = 0.0
   var squares = 0.0
   for y in margin..field.height - margin {
@@ -180,10 +180,10 @@ fn mean_level(pair: Pair, x: Int, y: Int) -> F64 {
   F64(Int(pair.before.at(x, y)) + pair.after.at(x, y)) / F64(2 * steps_per_level)
 }
 
-fn expect_plain_totals(pair: Pair, lanes: Lanes) {
+fn expect_plain_totals(pair: Pair, lanes: Lanes, min_slope: MinSlope = min_clean_slope) {
   refinement = Refinement { smoothing: 5, rounds: 2 }
-  expect totals_of(flow.field_of(pair, refinement, lanes), pair)
-    == plain_totals(flow.velocities(pair, refinement, lanes), pair)
+  expect totals_of(flow.field_of(pair, refinement, lanes), pair, min_slope)
+    == plain_totals(flow.velocities(pair, refinement, lanes), pair, min_slope)
 }
 
 fn pair_in(sky: Sky, width: grid.Side, height: grid.Side) -> Pair {
@@ -201,7 +201,9 @@ test "any sky gives exactly the plain totals" (
   lanes: Lanes,
 ) {
   sky = Sky { seed, wind: Wind { x: 0.8, y: -0.3 }, grain }
-  expect_plain_totals(pair_in(sky, 5 * width, height), lanes)
+  pair = pair_in(sky, 5 * width, height)
+  expect_plain_totals(pair, lanes)
+  expect_plain_totals(pair, lanes, 4.5)
 }
 
 test "the totals stop at the margin, wherever it falls in a group of cells" {

@@ -128,7 +128,7 @@ type FrameCount = Int where 2 <= it <= 9
 
 // The wind picks up from frame to frame, so that a line that's out of place shows.
 fn gusty_frames(count: Size, seed: u32) -> List<Frame> {
-  sky = Sky { seed, wind: Wind { x: 0.1, y: -0.05 }, grain: 2 }
+  sky = Sky { seed, wind: Wind { x: 0.1, y: -0.05 } }
   List.filled_by(count, index => sky.frame(18, 16, index * index))
 }
 

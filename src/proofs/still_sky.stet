@@ -3,20 +3,20 @@ part of drift
 
 spec fn Sums.is_at_rest(self) -> Bool { @pull_x == 0.0 and @pull_y == 0.0 and @squares == 0.0 }
 
-proof fn still_sky_pulls_nowhere(source: Source, x: Int, y: Int) {
+proof fn still_sky_pulls_nowhere(source: Source, min_slope: MinSlope, x: Int, y: Int) {
   require source.pair.before == source.pair.after
   decreases (y, max(x, 0))
-  claim sums_before(source, x, y).is_at_rest()
+  claim sums_before(source, min_slope, x, y).is_at_rest()
 
   pair = source.pair
   if x > 0 {
-    still_sky_pulls_nowhere(source, x - 1, y)
-    if is_weighed(pair, x - 1, y) {
+    still_sky_pulls_nowhere(source, min_slope, x - 1, y)
+    if is_weighed(pair, min_slope, x - 1, y) {
       (smoothing, rounds) = (source.refinement.smoothing, source.refinement.rounds)
       velocity = plain_flow.velocity_after(pair, smoothing, rounds, x - 1, y)
       plain_flow.still_cell_has_no_velocity(pair, smoothing, rounds, x - 1, y)
       still_cell_pulls_nowhere(
-        sums_before(source, x - 1, y),
+        sums_before(source, min_slope, x - 1, y),
         slopes.across_at(pair, x - 1, y),
         slopes.down_at(pair, x - 1, y),
         velocity.x,
@@ -24,7 +24,7 @@ proof fn still_sky_pulls_nowhere(source: Source, x: Int, y: Int) {
       )
     }
   } else if y > margin {
-    still_sky_pulls_nowhere(source, pair.before.width - margin, y - 1)
+    still_sky_pulls_nowhere(source, min_slope, pair.before.width - margin, y - 1)
   }
 }
 
