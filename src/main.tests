@@ -181,3 +181,24 @@ test "frames may trickle in, in pieces of any size" (size: u8) with scenarios {
     expect process.wait_for_exit(1s) == 0
   })
 }
+
+// A ramp that has moved right by a cell in each frame.
+fn ramp(index: Int) -> Frame { grid.filled_by(22, 12, (x, _) => u8(40 + 4 * (x - index))) }
+
+const ramp_forecast = "forecast --threshold 70 --smoothing 1"
+
+fn encoded(frames: [Frame]) -> List<u8> { frames.flat_map(frame => pgm.encode(frame)) }
+
+test "a frozen camera promises no sun, and the run goes on" with scenarios {
+  with_tool(() => {
+    input = encoded([ramp(0), ramp(1), ramp(1), ramp(2)])
+    expect run_command("{ramp_forecast} --sun 14,6", input: input) == CommandResult {
+      stdout: """
+        frame 2: clear now, shaded in 56s; looks 2m20s ahead (edge of picture); drift 1.000,0.000
+        frame 3: clear now; looks 0s ahead (frame repeated); no drift
+        frame 4: clear now, shaded in 46s; looks 2m20s ahead (edge of picture); drift 1.000,0.000
+
+        """,
+    }
+  })
+}
