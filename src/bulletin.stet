@@ -14,7 +14,7 @@ pub fn line(frame: Frame, reading: Reading, setup: Setup) -> Text {
     result == now_in(frame, setup) + " now; looks 0s ahead (" + reason_for(reading) + ")"
   }
 
-  claim if drift.is_still(reading) { result == still_wording(frame, reading, setup) }
+  claim if drift.is_still(reading) { result == repeated_wording(frame, setup) }
 
   match reading {
     :steady(wind) => with_drift(forecast.predict(frame, wind, setup), wind, setup)
@@ -81,15 +81,11 @@ spec fn wording(outlook: Forecast, wind: Drift, horizon: Int) -> [u8] {
     + drift_wording(wind)
 }
 
-// No change is forecast, and a sky that has clouds to go by is good to the horizon.
-pub spec fn still_wording(frame: Frame, reading: Reading, setup: Setup) -> [u8] {
+// The sky may be still, or the camera frozen while clouds come on. So nothing is promised.
+pub spec fn repeated_wording(frame: Frame, setup: Setup) -> [u8] {
   require setup.sun.x < frame.width, setup.sun.y < frame.height
 
-  if reading is :no_edges {
-    now_in(frame, setup) + " now; looks 0s ahead (no cloud edges to follow)"
-  } else {
-    now_in(frame, setup) + " now; looks " + time_wording(setup.horizon) + " ahead; no drift"
-  }
+  now_in(frame, setup) + " now; looks 0s ahead (frame repeated); no drift"
 }
 
 spec fn now_in(frame: Frame, setup: Setup) -> [u8] {

@@ -110,10 +110,10 @@ fn Job.line(self, refinement: Refinement, setup: Setup, lanes: Lanes) -> Text {
   // It carries the later frame forward, by the drift that the plain version would find.
   claim result == "frame {@number}: " + bulletin.line(@after, reading, setup) + "\n"
 
-  // A sky that never changes is given no drift, and no change of shade.
+  // A repeated frame shows no drift, and promises nothing ahead.
   claim if @before == @after {
     drift.is_still(reading)
-      and result == "frame {@number}: " + bulletin.still_wording(@after, reading, setup) + "\n"
+      and result == "frame {@number}: " + bulletin.repeated_wording(@after, setup) + "\n"
   }
 
   found = drift.between(@before, @after, refinement, lanes)

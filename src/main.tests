@@ -202,3 +202,33 @@ test "a frozen camera promises no sun, and the run goes on" with scenarios {
     }
   })
 }
+
+type Small = Int where 1 <= it <= 16
+type View = blank(u8) | cloudy(seed: u32, grain: u8)
+
+fn View.frame(self, width: Small, height: Small) -> Frame {
+  match self {
+    :blank(level) => grid.filled_by(width, height, (_, _) => level)
+    :cloudy(seed, grain) =>
+      Sky { seed, wind: Wind { x: 0.0, y: 0.0 }, grain }.frame(width, height, 0)
+  }
+}
+
+test "any frame that's repeated promises nothing, and one changed cell makes it a new frame" (
+  view: View,
+  width: Small,
+  height: Small,
+  changed: u8,
+) with scenarios {
+  frame = view.frame(width, height)
+  var next = copy frame
+  next.cells[Int(changed) % frame.cells.size] ^= 1
+  now = if frame.at(width / 2, height / 2) < 128 { "shaded" } else { "clear" }
+  with_tool(() => {
+    result = run_command("forecast --rounds 3", input: encoded([frame, frame, next]))
+    lines = result.stdout.lines()
+    expect result.exit_code == 0 and lines.size == 2
+    expect lines[0] == "frame 2: {now} now; looks 0s ahead (frame repeated); no drift"
+    expect not lines[1].contains("repeated")
+  })
+}
