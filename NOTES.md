@@ -12,8 +12,6 @@
 - **Is a still sky with grain a sky that never changes?** Only identical frames give "no drift".
   Grain shows as a slight one, such as 0.003, and a sun on a cloud's very edge may get a false
   alarm. Rounding slight drifts to none would lose the warnings of clouds that really creep.
-- **Does a repeated frame mean a still sky?** It's taken to, so a camera that freezes gives "no
-  drift" for the whole horizon, and drops any warning. The alternative is to look 0s ahead.
 - **How far should a lone straight front be trusted?** Wind along its edge can't be seen, and is
   taken to be none. So a forecast can look further ahead than the true wind allows, as if the front
   went on straight outside the picture. The alternative is no warning of such a front.
@@ -27,7 +25,8 @@
 
 ## Rules that must always hold
 1. The fast velocities are exactly those of the plain version, bit for bit.
-2. A sky that never changes shows no drift, and no change of shade is forecast for it.
+2. A repeated frame shows no drift, and promises nothing ahead, whether the sky is still or the
+   camera frozen.
 3. Every forecast says how far ahead it looks, and predicts nothing beyond that.
 4. A forecast stops where it would depend on sky outside the picture.
 5. I'm warned of every cloud that the drift carries over the sun within that time, and told when

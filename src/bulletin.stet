@@ -10,14 +10,15 @@ pub fn line(frame: Frame, reading: Reading, setup: Setup) -> Text {
   // how things are now.
   claim if reading is :steady(wind) {
     result == wording(forecast.predict(frame, wind, setup), wind, setup.horizon)
+  } else if reading is :repeated {
+    result == repeated_wording(frame, setup)
   } else {
     result == now_in(frame, setup) + " now; looks 0s ahead (" + reason_for(reading) + ")"
   }
 
-  claim if drift.is_still(reading) { result == repeated_wording(frame, setup) }
-
   match reading {
     :steady(wind) => with_drift(forecast.predict(frame, wind, setup), wind, setup)
+    :repeated => without_drift(frame, setup, "frame repeated") + "; no drift"
     :no_edges => without_drift(frame, setup, "no cloud edges to follow")
     :too_fast => without_drift(frame, setup, "clouds too fast to follow")
     :scattered => without_drift(frame, setup, "clouds not moving together")
@@ -130,6 +131,6 @@ spec fn reason_for(reading: Reading) -> [u8] {
     :no_edges => "no cloud edges to follow"
     :too_fast => "clouds too fast to follow"
     :scattered => "clouds not moving together"
-    :steady(_) => ""
+    :steady(_) | :repeated => ""
   }
 }

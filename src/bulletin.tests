@@ -19,6 +19,7 @@ test "a line gives each change, and how far ahead it looks" {
 }
 
 test "without a drift, a line promises nothing and says why" {
+  expect line(strip, :repeated, usual) == "clear now; looks 0s ahead (frame repeated); no drift"
   expect line(strip, :no_edges, usual) == "clear now; looks 0s ahead (no cloud edges to follow)"
   expect line(strip, :too_fast, usual) == "clear now; looks 0s ahead (clouds too fast to follow)"
   expect line(strip, :scattered, Setup { ..usual, threshold: 201 })

@@ -12,7 +12,7 @@ import ./motion { Pair, Refinement }
 import ./plain_flow
 import ./slopes { Slopes, steps_per_slope }
 
-part proofs/drift, proofs/still_sky
+part proofs/drift
 
 // Drift and positions are counted in thousandths of a cell, so that a forecast is exact arithmetic.
 pub const parts_per_cell = 1000
@@ -25,7 +25,8 @@ pub type Speed = Int where -max_speed <= it <= max_speed
 // In thousandths of a cell per frame, to the right and downward.
 pub data Drift { x: Speed, y: Speed }
 
-pub type Reading = steady(Drift) | no_edges | too_fast | scattered
+// Frames can't tell a frozen camera from a still sky, so both read as `repeated`.
+pub type Reading = steady(Drift) | repeated | no_edges | too_fast | scattered
 
 // A gentler slope than this, in levels per cell, may be only the rounding to whole levels.
 const min_clean_slope = 1.0
@@ -57,16 +58,14 @@ pub fn between(before: Frame, after: Frame, refinement: Refinement, lanes: Lanes
   // It's what the plain version's velocities give, if they're weighed one cell at a time.
   claim result == plain_reading(before, after, refinement)
 
-  // A sky that never changes shows no drift.
-  claim if before == after { is_still(result) }
+  // A frame that's sent again is never taken for a measurement, and no other is taken for a repeat.
+  claim (result == :repeated) == (before == after)
+
+  if before == after { return :repeated }
 
   pair = Pair { before: blur.blurred(before), after: blur.blurred(after) }
   noise = grain.deviation(before, after)
   min_slope = min_slope_in(noise)
-  proof if before == after {
-    still_sky_pulls_nowhere(Source { pair, refinement }, min_slope, 0, before.height - margin)
-  }
-
   totals_of(flow.field_of(pair, refinement, lanes), pair, min_slope).reading(noise)
 }
 
@@ -74,10 +73,6 @@ pub fn between(before: Frame, after: Frame, refinement: Refinement, lanes: Lanes
 // `noise`, the grain's standard deviation, so even in the largest picture they stay below it.
 fn min_slope_in(noise: F64) -> MinSlope {
   if noise > min_clean_slope { noise } else { min_clean_slope }
-}
-
-pub spec fn is_still(reading: Reading) -> Bool {
-  reading == :steady(Drift { x: 0, y: 0 }) or reading == :no_edges
 }
 
 data Totals { edge_cells: Size = 0, sums: Sums = Sums {} }
@@ -267,8 +262,6 @@ fn Totals.reading(self, noise: F64) -> Reading {
 fn Sums.is_lost_in(self, noise: F64) -> Bool { @xx + @yy < min_weight_over_grain * noise * noise }
 
 fn Sums.reading(self) -> Reading {
-  claim if @is_at_rest() { result == :steady(Drift { x: 0, y: 0 }) }
-
   determinant = @xx * @yy - @xy * @xy  // The weight along edges keeps this above zero.
   mean_x = (@yy * @pull_x - @xy * @pull_y) / determinant
   mean_y = (@xx * @pull_y - @xy * @pull_x) / determinant
@@ -280,8 +273,6 @@ fn Sums.reading(self) -> Reading {
 }
 
 fn in_parts(cells: F64) -> Int {
-  claim not cells.is_nan(), if cells == 0.0 { result == 0 }
-
   (cells * F64(parts_per_cell)).round().to_int() else panic("an average of velocities is finite")
 }
 
@@ -291,6 +282,7 @@ fn in_parts(cells: F64) -> Int {
 pub spec fn plain_reading(before: Frame, after: Frame, refinement: Refinement) -> Reading {
   require before.width == after.width, before.height == after.height
 
+  if before == after { return :repeated }
   pair = Pair { before: blur.blurred(before), after: blur.blurred(after) }
   noise = grain.deviation(before, after)
   min_slope = min_slope_in(noise)

@@ -54,11 +54,17 @@ test "a sky that never changes shows no drift" (
 ) {
   frame = Sky { seed, wind: Wind { x: 0.0, y: 0.0 }, grain }.frame(width, height, 0)
   reading = between(frame, frame, Refinement { smoothing, rounds }, lanes)
-  expect reading == :steady(Drift { x: 0, y: 0 }) or reading == :no_edges
+  expect reading == :repeated
 }
 
 test "still clouds read as still, and a blank sky as having no edges" {
-  expect reading_of(Sky { seed: 1, wind: Wind { x: 0.0, y: 0.0 } }) == :steady(Drift { x: 0, y: 0 })
+  sky = Sky { seed: 1, wind: Wind { x: 0.0, y: 0.0 } }
+  expect reading_of(sky) == :repeated
+
+  // One cell that flickers shows that the camera is live.
+  var flickered = sky.frame(48, 48, 1)
+  flickered.cells[0] += 1
+  expect between(sky.frame(48, 48, 0), flickered, usual, :sixteen) == :steady(Drift { x: 0, y: 0 })
   speckled = grid.filled_by(48, 48, (x, y) => u8(198 + (7 * x * x + 3 * y * x + y) % 5))
   expect between(speckled, cloud((_, _) => 99.0), usual, :sixteen) == :no_edges
 }
@@ -87,7 +93,8 @@ test "a soft front in heavy grain isn't taken for a slow one" {
 
 test "no amount of grain gives a blank sky edges" (level: u8, grain: u8, seed: Int) {
   blank = grid.filled_by(48, 48, (_, _) => level)
-  expect grainy_reading(blank, blank, grain, seed) == :no_edges
+  expected: Reading = if grain == 0 { :repeated } else { :no_edges }
+  expect grainy_reading(blank, blank, grain, seed) == expected
 }
 
 type Slope = Int where 2 <= it <= 10
@@ -103,7 +110,10 @@ test "a front shows its true speed, unless there's so much grain that it shows n
   (steepness, moved) = (F64(slope) / 12.0, F64(speed) / 10.0)
   before = cloud((x, _) => steepness * (x - 24.0))
   after = cloud((x, _) => steepness * (x - 24.0 - moved))
-  if grainy_reading(before, after, grain, seed) is :steady(drift) {
+  reading = grainy_reading(before, after, grain, seed)
+  if speed == 0 and grain == 0 {
+    expect reading == :repeated
+  } else if reading is :steady(drift) {
     expect (F64(drift.x) / 1000.0).is_near(moved, 0.3)
   } else {
     expect grain > slope
@@ -133,7 +143,7 @@ fn drawn(pattern: Pattern, edit rng: random.Rng) -> Frame {
 }
 
 // No proof rules out a drift that's infinite or not a number, which would panic.
-test "any two frames get a reading, and any one frame gets a still one" (
+test "any two frames get a reading, and any one frame twice is a repeat" (
   first: Pattern,
   second: Pattern,
   seed: Int,
@@ -148,7 +158,7 @@ test "any two frames get a reading, and any one frame gets a still one" (
     expect drift.x * drift.x + drift.y * drift.y <= 3000 * 3000
   }
 
-  expect between(before, before, refinement, lanes) is :no_edges | :steady(Drift { x: 0, y: 0 })
+  expect between(before, before, refinement, lanes) == :repeated
 }
 
 // The same totals, one cell at a time.

@@ -112,8 +112,7 @@ fn Job.line(self, refinement: Refinement, setup: Setup, lanes: Lanes) -> Text {
 
   // A repeated frame shows no drift, and promises nothing ahead.
   claim if @before == @after {
-    drift.is_still(reading)
-      and result == "frame {@number}: " + bulletin.repeated_wording(@after, setup) + "\n"
+    result == "frame {@number}: " + bulletin.repeated_wording(@after, setup) + "\n"
   }
 
   found = drift.between(@before, @after, refinement, lanes)

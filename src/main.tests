@@ -76,8 +76,9 @@ test "forecast warns of a front, as its options say" with scenarios {
     // One round gets 4 * 4 / (5 * 5 + 4 * 4) of the way.
     expect run_command("forecast --rounds 1", input: front(13) + front(14)).stdout
       .ends_with("drift 0.390,0.000\n")
-    expect run_command("forecast", input: front(26) + front(26))
-      == CommandResult { stdout: "frame 2: shaded now; looks 10m00s ahead; no drift\n" }
+    expect run_command("forecast", input: front(26) + front(26)) == CommandResult {
+      stdout: "frame 2: shaded now; looks 0s ahead (frame repeated); no drift\n",
+    }
   })
 }
 
@@ -111,7 +112,7 @@ test "the frames before a damaged one still get their forecasts" with scenarios 
     scenarios.write_file("sky", front(26) + front(26) + front(26)[..100])
     expect run_command("forecast sky") == CommandResult {
       ..failure(1, "frame 3: it's cut short"),
-      stdout: "frame 2: shaded now; looks 10m00s ahead; no drift\n",
+      stdout: "frame 2: shaded now; looks 0s ahead (frame repeated); no drift\n",
     }
   })
 }
