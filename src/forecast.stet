@@ -4,6 +4,7 @@
 // upwind from the sun, a second at a time, and reads the frame as it goes.
 import ./drift { Drift, parts_per_cell }
 import ./grid { Frame }
+import ./masking { Mask }
 
 pub const max_seconds = 24 * 60 * 60
 
@@ -18,6 +19,7 @@ pub data Setup {
   threshold: u8,     // Sky that's darker than this is cloud.
   interval: Period,  // The time between frames.
   horizon: Period,   // The furthest to look ahead.
+  mask: Mask = masking.open_sky(),
 }
 
 pub data Change { after: Seconds, is_shaded: Bool }

@@ -9,6 +9,7 @@ import ./flow { Lanes }
 import ./forecast { Cell, Setup }
 import ./grid { Frame }
 import ./made_up { Sky, Wind }
+import ./masking { Mask }
 import ./motion { Pair, Refinement }
 import ./options { Command, Forecast, MakeSky, Velocities }
 import ./pgm
@@ -16,13 +17,24 @@ import ./plain_flow
 import ./trial
 
 // The input can't be used. Frames are numbered from 1.
-type BadInput = bad_frame(number: Int, pgm.Problem) | too_few_frames | sun_outside(Cell)
+type BadInput =
+  | bad_frame(number: Int, pgm.Problem)
+  | too_few_frames
+  | sun_outside(Cell)
+  | sun_hidden(Cell)
+  | bad_mask(pgm.Problem)
+  | mask_not_one_picture
+  | mask_of_other_size
 
 fn BadInput.message(self) -> Text {
   match self {
     :bad_frame(number, problem) => "frame {number}: {problem.message}"
     :too_few_frames => "it takes at least two frames to see any drift"
     :sun_outside(sun) => "the sun at {sun.x},{sun.y} is outside the picture"
+    :sun_hidden(sun) => "the sun at {sun.x},{sun.y} is on a hidden cell"
+    :bad_mask(problem) => "the mask: {problem.message}"
+    :mask_not_one_picture => "the mask must be exactly one picture"
+    :mask_of_other_size => "the mask's size differs from the first frame's"
   }
 }
 
@@ -45,8 +57,30 @@ fn next_frame(edit stream: pgm.Stream) -> Frame? {
   frame
 }
 
-fn setup_for(frame: Frame, options: Forecast) -> Setup {
+// This comes before the frames, so that a bad mask is reported without waiting for a camera.
+fn read_mask_picture(file: cli.File?) -> Frame? {
+  claim if succeeds { (result is none) == (file is none) }
+
+  var stream = pgm.Stream(io.reader((try file).path()))
+  picture = stream.next_frame() catch pgm.Problem(problem) { fail BadInput.bad_mask(problem) }
+  extra = stream.next_frame() catch pgm.Problem(_) { fail BadInput.mask_not_one_picture }
+  if picture is none or extra is not none { fail BadInput.mask_not_one_picture }
+  picture
+}
+
+fn mask_for(frame: Frame, take picture: Frame?) -> Mask {
+  claim if succeeds { result.fits(frame.width, frame.height) }
+
+  given = picture else return masking.open_sky()
+  if given.width != frame.width or given.height != frame.height { fail BadInput.mask_of_other_size }
+  masking.of_picture(given)
+}
+
+fn setup_for(frame: Frame, mask: Mask, options: Forecast) -> Setup {
   claim if succeeds { is_as_asked(result, frame, options) }
+  claim if succeeds {
+    result.mask == mask and not mask.hides(result.sun.x, result.sun.y)
+  }
 
   sun = if options.sun is some(given) {
     Cell { x: given.x, y: given.y }
@@ -55,7 +89,14 @@ fn setup_for(frame: Frame, options: Forecast) -> Setup {
   }
 
   if sun.x >= frame.width or sun.y >= frame.height { fail BadInput.sun_outside(sun) }
-  Setup { sun, threshold: options.threshold, interval: options.interval, horizon: options.horizon }
+  if mask.hides(sun.x, sun.y) { fail BadInput.sun_hidden(sun) }
+  Setup {
+    sun,
+    threshold: options.threshold,
+    interval: options.interval,
+    horizon: options.horizon,
+    mask,
+  }
 }
 
 spec fn is_as_asked(setup: Setup, frame: Frame, options: Forecast) -> Bool {
@@ -135,9 +176,10 @@ fn print_forecasts(options: Forecast) {
   }
 
   refinement = Refinement { smoothing: options.smoothing, rounds: options.rounds }
+  mask_picture = read_mask_picture(options.mask)
   var stream = pgm.Stream(io.reader_or_stdin(options.file?.path()))
   first = next_frame(edit stream) else return
-  setup = setup_for(first, options)
+  setup = setup_for(first, mask_for(first, mask_picture), options)
   lanes = options.lanes else trial.fastest_lanes()
   cores.at_most(cells_at_once.ceil_div(first.cells.size))
   _ = cores.fold_stream(
@@ -159,11 +201,13 @@ fn print_velocities(options: Velocities) {
   }
 
   refinement = Refinement { smoothing: options.smoothing, rounds: options.rounds }
+  mask_picture = read_mask_picture(options.mask)
   var stream = pgm.Stream(io.reader_or_stdin(options.file?.path()))
   var before = next_frame(edit stream) else return
+  mask = mask_for(before, mask_picture)
   lanes = options.lanes else trial.fastest_lanes()
   while next_frame(edit stream) is some(after) {
-    pair = Pair { before: blur.blurred(before), after: blur.blurred(after) }
+    pair = Pair { before: blur.blurred(before), after: blur.blurred(after), mask }
     field = if options.plain {
       plain_flow.velocities(pair, refinement)
     } else {

@@ -233,3 +233,66 @@ test "any frame that's repeated promises nothing, and one changed cell makes it 
     expect not lines[1].contains("repeated")
   })
 }
+
+fn painted(frame: Frame, level: u8, is_covered: fn(Int, Int) -> Bool) -> Frame {
+  grid.filled_by(frame.width, frame.height, (x, y) => if is_covered(x, y) {
+    level
+  } else {
+    frame.at(x, y)
+  })
+}
+
+// Writes the file "mask", with the size of `frame`.
+fn write_mask(frame: Frame, is_hidden: fn(Int, Int) -> Bool) {
+  picture =
+    grid.filled_by(frame.width, frame.height, (x, y) => u8(if is_hidden(x, y) { 0 } else { 46 }))
+  scenarios.write_file("mask", pgm.encode(picture))
+}
+
+test "a mask that can't be used is reported, and nothing is printed" with scenarios {
+  input = encoded([ramp(0), ramp(1)])
+  whole = pgm.encode(ramp(0))
+  turned = pgm.encode(grid.filled_by(12, 22, (_, _) => u8(46)))
+  with_tool(() => {
+    for command in ["forecast", "velocities"] {
+      for (contents, message) in [
+        (concat(["P2"]), "the mask: it isn't a binary PGM picture, which starts with P5"),
+        (concat([whole[..100]]), "the mask: it's cut short"),
+        (concat([""]), "the mask must be exactly one picture"),
+        (concat([whole, whole]), "the mask must be exactly one picture"),
+        (concat([whole, turned]), "the mask must be exactly one picture"),
+        (concat([whole, "x"]), "the mask must be exactly one picture"),
+        (concat([turned]), "the mask's size differs from the first frame's"),
+      ] {
+        scenarios.write_file("mask", contents)
+        expect run_command("{command} --mask mask", input: input) == failure(1, message)
+      }
+
+      expect run_command("{command} --mask missing", input: input)
+        == failure(2, "missing: no such file or folder")
+    }
+  })
+}
+
+test "the sun can't be on a hidden cell" with scenarios {
+  input = encoded([ramp(0), ramp(1)])
+  with_tool(() => {
+    write_mask(ramp(0), (x, _) => x is 2 | 3 | 11)
+    expect run_command("forecast --mask mask --sun 3,6", input: input)
+      == failure(1, "the sun at 3,6 is on a hidden cell")
+    expect run_command("forecast --mask mask", input: input)
+      == failure(1, "the sun at 11,6 is on a hidden cell")
+    expect run_command("velocities --mask mask --rounds 1", input: input).exit_code == 0
+  })
+}
+
+test "a mask that hides nothing changes nothing" with scenarios {
+  frames = gusty_frames(3, 1)
+  with_tool(() => {
+    write_mask(frames[0], (_, _) => false)
+    for command in ["forecast", "velocities", "velocities --plain"] {
+      expect run_command("{command} --rounds 3 --mask mask", input: encoded(frames))
+        == run_command("{command} --rounds 3", input: encoded(frames))
+    }
+  })
+}

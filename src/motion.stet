@@ -1,14 +1,17 @@
 // What goes into Horn-Schunck optical flow and what comes out, for both the plain and the fast
 // version.
 import ./grid { Grid }
+import ./masking { Mask }
 
 // Brightness is kept in 256ths of a frame's level, so that blurring a frame rounds nothing.
 pub const steps_per_level = 256
 
 pub type Brightness = Grid<u16>
 
-pub data Pair { before: Brightness, after: Brightness }
-  where before.width == after.width, before.height == after.height
+pub data Pair { before: Brightness, after: Brightness, mask: Mask = masking.open_sky() }
+  where before.width == after.width,
+    before.height == after.height,
+    mask.fits(before.width, before.height)
 
 // Horn and Schunck's alpha, in levels of brightness.
 pub type Smoothing = Int where 1 <= it <= 255

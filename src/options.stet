@@ -18,6 +18,7 @@ const usual_rounds = 300
 
 pub data Forecast {
   file: cli.File?,  // PGM frames, or else standard input
+  mask: cli.File?,  // a PGM picture that's 0 wherever the frames don't show sky
   sun: SunOption?,  // the sun's cell, from 0,0 at the top left, or else the middle
   threshold: u8 = 128,  // sky that's darker than this is cloud
   interval: Period = 10,  // seconds between frames
@@ -27,17 +28,20 @@ pub data Forecast {
   lanes: Lanes?,  // cells to refine at once, or else whichever is faster
 }
 
-Forecast is cli.Cli { file as "FILE", sun as "--sun X,Y", lanes as "--lanes" }
-
-pub data Velocities {
-  file: cli.File?,                         // PGM frames, or else standard input
-  smoothing: Smoothing = usual_smoothing,  // Horn-Schunck's alpha, in levels
-  rounds: Rounds = usual_rounds,           // rounds of refinement for each pair
-  lanes: Lanes?,                           // cells to refine at once, or else whichever is faster
-  plain: Bool,                             // work one cell at a time, to compare
+Forecast is cli.Cli {
+  file as "FILE", mask as "--mask FILE", sun as "--sun X,Y", lanes as "--lanes"
 }
 
-Velocities is cli.Cli { file as "FILE", lanes as "--lanes" }
+pub data Velocities {
+  file: cli.File?,  // PGM frames, or else standard input
+  mask: cli.File?,  // a PGM picture that's 0 wherever the frames don't show sky
+  smoothing: Smoothing = usual_smoothing,  // Horn-Schunck's alpha, in levels
+  rounds: Rounds = usual_rounds,  // rounds of refinement for each pair
+  lanes: Lanes?,  // cells to refine at once, or else whichever is faster
+  plain: Bool,  // work one cell at a time, to compare
+}
+
+Velocities is cli.Cli { file as "FILE", mask as "--mask FILE", lanes as "--lanes" }
 
 pub data MakeSky {
   frames: Size = 60,                                  // how many frames
