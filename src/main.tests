@@ -207,7 +207,7 @@ test "a frozen camera promises no sun, and the run goes on" with scenarios {
 type Small = Int where 1 <= it <= 16
 type View = blank(u8) | cloudy(seed: u32, grain: u8)
 
-fn View.frame(self, width: Small, height: Small) -> Frame {
+fn View.frame(self, width: grid.Side, height: grid.Side) -> Frame {
   match self {
     :blank(level) => grid.filled_by(width, height, (_, _) => level)
     :cloudy(seed, grain) =>
@@ -295,4 +295,55 @@ test "a mask that hides nothing changes nothing" with scenarios {
         == run_command("{command} --rounds 3", input: encoded(frames))
     }
   })
+}
+
+// Paints the hidden cells of each frame with its level.
+fn expect_masked_line(
+  sun: Str,
+  frames: [(Frame, u8)],
+  is_hidden: fn(Int, Int) -> Bool,
+  expected: Str,
+) {
+  with_tool(() => {
+    write_mask(ramp(0), is_hidden)
+    input = encoded(frames.map(((frame, level)) => painted(frame, level, is_hidden)))
+    expect run_command("{ramp_forecast} --sun {sun} --mask mask", input: input)
+      == CommandResult { stdout: "frame 2: {expected}\n" }
+  })
+}
+
+test "a masked mast doesn't slow the drift, and the forecast stops at it" with scenarios {
+  expect_masked_line(
+    "14,6",
+    [(ramp(0), 120), (ramp(1), 120)],
+    (x, _) => x is 2 | 3,
+    "clear now, shaded in 56s; looks 1m40s ahead (hidden sky); drift 1.000,0.000",
+  )
+}
+
+test "a forecast may pass right along a masked roof" with scenarios {
+  expect_masked_line(
+    "14,9",
+    [(ramp(0), 33), (ramp(1), 33)],
+    (_, y) => y >= 10,
+    "clear now, shaded in 56s; looks 2m20s ahead (edge of picture); drift 1.000,0.000",
+  )
+}
+
+test "a masked clock that ticks on doesn't hide a frozen camera" with scenarios {
+  expect_masked_line(
+    "5,6",
+    [(ramp(1), 48), (ramp(1), 120)],
+    (x, y) => x < 4 and y == 0,
+    "shaded now; looks 0s ahead (frame repeated); no drift",
+  )
+}
+
+test "a masked mast isn't a cloud's edge" with scenarios {
+  expect_masked_line(
+    "14,6",
+    [(View.blank(120).frame(22, 12), 33), (View.blank(121).frame(22, 12), 33)],
+    (x, _) => x is 9 | 10,
+    "clear now; looks 0s ahead (no cloud edges to follow)",
+  )
 }

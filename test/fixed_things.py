@@ -1,0 +1,47 @@
+#!/usr/bin/env python3
+# Something that's fixed in view, once it's masked, neither slows the drift nor loses a warning.
+import math
+import os
+import re
+import subprocess
+
+SIDE = 200
+HEADER = b"P5\n200 200\n255\n"
+
+
+def run(*arguments, input=None):
+    command = [os.environ["PROGRAM"], *arguments]
+    return subprocess.run(command, input=input, check=True, capture_output=True).stdout
+
+
+def painted(cells, level, is_covered):
+    return HEADER + bytes(level if is_covered(at % SIDE, at // SIDE) else cell for at, cell in enumerate(cells))
+
+
+def checked_line(seed, wind, level, is_covered):
+    sky = run("make-sky", "--frames", "2", "--seed", str(seed), "--wind=%f,%f" % wind)
+    frames = b"".join(painted(cells, level, is_covered) for cells in sky.split(HEADER)[1:])
+    with open("mask.pgm", "wb") as file:
+        file.write(painted([255] * (SIDE * SIDE), 0, is_covered))
+
+    line = run("forecast", "--mask", "mask.pgm", input=frames).decode()
+    drift = re.search(r"drift (.*),(.*)", line)
+    assert drift and math.dist(map(float, drift.groups()), wind) <= 0.02, (seed, wind, line)
+    return line
+
+
+def mast(x, y):
+    return 150 <= x <= 153
+
+
+def roof(x, y):
+    return y >= SIDE - 20
+
+
+def rim(x, y):
+    return math.hypot(x - 99.5, y - 99.5) > 98
+
+
+for thing in [mast, roof, rim]:
+    line = checked_line(2, (0.8, -0.3), 0, thing)
+    assert re.match(r"frame 2: clear now, shaded in 6m0\ds, clear in 9m2\ds; looks 10m00s ahead;", line), line
