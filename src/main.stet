@@ -16,6 +16,8 @@ import ./pgm
 import ./plain_flow
 import ./trial
 
+part proofs/hidden_cells
+
 // The input can't be used. Frames are numbered from 1.
 type BadInput =
   | bad_frame(number: Int, pgm.Problem)

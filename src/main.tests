@@ -1,4 +1,5 @@
 // These tests run the real main on a simulated machine.
+import random
 import server/scenarios { CommandResult, becomes_true, run_command, start_command }
 
 fn with_tool(scene: fn()) { scenarios.run(main, autostart: false, scene) }
@@ -346,4 +347,33 @@ test "a masked mast isn't a cloud's edge" with scenarios {
     (x, _) => x is 9 | 10,
     "clear now; looks 0s ahead (no cloud edges to follow)",
   )
+}
+
+// A rectangle, which may reach out of the picture.
+data Thing { left: Small, top: Small, width: Small, height: Small }
+
+fn Thing.covers(self, x: Int, y: Int) -> Bool {
+  0 <= x + 2 - @left < @width and 0 <= y + 2 - @top < @height
+}
+
+test "what the frames hold in hidden cells never changes anything that's printed" (
+  things: [Thing; 2],
+  seed: u32,
+  sun_x: Small,
+  sun_y: Small,
+) with scenarios {
+  sky = Sky { seed, wind: Wind { x: 0.8, y: 0.3 } }
+  frames = [0, 1, 1].map(index => sky.frame(26, 20, index))
+  var rng = random.new(seed)
+  scribbled = frames.map(frame => grid.filled_by(26, 20, (x, y) => {
+    if things.any(thing => thing.covers(x, y)) { u8(rng.below(256)) } else { frame.at(x, y) }
+  }))
+
+  with_tool(() => {
+    write_mask(frames[0], (x, y) => things.any(thing => thing.covers(x, y)))
+    for command in ["forecast --sun {sun_x + 9},{sun_y + 3}", "velocities", "velocities --plain"] {
+      expect run_command("{command} --rounds 3 --mask mask", input: encoded(scribbled))
+        == run_command("{command} --rounds 3 --mask mask", input: encoded(frames))
+    }
+  })
 }

@@ -33,6 +33,16 @@ pub fn Mask.hides(self, x: Int, y: Int) -> Bool {
   0 <= x < picture.width and 0 <= y < picture.height and picture.at(x, y) == 0
 }
 
+// The frames have the mask's size, and differ at most in hidden cells.
+pub spec fn Mask.sees_alike(self, one: Frame, other: Frame) -> Bool {
+  one.width == other.width
+    and one.height == other.height
+    and @fits(one.width, one.height)
+    and every y in 0..one.height {
+      every x in 0..one.width { @hides(x, y) or one.at(x, y) == other.at(x, y) }
+    }
+}
+
 test "only a level of 0 hides a cell" {
   mask = of_picture(Frame { width: 2, height: 2, cells: [1, 0, 255, 128] })
   for y in -1..=2 {

@@ -2,6 +2,7 @@
 # Something that's fixed in view, once it's masked, neither slows the drift nor loses a warning.
 import math
 import os
+import random
 import re
 import subprocess
 
@@ -45,3 +46,14 @@ def rim(x, y):
 for thing in [mast, roof, rim]:
     line = checked_line(2, (0.8, -0.3), 0, thing)
     assert re.match(r"frame 2: clear now, shaded in 6m0\ds, clear in 9m2\ds; looks 10m00s ahead;", line), line
+
+# Poles and wires of any shade, at any angle, in any sky. None is in front of the sun.
+rng = random.Random(1)
+for seed in range(40):
+    wind = (rng.uniform(-1, 1), rng.uniform(-1, 1))
+    angle, offset, half_width = rng.uniform(0, math.tau), rng.uniform(13, 90), rng.uniform(0.5, 12)
+
+    def pole(x, y):
+        return abs((x - 100) * math.cos(angle) + (y - 100) * math.sin(angle) - offset) <= half_width
+
+    checked_line(seed, wind, rng.randrange(256), pole)
