@@ -1,4 +1,5 @@
 import random
+import ./masking
 
 // Rough cells make any wrong neighbor show, and flat stretches give slopes and velocities of zero.
 type Texture = rough | black_and_white | mostly_flat
@@ -67,6 +68,20 @@ test "any pair gives the plain version's bits" (
   rounds: Small,
 ) {
   expect_plain_answer(any_pair(width, height, texture, seed), Refinement { smoothing, rounds })
+}
+
+test "any mask gives the plain version's bits" (
+  width: Small,
+  height: Small,
+  seed: Int,
+  rarity: u8,
+  smoothing: Smoothing,
+  rounds: Small,
+) {
+  var rng = random.new(seed)
+  picture = grid.filled_by(2 * width, height, (_, _) => u8(rng.below(Int(rarity) + 1)))
+  pair = Pair { ..any_pair(2 * width, height, :rough, seed), mask: masking.of_picture(picture) }
+  expect_plain_answer(pair, Refinement { smoothing, rounds })
 }
 
 test "a sky that never changes has no velocity anywhere" (

@@ -1,11 +1,18 @@
 // Which cells of the picture aren't sky, such as those of a mast, a roof or a lens's rim.
 import ./grid { Frame }
 
+// How far a hidden cell's level would reach in a slope: two cells by the blur, and one more.
+const reach = 3
+
 // Every pair has a copy of the run's mask, so the copies share their cells.
-pub type Mask { picture: Frozen<Frame>? }
+pub type Mask { cells: Frozen<Cells>? }
+
+// `near_hidden` has a list for each row. It's worked out once, for all of a run's pairs.
+type Cells { picture: Frame, near_hidden: List<List<Bool>> }
+  claim marks_near(@near_hidden, @picture)
 
 // It hides nothing, and fits a picture of any size.
-pub fn open_sky() -> Mask { Mask { picture: none } }
+pub fn open_sky() -> Mask { Mask { cells: none } }
 
 pub fn of_picture(take picture: Frame) -> Mask {
   claim result.fits(picture.width, picture.height)
@@ -19,18 +26,63 @@ pub fn of_picture(take picture: Frame) -> Mask {
   claim if not picture.cells.has(0) { result == open_sky() }
 
   if not picture.cells.has(0) { return open_sky() }
-  Mask { picture: Frozen.of(picture) }
+  Mask { cells: Frozen.of(Cells { near_hidden: near_hidden_in(picture), picture }) }
+}
+
+// Spreads the hidden cells along the rows, and then along the columns.
+fn near_hidden_in(picture: Frame) -> List<List<Bool>> {
+  claim marks_near(result, picture)
+
+  (width, height) = (picture.width, picture.height)
+  beside = List.filled_by(height, y => {
+    List.filled_by(width, x => picture.row(y)[max(x - reach, 0)..min(x + reach + 1, width)].has(0))
+  })
+
+  List.filled_by(height, y => {
+    rows = beside[max(y - reach, 0)..min(y + reach + 1, height)]
+    List.filled_by(width, x => rows.any(row => row[x]))
+  })
 }
 
 pub fn Mask.fits(self, width: Int, height: Int) -> Bool {
-  picture = @picture else return true
-  picture.width == width and picture.height == height
+  cells = @cells else return true
+  cells.picture.width == width and cells.picture.height == height
+}
+
+pub fn Mask.hides(self, x: Int, y: Int) -> Bool {
+  @cells is some(cells) and is_hidden_in(cells.picture, x, y)
 }
 
 // What's outside the picture isn't hidden.
-pub fn Mask.hides(self, x: Int, y: Int) -> Bool {
-  picture = @picture else return false
+fn is_hidden_in(picture: Frame, x: Int, y: Int) -> Bool {
   0 <= x < picture.width and 0 <= y < picture.height and picture.at(x, y) == 0
+}
+
+// Says of each cell in a row whether it's near a hidden one. It's none if nothing is hidden.
+pub fn Mask.near_hidden_row(self, y: Int) -> [Bool]? {
+  cells = try @cells
+  cells.near_hidden[y][..]
+}
+
+// There's a hidden cell in the 7 by 7 that's centered on (x, y).
+pub spec fn Mask.is_near_hidden(self, x: Int, y: Int) -> Bool {
+  opaque
+
+  any row in y - 3..y + 4 {
+    any column in x - 3..x + 4 { @hides(column, row) }
+  }
+}
+
+spec fn marks_near(rows: [List<Bool>], picture: Frame) -> Bool {
+  opaque
+
+  rows.size == picture.height and every y in 0..picture.height {
+    rows[y].size == picture.width and every x in 0..picture.width {
+      rows[y][x] == any row in y - 3..y + 4 {
+        any column in x - 3..x + 4 { is_hidden_in(picture, column, row) }
+      }
+    }
+  }
 }
 
 // The frames have the mask's size, and differ at most in hidden cells.

@@ -2,6 +2,7 @@
 // the arithmetic. The fast version is proved against it, so the two must share no code: what's
 // public here, apart from `velocities`, is only for that proof.
 import ./grid { Grid }
+import ./masking { Mask }
 import ./motion { Brightness, Pair, Refinement, Smoothing, Velocity, steps_per_level, trace_guard }
 
 // A velocity v keeps a cell's brightness constant if x * v.x + y * v.y + time is zero. All three
@@ -74,6 +75,9 @@ pub fn constraint_at(pair: Pair, smoothing: Smoothing, x: Int, y: Int) -> Constr
   claim never panics
   claim if pair.before == pair.after { is_met_at_rest(result) }
 
+  // Any velocity meets this constraint, so each round gives the cell just its neighbors' average.
+  if is_near_hidden(pair.mask, x, y) { return Constraint { x: 0.0, y: 0.0, time: 0.0 } }
+
   across = steps(pair.before, x + 1, y)
     - steps(pair.before, x - 1, y)
     + steps(pair.after, x + 1, y)
@@ -87,6 +91,19 @@ pub fn constraint_at(pair: Pair, smoothing: Smoothing, x: Int, y: Int) -> Constr
   change = to_levels(steps(pair.after, x, y) - steps(pair.before, x, y))
   scale = 1.0 / (F32(smoothing * smoothing) + slope_x * slope_x + slope_y * slope_y).sqrt()
   Constraint { x: slope_x * scale, y: slope_y * scale, time: change * scale }
+}
+
+fn is_near_hidden(mask: Mask, x: Int, y: Int) -> Bool {
+  require 0 <= x < grid.max_side, 0 <= y < grid.max_side
+  claim result == mask.is_near_hidden(x, y)
+
+  for row in y - 3..y + 4 {
+    for column in x - 3..x + 4 {
+      if mask.hides(column, row) { return true }
+    }
+  }
+
+  false
 }
 
 fn steps(brightness: Brightness, x: Int, y: Int) -> Int { brightness.nearest(x, y) }

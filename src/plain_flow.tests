@@ -70,3 +70,21 @@ test "the average is that of sides that are doubled and then added" (numbers: [i
   expect weighted_average((right, down) => v[3 * (down + 1) + right + 1]).bits()
     == (total.mul_add(1.0 / 12.0, trace_guard) - trace_guard).bits()
 }
+
+type Place = Int where 0 <= it < 10
+
+test "just the 7 by 7 around a hidden cell get their neighbors' average" (
+  column: Place,
+  row: Place,
+) {
+  mask = masking.of_picture(grid.filled_by(10, 10, (x, y) => u8((x, y) != (column, row))))
+  ramp = Pair { ..pair_of(10, 10, (x, y, time) => 100 + 2 * x + 4 * y - 10 * time), mask }
+  earlier = velocities(ramp, Refinement { smoothing: 5, rounds: 4 })
+  later = velocities(ramp, Refinement { smoothing: 5, rounds: 5 })
+  for y in 0..10 {
+    for x in 0..10 {
+      is_near = (x - column).abs() <= 3 and (y - row).abs() <= 3
+      expect (later.at(x, y) == neighbors_average(earlier, x, y)) == is_near
+    }
+  }
+}

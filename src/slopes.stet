@@ -43,6 +43,13 @@ pub simd fn Slopes.measure(edit self, pair: Pair, y: Int) {
     (left, right) = (max(x - 1, 0), min(x + 1, last))
     @across[x] = i32(before[right]) + i32(after[right]) - i32(before[left]) - i32(after[left])
   }
+
+  // A cell that's near a hidden one shows no motion of its own, and isn't a cloud's edge.
+  if pair.mask.near_hidden_row(y) is some(near_hidden) {
+    for x, is_near in near_hidden {
+      if is_near { (@across[x], @down[x], @change[x]) = (0, 0, 0) }
+    }
+  }
 }
 
 // Gives the first and last `margin` cells no slope.
@@ -71,14 +78,17 @@ inline fn subtract(a: [u16], b: [u16], less_a: [u16], less_b: [u16], edit out: [
 }
 
 pub spec fn across_at(pair: Pair, x: Int, y: Int) -> Int {
+  if pair.mask.is_near_hidden(x, y) { return 0 }
   both_at(pair, x + 1, y) - both_at(pair, x - 1, y)
 }
 
 pub spec fn down_at(pair: Pair, x: Int, y: Int) -> Int {
+  if pair.mask.is_near_hidden(x, y) { return 0 }
   both_at(pair, x, y + 1) - both_at(pair, x, y - 1)
 }
 
 pub spec fn change_at(pair: Pair, x: Int, y: Int) -> Int {
+  if pair.mask.is_near_hidden(x, y) { return 0 }
   Int(pair.after.nearest(x, y)) - pair.before.nearest(x, y)
 }
 
