@@ -8,6 +8,7 @@ import ./blur
 import ./flow { Lanes, Source }
 import ./grain
 import ./grid { Frame }
+import ./masking { Mask }
 import ./motion { Pair, Refinement }
 import ./plain_flow
 import ./slopes { Slopes, steps_per_slope }
@@ -52,19 +53,26 @@ const max_scatter = 1.0
 // This near the border, a slope depends on sky outside the picture.
 const margin = blur.radius + 1
 
-pub fn between(before: Frame, after: Frame, refinement: Refinement, lanes: Lanes) -> Reading {
+pub fn between(
+  before: Frame,
+  after: Frame,
+  refinement: Refinement,
+  lanes: Lanes,
+  mask: Mask = masking.open_sky(),
+) -> Reading {
   require before.width == after.width, before.height == after.height
+  require mask.fits(before.width, before.height)
 
   // It's what the plain version's velocities give, if they're weighed one cell at a time.
-  claim result == plain_reading(before, after, refinement)
+  claim result == plain_reading(before, after, refinement, mask)
 
   // A frame that's sent again is never taken for a measurement, and no other is taken for a repeat.
-  claim (result == :repeated) == (before == after)
+  claim (result == :repeated) == mask.sees_alike(before, after)
 
-  if before == after { return :repeated }
+  if mask.shows_same_sky(before, after) { return :repeated }
 
-  pair = Pair { before: blur.blurred(before), after: blur.blurred(after) }
-  noise = grain.deviation(before, after)
+  pair = Pair { before: blur.blurred(before), after: blur.blurred(after), mask }
+  noise = grain.deviation(before, after, mask)
   min_slope = min_slope_in(noise)
   totals_of(flow.field_of(pair, refinement, lanes), pair, min_slope).reading(noise)
 }
@@ -279,12 +287,18 @@ fn in_parts(cells: F64) -> Int {
 // The rest is the plain way to find a drift, which takes the cells in the order that they're
 // stored.
 
-pub spec fn plain_reading(before: Frame, after: Frame, refinement: Refinement) -> Reading {
+pub spec fn plain_reading(
+  before: Frame,
+  after: Frame,
+  refinement: Refinement,
+  mask: Mask,
+) -> Reading {
   require before.width == after.width, before.height == after.height
+  require mask.fits(before.width, before.height)
 
-  if before == after { return :repeated }
-  pair = Pair { before: blur.blurred(before), after: blur.blurred(after) }
-  noise = grain.deviation(before, after)
+  if mask.sees_alike(before, after) { return :repeated }
+  pair = Pair { before: blur.blurred(before), after: blur.blurred(after), mask }
+  noise = grain.deviation(before, after, mask)
   min_slope = min_slope_in(noise)
   if edges_above(pair, min_slope, before.height - margin) < min_edge_cells { return :no_edges }
   sums = sums_above(Source { pair, refinement }, min_slope, before.height - margin)

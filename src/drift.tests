@@ -170,7 +170,7 @@ fn plain_totals(field: Grid<Velocity>, pair: Pair, min_slope: MinSlope) -> Total
       slope_x = (mean_level(pair, x + 1, y) - mean_level(pair, x - 1, y)) / 2.0
       slope_y = (mean_level(pair, x, y + 1) - mean_level(pair, x, y - 1)) / 2.0
       steepness = slope_x * slope_x + slope_y * slope_y
-      if steepness < min_slope * min_slope { continue }
+      if steepness < min_slope * min_slope or has_hidden_around(pair.mask, x, y) { continue }
 
       xx = slope_x * slope_x + weight_along_edge * steepness
       xy = slope_x * slope_y
@@ -184,6 +184,11 @@ fn plain_totals(field: Grid<Velocity>, pair: Pair, min_slope: MinSlope) -> Total
   }
 
   Totals { edge_cells, sums: Sums { xx: sum_xx, xy: sum_xy, yy: sum_yy, pull_x, pull_y, squares } }
+}
+
+fn has_hidden_around(mask: Mask, x: Int, y: Int) -> Bool {
+  offsets = [-3, -2, -1, 0, 1, 2, 3]
+  offsets.any(down => offsets.any(right => mask.hides(x + right, y + down)))
 }
 
 fn mean_level(pair: Pair, x: Int, y: Int) -> F64 {
@@ -214,6 +219,13 @@ test "any sky gives exactly the plain totals" (
   pair = pair_in(sky, 5 * width, height)
   expect_plain_totals(pair, lanes)
   expect_plain_totals(pair, lanes, 4.5)
+}
+
+test "the totals leave out the cells that are near a hidden one" (seed: u32, lanes: Lanes) {
+  var rng = random.new(seed)
+  mask = masking.of_picture(grid.filled_by(30, 20, (_, _) => u8(rng.below(100))))
+  sky = Sky { seed, wind: Wind { x: 0.8, y: -0.3 }, grain: 255 }
+  expect_plain_totals(Pair { ..pair_in(sky, 30, 20), mask }, lanes)
 }
 
 test "the totals stop at the margin, wherever it falls in a group of cells" {

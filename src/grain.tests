@@ -27,3 +27,15 @@ test "the harshest grain fits the arithmetic, and a single row or column shows n
     expect deviation(before, after).is_near(expected, 0.001)
   }
 }
+
+test "hiding all but a rectangle measures the grain of just that rectangle" (seed: u32, grain: u8) {
+  sky = Sky { seed, wind: Wind { x: 0.8, y: -0.3 }, grain }
+  (before, after) = (sky.frame(20, 12, 0), sky.frame(20, 12, 1))
+  for (width, height) in [(9, 6), (2, 2), (1, 6)] {
+    picture = grid.filled_by(20, 12, (x, y) => u8(0 <= x - 5 < width and 0 <= y - 3 < height))
+    expect deviation(before, after, masking.of_picture(picture)) == deviation(
+      grid.filled_by(width, height, (x, y) => before.at(x + 5, y + 3)),
+      grid.filled_by(width, height, (x, y) => after.at(x + 5, y + 3)),
+    )
+  }
+}

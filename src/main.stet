@@ -148,17 +148,18 @@ fn Jobs.next(edit self) -> Job? {
 fn Job.line(self, refinement: Refinement, setup: Setup, lanes: Lanes) -> Text {
   require @before.width == @after.width, @before.height == @after.height
   require setup.sun.x < @after.width, setup.sun.y < @after.height
-  spec reading = drift.plain_reading(@before, @after, refinement)
+  require setup.mask.fits(@after.width, @after.height)
+  spec reading = drift.plain_reading(@before, @after, refinement, setup.mask)
 
   // It carries the later frame forward, by the drift that the plain version would find.
   claim result == "frame {@number}: " + bulletin.line(@after, reading, setup) + "\n"
 
   // A repeated frame shows no drift, and promises nothing ahead.
-  claim if @before == @after {
+  claim if setup.mask.sees_alike(@before, @after) {
     result == "frame {@number}: " + bulletin.repeated_wording(@after, setup) + "\n"
   }
 
-  found = drift.between(@before, @after, refinement, lanes)
+  found = drift.between(@before, @after, refinement, lanes, setup.mask)
   "frame {@number}: {bulletin.line(@after, found, setup)}\n"
 }
 

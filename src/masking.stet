@@ -58,6 +58,24 @@ fn is_hidden_in(picture: Frame, x: Int, y: Int) -> Bool {
   0 <= x < picture.width and 0 <= y < picture.height and picture.at(x, y) == 0
 }
 
+// Whether two frames are the same in every sky cell.
+pub fn Mask.shows_same_sky(self, one: Frame, other: Frame) -> Bool {
+  require one.width == other.width, one.height == other.height, @fits(one.width, one.height)
+  claim result == @sees_alike(one, other)
+
+  for y in 0..one.height {
+    if one.row(y) == other.row(y) { continue }
+    for x in 0..one.width {
+      if one.at(x, y) != other.at(x, y) and not @hides(x, y) { return false }
+    }
+  }
+
+  true
+}
+
+// A row's levels, which are 0 where it's hidden. It's none if nothing is hidden.
+pub fn Mask.row(self, y: Int) -> [u8]? { (try @cells).picture.row(y) }
+
 // Says of each cell in a row whether it's near a hidden one. It's none if nothing is hidden.
 pub fn Mask.near_hidden_row(self, y: Int) -> [Bool]? {
   cells = try @cells
