@@ -9,7 +9,7 @@ pub fn line(frame: Frame, reading: Reading, setup: Setup) -> Text {
   // It gives the whole forecast and how far ahead that looks. With no drift to go by, it only says
   // how things are now.
   claim if reading is :steady(wind) {
-    result == wording(forecast.predict(frame, wind, setup), wind, setup.horizon)
+    result == wording(forecast.predict(frame, wind, setup), wind)
   } else if reading is :repeated {
     result == repeated_wording(frame, setup)
   } else {
@@ -17,7 +17,7 @@ pub fn line(frame: Frame, reading: Reading, setup: Setup) -> Text {
   }
 
   match reading {
-    :steady(wind) => with_drift(forecast.predict(frame, wind, setup), wind, setup)
+    :steady(wind) => with_drift(forecast.predict(frame, wind, setup), wind)
     :repeated => without_drift(frame, setup, "frame repeated") + "; no drift"
     :no_edges => without_drift(frame, setup, "no cloud edges to follow")
     :too_fast => without_drift(frame, setup, "clouds too fast to follow")
@@ -25,8 +25,8 @@ pub fn line(frame: Frame, reading: Reading, setup: Setup) -> Text {
   }
 }
 
-fn with_drift(outlook: Forecast, wind: Drift, setup: Setup) -> Text {
-  claim result == wording(outlook, wind, setup.horizon)
+fn with_drift(outlook: Forecast, wind: Drift) -> Text {
+  claim result == wording(outlook, wind)
 
   var text = "{state(outlook.is_shaded)} now"
   for at, change in outlook.changes {
@@ -37,7 +37,12 @@ fn with_drift(outlook: Forecast, wind: Drift, setup: Setup) -> Text {
   }
 
   text.add("; looks {span(outlook.reach)} ahead")
-  if outlook.reach < setup.horizon { text.add(" (edge of picture)") }
+  match outlook.limit {
+    :horizon => {}
+    :edge_of_picture => text.add(" (edge of picture)")
+    :hidden_sky => text.add(" (hidden sky)")
+  }
+
   text
     + if wind == Drift { x: 0, y: 0 } {
       "; no drift"
@@ -70,8 +75,13 @@ fn speed(parts: Speed) -> Text {
 
 // The rest is what the claims hold a line to.
 
-spec fn wording(outlook: Forecast, wind: Drift, horizon: Int) -> [u8] {
-  why = if outlook.reach < horizon { " (edge of picture)" } else { "" }
+spec fn wording(outlook: Forecast, wind: Drift) -> [u8] {
+  why = match outlook.limit {
+    :horizon => ""
+    :edge_of_picture => " (edge of picture)"
+    :hidden_sky => " (hidden sky)"
+  }
+
   shade_word(outlook.is_shaded)
     + " now"
     + changes_wording(outlook.changes)

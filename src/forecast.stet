@@ -24,16 +24,27 @@ pub data Setup {
 
 pub data Change { after: Seconds, is_shaded: Bool }
 
-// `reach` is how far ahead it looks.
-pub data Forecast { is_shaded: Bool, changes: List<Change>, reach: Seconds }
+pub type Limit = horizon | edge_of_picture | hidden_sky
+
+// `reach` is how far ahead it looks, and `limit` is why it looks no further.
+pub data Forecast { is_shaded: Bool, changes: List<Change>, reach: Seconds, limit: Limit }
 
 pub fn predict(frame: Frame, wind: Drift, setup: Setup) -> Forecast {
   require setup.sun.x < frame.width, setup.sun.y < frame.height
 
-  // It never depends on sky outside the picture, and only that makes it stop short of the horizon.
+  // It never depends on sky that's outside the picture or hidden.
   claim every t in 0..result.reach + 1 { is_in_picture(frame, wind, setup, t) }
+  claim every t in 1..result.reach + 1 { not is_hidden_due(wind, setup, t) }
+
+  // Only those make it stop short of the horizon, and it says which.
   claim result.reach <= setup.horizon
-  claim result.reach == setup.horizon or not is_in_picture(frame, wind, setup, result.reach + 1)
+  claim if result.reach == setup.horizon {
+    result.limit == :horizon
+  } else if not is_in_picture(frame, wind, setup, result.reach + 1) {
+    result.limit == :edge_of_picture
+  } else {
+    result.limit == :hidden_sky and is_hidden_due(wind, setup, result.reach + 1)
+  }
 
   // It starts from the sun's own cell, and lists just the changes within its reach, in order.
   claim result.is_shaded == (frame.at(setup.sun.x, setup.sun.y) < setup.threshold)
@@ -45,6 +56,7 @@ pub fn predict(frame: Frame, wind: Drift, setup: Setup) -> Forecast {
   unit = parts_per_cell * setup.interval
   is_shaded_now = is_shaded(frame, setup)
   var changes = List<Change>(), was_shaded = is_shaded_now, reach: Seconds = 0
+  var limit = Limit.horizon
   while reach < setup.horizon {
     // What's been found so far is the whole forecast, up to `reach`.
     invariant lists_changes(changes, frame, wind, setup, reach)
@@ -53,14 +65,22 @@ pub fn predict(frame: Frame, wind: Drift, setup: Setup) -> Forecast {
     after = reach + 1
     x = setup.sun.x * unit - wind.x * after
     y = setup.sun.y * unit - wind.y * after
-    if not (0 <= x <= (frame.width - 1) * unit and 0 <= y <= (frame.height - 1) * unit) { break }
+    if not (0 <= x <= (frame.width - 1) * unit and 0 <= y <= (frame.height - 1) * unit) {
+      limit = :edge_of_picture
+      break
+    }
+
+    if is_hidden(setup.mask, x, y, unit) {
+      limit = :hidden_sky
+      break
+    }
 
     will_be_shaded = is_cloud(frame, x, y, unit, setup.threshold)
     if will_be_shaded != was_shaded { changes.push(Change { after, is_shaded: will_be_shaded }) }
     (was_shaded, reach) = (will_be_shaded, after)
   }
 
-  Forecast { is_shaded: is_shaded_now, changes, reach }
+  Forecast { is_shaded: is_shaded_now, changes, reach, limit }
 }
 
 pub fn is_shaded(frame: Frame, setup: Setup) -> Bool {
@@ -71,6 +91,19 @@ pub fn is_shaded(frame: Frame, setup: Setup) -> Bool {
 
 // How many steps of a position make a cell. It's chosen so that a second's drift is a whole number.
 type Unit = Int where 1 <= it <= parts_per_cell * max_seconds
+
+// Whether a hidden cell has any weight at a position. One that's exactly on a row or a column gives
+// none to the next.
+fn is_hidden(mask: Mask, x: Int, y: Int, unit: Unit) -> Bool {
+  require x >= 0, y >= 0
+  claim result == weighs_hidden(mask, x, y, unit)
+
+  (left, right, top, bottom) = (x / unit, x.ceil_div(unit), y / unit, y.ceil_div(unit))
+  mask.hides(left, top)
+    or mask.hides(right, top)
+    or mask.hides(left, bottom)
+    or mask.hides(right, bottom)
+}
 
 // Blends the four cells around a position. On the last row or column, the next one has no weight.
 fn is_cloud(frame: Frame, x: Int, y: Int, unit: Unit, threshold: u8) -> Bool {
@@ -126,6 +159,22 @@ spec fn is_cloud_due(frame: Frame, wind: Drift, setup: Setup, t: Int) -> Bool {
   x = upwind(setup.sun.x, wind.x, setup, t)
   y = upwind(setup.sun.y, wind.y, setup, t)
   is_dark_at(frame, x, y, 1000 * setup.interval, setup.threshold)
+}
+
+spec fn is_hidden_due(wind: Drift, setup: Setup, t: Int) -> Bool {
+  x = upwind(setup.sun.x, wind.x, setup, t)
+  y = upwind(setup.sun.y, wind.y, setup, t)
+  weighs_hidden(setup.mask, x, y, 1000 * setup.interval)
+}
+
+// A hidden cell has a weight above zero in `is_dark_at`.
+spec fn weighs_hidden(mask: Mask, x: Int, y: Int, unit: Int) -> Bool {
+  if unit <= 0 { return false }
+  (column, row, right, down) = (x / unit, y / unit, x % unit, y % unit)
+  mask.hides(column, row)
+    or (right > 0 and mask.hides(column + 1, row))
+    or (down > 0 and mask.hides(column, row + 1))
+    or (right > 0 and down > 0 and mask.hides(column + 1, row + 1))
 }
 
 // Sky outside the picture counts as black here, so the code can't agree by giving it any weight.
