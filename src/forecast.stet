@@ -94,10 +94,11 @@ type Unit = Int where 1 <= it <= parts_per_cell * max_seconds
 
 // Whether a hidden cell has any weight at a position. One that's exactly on a row or a column gives
 // none to the next.
-fn is_hidden(mask: Mask, x: Int, y: Int, unit: Unit) -> Bool {
+inline fn is_hidden(mask: Mask, x: Int, y: Int, unit: Unit) -> Bool {
   require x >= 0, y >= 0
   claim result == weighs_hidden(mask, x, y, unit)
 
+  if mask.hides_nothing() { return false }
   (left, right, top, bottom) = (x / unit, x.ceil_div(unit), y / unit, y.ceil_div(unit))
   mask.hides(left, top)
     or mask.hides(right, top)

@@ -49,6 +49,8 @@ pub fn Mask.fits(self, width: Int, height: Int) -> Bool {
   cells.picture.width == width and cells.picture.height == height
 }
 
+pub fn Mask.hides_nothing(self) -> Bool { @cells is none }
+
 pub fn Mask.hides(self, x: Int, y: Int) -> Bool {
   @cells is some(cells) and is_hidden_in(cells.picture, x, y)
 }

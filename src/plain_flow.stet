@@ -97,6 +97,7 @@ fn is_near_hidden(mask: Mask, x: Int, y: Int) -> Bool {
   require 0 <= x < grid.max_side, 0 <= y < grid.max_side
   claim result == mask.is_near_hidden(x, y)
 
+  if mask.hides_nothing() { return false }
   for row in y - 3..y + 4 {
     for column in x - 3..x + 4 {
       if mask.hides(column, row) { return true }
