@@ -180,6 +180,7 @@ simd fn constraints_of<n>(
           row.change[columns[k]],
           smoothing,
         )
+        zeros_scale_to_zeros(x[k], y[k], time[k], smoothing)
       }
 
       blocks.push(Constraints { x, y, time })

@@ -33,15 +33,28 @@ pub fn of_picture(take picture: Frame) -> Mask {
 fn near_hidden_in(picture: Frame) -> List<List<Bool>> {
   claim marks_near(result, picture)
 
-  (width, height) = (picture.width, picture.height)
-  beside = List.filled_by(height, y => {
-    List.filled_by(width, x => picture.row(y)[max(x - reach, 0)..min(x + reach + 1, width)].has(0))
+  beside = List.filled_by(picture.height, y => {
+    List.filled_by(picture.width, x => has_hidden_beside(picture, x, y))
   })
 
-  List.filled_by(height, y => {
-    rows = beside[max(y - reach, 0)..min(y + reach + 1, height)]
-    List.filled_by(width, x => rows.any(row => row[x]))
+  List.filled_by(picture.height, y => {
+    List.filled_by(picture.width, x => any_in_reach(y, picture.height, row => beside[row][x]))
   })
+}
+
+fn has_hidden_beside(picture: Frame, x: Int, y: Int) -> Bool {
+  require 0 <= x < picture.width, 0 <= y < picture.height
+  claim result == is_beside_hidden(picture, x, y)
+
+  any_in_reach(x, picture.width, column => is_hidden_in(picture, column, y))
+}
+
+inline fn any_in_reach(center: Int, side: grid.Side, is_marked: fn(Int) -> Bool) -> Bool {
+  for at in max(center - reach, 0)..min(center + reach + 1, side) {
+    if is_marked(at) { return true }
+  }
+
+  false
 }
 
 pub fn Mask.fits(self, width: Int, height: Int) -> Bool {
@@ -98,11 +111,15 @@ spec fn marks_near(rows: [List<Bool>], picture: Frame) -> Bool {
 
   rows.size == picture.height and every y in 0..picture.height {
     rows[y].size == picture.width and every x in 0..picture.width {
-      rows[y][x] == any row in y - 3..y + 4 {
-        any column in x - 3..x + 4 { is_hidden_in(picture, column, row) }
-      }
+      rows[y][x] == any row in y - 3..y + 4 { is_beside_hidden(picture, x, row) }
     }
   }
+}
+
+spec fn is_beside_hidden(picture: Frame, x: Int, y: Int) -> Bool {
+  opaque
+
+  any column in x - 3..x + 4 { is_hidden_in(picture, column, y) }
 }
 
 // The frames have the mask's size, and differ at most in hidden cells.

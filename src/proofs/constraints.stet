@@ -26,3 +26,18 @@ spec fn is_scaled(
     and identical(y, slope_y * scale)
     and identical(time, F32(change) / F32(steps_per_level) * scale)
 }
+
+// So a cell that's near a hidden one gets the plain version's zeros, and not negative ones.
+proof fn zeros_scale_to_zeros(x: F32, y: F32, time: F32, smoothing: Smoothing) {
+  claim if is_scaled(x, y, time, 0, 0, 0, smoothing) {
+    identical(x, 0.0) and identical(y, 0.0) and identical(time, 0.0)
+  }
+
+  flat = F32(0) / F32(steps_per_slope)
+  zero_times(1.0 / (F32(smoothing * smoothing) + flat * flat + flat * flat).sqrt())
+}
+
+proof fn zero_times(scale: F32) {
+  require 0.0 < scale <= 2.0
+  claim identical(0.0 * scale, 0.0)
+}
