@@ -1,6 +1,7 @@
 // Blurs a frame before its motion is measured. Slopes that come from a camera's grain don't move
 // with the clouds, so they would make the drift seem slower than it is.
 import ./grid { Frame }
+import ./masking { Mask }
 import ./motion { Brightness }
 
 // How far the blur reaches on each side, in cells.
@@ -82,4 +83,37 @@ spec fn column_sum(frame: Frame, x: Int, y: Int) -> Int {
 // The edges go on outward.
 spec fn level(frame: Frame, x: Int, y: Int) -> Int {
   frame.at(min(max(x, 0), frame.width - 1), min(max(y, 0), frame.height - 1))
+}
+
+// The blur spreads a hidden cell's level, but not to the neighbors of a cell that isn't near it.
+pub proof fn hidden_levels_stay_near(mask: Mask, one: Frame, other: Frame, x: Int, y: Int) {
+  require mask.sees_alike(one, other), 0 <= x < one.width, 0 <= y < one.height
+  require not mask.is_near_hidden(x, y)
+  claim motion.agree_around(blurred(one), blurred(other), x, y)
+
+  prove every row in y - 3..y + 4 {
+    every column in x - 3..x + 4 { level(one, column, row) == level(other, column, row) }
+  } by {
+    prove not mask.hides(min(max(column, 0), one.width - 1), min(max(row, 0), one.height - 1))
+  }
+
+  reads_only_radius(one, other, x, y)
+  reads_only_radius(one, other, max(x - 1, 0), y)
+  reads_only_radius(one, other, min(x + 1, one.width - 1), y)
+  reads_only_radius(one, other, x, max(y - 1, 0))
+  reads_only_radius(one, other, x, min(y + 1, one.height - 1))
+}
+
+proof fn reads_only_radius(one: Frame, other: Frame, x: Int, y: Int) {
+  require one.width == other.width,
+    one.height == other.height,
+    0 <= x < one.width,
+    0 <= y < one.height
+  require every row in y - 2..y + 3 {
+    every column in x - 2..x + 3 { level(one, column, row) == level(other, column, row) }
+  }
+
+  claim blurred(one).at(x, y) == blurred(other).at(x, y)
+
+  prove every column in x - 2..x + 3 { column_sum(one, column, y) == column_sum(other, column, y) }
 }

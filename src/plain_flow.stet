@@ -291,3 +291,54 @@ pub proof fn still_cell_has_no_velocity(
 
   unfold velocity_after(pair, smoothing, rounds, x, y)
 }
+
+pub proof fn like_cells_move_alike(
+  one: Pair,
+  other: Pair,
+  smoothing: Smoothing,
+  rounds: Int,
+  x: Int,
+  y: Int,
+) {
+  require one.is_like(other), 0 <= x < one.before.width, 0 <= y < one.before.height
+  decreases rounds
+  claim identical(
+    velocity_after(one, smoothing, rounds, x, y),
+    velocity_after(other, smoothing, rounds, x, y),
+  )
+
+  if rounds > 0 {
+    like_cells_have_one_constraint(one, other, smoothing, x, y)
+    prove every row in 0..one.before.height {
+      every column in 0..one.before.width {
+        identical(
+          velocity_after(one, smoothing, rounds - 1, column, row),
+          velocity_after(other, smoothing, rounds - 1, column, row),
+        )
+      }
+    } by {
+      like_cells_move_alike(one, other, smoothing, rounds - 1, column, row)
+    }
+  }
+
+  unfold velocity_after(one, smoothing, rounds, x, y)
+  unfold velocity_after(other, smoothing, rounds, x, y)
+}
+
+proof fn like_cells_have_one_constraint(
+  one: Pair,
+  other: Pair,
+  smoothing: Smoothing,
+  x: Int,
+  y: Int,
+) {
+  require one.is_like(other), 0 <= x < one.before.width, 0 <= y < one.before.height
+  claim identical(constraint_at(one, smoothing, x, y), constraint_at(other, smoothing, x, y))
+
+  prove one.mask == other.mask
+
+  if not one.mask.is_near_hidden(x, y) {
+    prove motion.agree_around(one.before, other.before, x, y),
+      motion.agree_around(one.after, other.after, x, y)
+  }
+}

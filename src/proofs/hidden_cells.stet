@@ -1,6 +1,63 @@
 // What the frames hold in hidden cells never changes anything that's printed.
 part of main
 
+spec fn Job.is_like(self, other: Job, mask: Mask) -> Bool {
+  @before.width == @after.width
+    and @before.height == @after.height
+    and @number == other.number
+    and mask.sees_alike(@before, other.before)
+    and mask.sees_alike(@after, other.after)
+}
+
+spec fn Job.pair(self, mask: Mask) -> Pair {
+  require @before.width == @after.width, @before.height == @after.height
+  require mask.fits(@before.width, @before.height)
+
+  Pair { before: blur.blurred(@before), after: blur.blurred(@after), mask }
+}
+
+proof fn pairs_are_alike(one: Job, other: Job, mask: Mask) {
+  require one.is_like(other, mask)
+  claim one.pair(mask).is_like(other.pair(mask))
+
+  prove every y in 0..one.before.height {
+    every x in 0..one.before.width {
+      if not mask.is_near_hidden(x, y) {
+        motion.agree_around(blur.blurred(one.before), blur.blurred(other.before), x, y)
+          and motion.agree_around(blur.blurred(one.after), blur.blurred(other.after), x, y)
+      }
+    }
+  } by {
+    blur.hidden_levels_stay_near(mask, one.before, other.before, x, y)
+    blur.hidden_levels_stay_near(mask, one.after, other.after, x, y)
+  }
+}
+
+pub proof fn hidden_cells_change_no_velocity(
+  one: Job,
+  other: Job,
+  mask: Mask,
+  refinement: Refinement,
+) {
+  require one.is_like(other, mask)
+
+  spec ones = plain_flow.velocities(one.pair(mask), refinement)
+  spec others = plain_flow.velocities(other.pair(mask), refinement)
+  claim every y in 0..ones.height {
+    every x in 0..ones.width { identical(ones.at(x, y), others.at(x, y)) }
+  } by {
+    pairs_are_alike(one, other, mask)
+    plain_flow.like_cells_move_alike(
+      one.pair(mask),
+      other.pair(mask),
+      refinement.smoothing,
+      refinement.rounds,
+      x,
+      y,
+    )
+  }
+}
+
 pub proof fn hidden_cells_change_no_line(
   one: Job,
   other: Job,
@@ -8,10 +65,7 @@ pub proof fn hidden_cells_change_no_line(
   setup: Setup,
   lanes: Lanes,
 ) {
-  require one.before.width == one.after.width, one.before.height == one.after.height
+  require one.is_like(other, setup.mask), not setup.mask.hides(setup.sun.x, setup.sun.y)
   require setup.sun.x < one.after.width, setup.sun.y < one.after.height
-  require not setup.mask.hides(setup.sun.x, setup.sun.y), one.number == other.number
-  require setup.mask.sees_alike(one.before, other.before),
-    setup.mask.sees_alike(one.after, other.after)
   claim one.line(refinement, setup, lanes) == other.line(refinement, setup, lanes)
 }
