@@ -13,7 +13,7 @@ import ./motion { Pair, Refinement }
 import ./plain_flow
 import ./slopes { Slopes, steps_per_slope }
 
-part proofs/drift
+part proofs/drift, proofs/like_pairs
 
 // Drift and positions are counted in thousandths of a cell, so that a forecast is exact arithmetic.
 pub const parts_per_cell = 1000
@@ -317,6 +317,11 @@ spec fn is_weighed(pair: Pair, min_slope: MinSlope, x: Int, y: Int) -> Bool {
       slope_of(slopes.down_at(pair, x, y)),
       min_slope,
     )
+}
+
+pub proof fn no_edge_is_near_hidden(pair: Pair, min_slope: MinSlope, x: Int, y: Int) {
+  require 0 <= x < pair.before.width, 0 <= y < pair.before.height
+  claim if pair.mask.is_near_hidden(x, y) { not is_weighed(pair, min_slope, x, y) }
 }
 
 spec fn edges_above(pair: Pair, min_slope: MinSlope, y: Int) -> Int {

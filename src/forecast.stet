@@ -6,6 +6,8 @@ import ./drift { Drift, parts_per_cell }
 import ./grid { Frame }
 import ./masking { Mask }
 
+part proofs/forecast
+
 pub const max_seconds = 24 * 60 * 60
 
 pub type Seconds = Int where 0 <= it <= max_seconds

@@ -8,10 +8,13 @@ import ./masking { Mask }
 // A crossed change adds up the grain of four cells in two frames.
 const readings_crossed = 8
 
+const max_square = (4 * 255) * (4 * 255)
+
 // Returns the standard deviation of a cell's grain, in levels.
 pub fn deviation(before: Frame, after: Frame, mask: Mask = masking.open_sky()) -> F64 {
   require before.width == after.width, before.height == after.height
   require mask.fits(before.width, before.height)
+  claim never panics
 
   Tally { squares, crossings } = crossed(before, after, mask)
   if crossings == 0 { 0.0 } else { (F64(squares) / F64(readings_crossed * crossings)).sqrt() }
@@ -42,6 +45,7 @@ inline fn crossed_row(before: Frame, after: Frame, mask: Mask, y: Int) -> Tally 
   require before.width == after.width, before.height == after.height, 1 <= y < before.height
   require mask.fits(before.width, before.height)
   claim (result.squares, result.crossings) == tally_before(before, after, mask, before.width, y)
+  claim 0 <= result.squares <= max_square * grid.max_side, 0 <= result.crossings <= grid.max_side
 
   rows = rows_at(before, after, y)
   var squares = 0, crossings = 0
@@ -81,7 +85,7 @@ inline fn rows_at(before: Frame, after: Frame, y: Int) -> Rows {
 
 inline fn Rows.crossed_square(self, x: Int) -> Int {
   require 1 <= x < @below.size
-  claim 0 <= result <= 1020 * 1020
+  claim 0 <= result <= max_square
 
   left = i32(@below[x - 1]) - i32(@was_below[x - 1]) - i32(@above[x - 1]) + i32(@was_above[x - 1])
   right = i32(@below[x]) - i32(@was_below[x]) - i32(@above[x]) + i32(@was_above[x])

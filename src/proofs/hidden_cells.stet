@@ -67,5 +67,16 @@ pub proof fn hidden_cells_change_no_line(
 ) {
   require one.is_like(other, setup.mask), not setup.mask.hides(setup.sun.x, setup.sun.y)
   require setup.sun.x < one.after.width, setup.sun.y < one.after.height
-  claim one.line(refinement, setup, lanes) == other.line(refinement, setup, lanes)
+  claim if one.line(refinement, setup, lanes) returns line
+      and other.line(refinement, setup, lanes) returns other_line {
+    line == other_line
+  }
+
+  pairs_are_alike(one, other, setup.mask)
+  drift.like_pairs_read_alike(
+    one.before, one.after, other.before, other.after, refinement, setup.mask,
+  )
+  if drift.plain_reading(one.before, one.after, refinement, setup.mask) is :steady(wind) {
+    forecast.hidden_cells_change_no_forecast(one.after, other.after, wind, setup)
+  }
 }

@@ -1,0 +1,100 @@
+// Why frames that differ only in hidden cells get the same forecast.
+part of forecast
+
+pub proof fn hidden_cells_change_no_forecast(one: Frame, other: Frame, wind: Drift, setup: Setup) {
+  require setup.sun.x < one.width, setup.sun.y < one.height
+  require setup.mask.sees_alike(one, other), not setup.mask.hides(setup.sun.x, setup.sun.y)
+  claim predict(one, wind, setup) == predict(other, wind, setup)
+
+  (first, second) = (predict(one, wind, setup), predict(other, wind, setup))
+  prove first.reach == second.reach
+  prove not is_hidden_due(wind, setup, 0)
+  prove every t in 0..first.reach + 1 {
+    is_cloud_due(one, wind, setup, t) == is_cloud_due(other, wind, setup, t)
+  } by {
+    (x, y) = (upwind(setup.sun.x, wind.x, setup, t), upwind(setup.sun.y, wind.y, setup, t))
+    blends_agree(one, other, setup.mask, x, y, 1000 * setup.interval, setup.threshold)
+  }
+
+  prove lists_changes(second.changes, one, wind, setup, first.reach)
+  lists_agree(first.changes, second.changes, one, wind, setup, first.reach)
+}
+
+proof fn blends_agree(
+  one: Frame,
+  other: Frame,
+  mask: Mask,
+  x: Int,
+  y: Int,
+  unit: Int,
+  threshold: Int,
+) {
+  require mask.sees_alike(one, other), unit > 0, not weighs_hidden(mask, x, y, unit), x >= 0, y >= 0
+  claim is_dark_at(one, x, y, unit, threshold) == is_dark_at(other, x, y, unit, threshold)
+
+  (column, row) = (x / unit, y / unit)
+  levels_agree(one, other, mask, column, row)
+  levels_agree(one, other, mask, column + 1, row)
+  levels_agree(one, other, mask, column, row + 1)
+  levels_agree(one, other, mask, column + 1, row + 1)
+  prove along_row(one, x, row, unit) == along_row(other, x, row, unit)
+  prove if y % unit > 0 {
+    along_row(one, x, row + 1, unit) == along_row(other, x, row + 1, unit)
+  }
+}
+
+proof fn levels_agree(one: Frame, other: Frame, mask: Mask, column: Int, row: Int) {
+  require mask.sees_alike(one, other)
+  claim if 0 <= column < one.width and 0 <= row < one.height {
+    mask.hides(column, row) or level_at(one, column, row) == level_at(other, column, row)
+  }
+}
+
+// Only one list has just a forecast's changes, in order.
+proof fn lists_agree(
+  one: [Change],
+  other: [Change],
+  frame: Frame,
+  wind: Drift,
+  setup: Setup,
+  reach: Int,
+) {
+  require lists_changes(one, frame, wind, setup, reach),
+    lists_changes(other, frame, wind, setup, reach)
+  claim one == other
+
+  prove every change in one { other.has(change) }
+  prove every change in other { one.has(change) }
+
+  sorted_lists_agree(one, other)
+}
+
+spec fn is_in_order(changes: [Change]) -> Bool {
+  every i in 1..changes.size { changes[i - 1].after < changes[i].after }
+}
+
+proof fn sorted_lists_agree(one: [Change], other: [Change]) {
+  require is_in_order(one), is_in_order(other)
+  require (every change in one { other.has(change) }), every change in other { one.has(change) }
+  decreases one.size
+  claim one == other
+
+  if one.size > 0 and other.size > 0 {
+    prove every i in 1..one.size { one[0].after < one[i].after } by { first_is_earliest(one, i) }
+    prove every i in 1..other.size { other[0].after < other[i].after } by {
+      first_is_earliest(other, i)
+    }
+
+    prove other.has(one[0]), one.has(other[0])
+    prove one[0] == other[0]
+    sorted_lists_agree(one[1..], other[1..])
+  }
+}
+
+proof fn first_is_earliest(changes: [Change], i: Int) {
+  require is_in_order(changes), 0 < i < changes.size
+  decreases i
+  claim changes[0].after < changes[i].after
+
+  if i > 1 { first_is_earliest(changes, i - 1) }
+}
