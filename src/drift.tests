@@ -111,13 +111,19 @@ test "a front shows its true speed, unless there's so much grain that it shows n
   before = cloud((x, _) => steepness * (x - 24.0))
   after = cloud((x, _) => steepness * (x - 24.0 - moved))
   reading = grainy_reading(before, after, grain, seed)
-  if speed == 0 and grain == 0 {
+  if before == after and grain == 0 {
     expect reading == :repeated
   } else if reading is :steady(drift) {
     expect (F64(drift.x) / 1000.0).is_near(moved, 0.3)
   } else {
     expect grain > slope
   }
+}
+
+test "a front that moves too little to change any level is a repeat" {
+  (before, after) = (cloud((x, _) => (x - 24.0) / 6.0), cloud((x, _) => (x - 23.9) / 6.0))
+  expect before == after
+  expect between(before, after, usual, :sixteen) == :repeated
 }
 
 test "a gale is too fast to follow" {

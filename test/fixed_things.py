@@ -43,9 +43,9 @@ def rim(x, y):
     return math.hypot(x - 99.5, y - 99.5) > 98
 
 
-for thing in [mast, roof, rim]:
+for thing, clears in [(mast, "9m22s"), (roof, "9m19s"), (rim, "9m22s")]:
     line = checked_line(2, (0.8, -0.3), 0, thing)
-    assert re.match(r"frame 2: clear now, shaded in 6m0\ds, clear in 9m2\ds; looks 10m00s ahead;", line), line
+    assert line.startswith(f"frame 2: clear now, shaded in 6m03s, clear in {clears}; looks 10m00s ahead;"), line
 
 # Poles and wires of any shade, at any angle, in any sky. None is in front of the sun.
 rng = random.Random(1)
