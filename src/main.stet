@@ -71,11 +71,20 @@ fn read_mask_picture(file: cli.File?) -> Frame? {
 }
 
 fn mask_for(frame: Frame, take picture: Frame?) -> Mask {
-  claim if succeeds { result.fits(frame.width, frame.height) }
+  claim if succeeds {
+    is_mask_of(result, old picture) and result.fits(frame.width, frame.height)
+  }
 
   given = picture else return masking.open_sky()
   if given.width != frame.width or given.height != frame.height { fail BadInput.mask_of_other_size }
   masking.of_picture(given)
+}
+
+spec fn is_mask_of(mask: Mask, picture: Frame?) -> Bool {
+  given = picture else return mask.hides_nothing()
+  every y in 0..given.height {
+    every x in 0..given.width { mask.hides(x, y) == (given.at(x, y) == 0) }
+  }
 }
 
 fn setup_for(frame: Frame, mask: Mask, options: Forecast) -> Setup {
@@ -176,6 +185,12 @@ fn print_forecasts(options: Forecast) {
       and refinement.rounds == options.rounds
       and (options.lanes is none or options.lanes == lanes)
       and any next_frame(_) returned some(first) { is_as_asked(setup, first, options) }
+  }
+
+  // The mask is the one that was read, and it never hides the sun.
+  claim before Job.line(_, _, setup, _) {
+    not setup.mask.hides(setup.sun.x, setup.sun.y)
+      and any read_mask_picture(_) returned picture { is_mask_of(setup.mask, picture) }
   }
 
   refinement = Refinement { smoothing: options.smoothing, rounds: options.rounds }
