@@ -1,40 +1,29 @@
 # Notes
 
 ## Open questions about the spec
-- **Will the pictures show anything but sky?** A mast, a roof or a lens's dark rim counts as a cloud
-  that stands still. It slows the drift with no warning, so shade can come unannounced. In a blank
-  sky, the sun's disc or a dead cell gives "no drift" for the whole horizon. For now the pictures
-  have to be cropped. The alternative is a mask of cells to ignore.
-- **Is one drift for the whole picture enough?** Horn-Schunck only measures motion near cloud edges,
-  so the velocity at a sun in clear sky is about zero even as a cloud approaches. The forecast
-  therefore carries all clouds by one average drift. Two layers that move differently get a
-  compromise that fits neither, or no forecast if they differ widely.
-- **Is a still sky with grain a sky that never changes?** Only identical frames give "no drift".
-  Grain shows as a slight one, such as 0.003, and a sun on a cloud's very edge may get a false
-  alarm. Rounding slight drifts to none would lose the warnings of clouds that really creep.
-- **How far should a lone straight front be trusted?** Wind along its edge can't be seen, and is
-  taken to be none. So a forecast can look further ahead than the true wind allows, as if the front
-  went on straight outside the picture. The alternative is no warning of such a front.
-- **What is the forecast for a blank sky?** It shows no drift, but the wind may still be bringing
-  clouds from outside the picture. Its forecast looks 0s ahead and says why, and promises no sun.
-- **Does shade that lasts under a second need a warning?** Times are whole seconds, and the carried
-  sky is read once for each. A thin cloud that comes and goes between two of them isn't listed.
-- **Can a camera give up partway through a frame, and then go on?** The next frame's bytes would be
-  read as the missing cells, so that frame gets a line, which may be wrong. The run then ends with an
-  error for the frame after it. Noticing that sooner would hold each line until the next frame came.
+None.
 
 ## Rules that must always hold
-1. The fast velocities are exactly those of the plain version, bit for bit.
-2. A repeated frame shows no drift, and promises nothing ahead, whether the sky is still or the
-   camera frozen.
+1. With any mask or none, the fast velocities are exactly those of the plain version, bit for bit.
+2. A frame that's the same as the one before it in every sky cell shows no drift, and promises
+   nothing ahead, whether the sky is still or the camera frozen.
 3. Every forecast says how far ahead it looks, and predicts nothing beyond that.
-4. A forecast stops where it would depend on sky outside the picture.
-5. I'm warned of every cloud that the drift carries over the sun within that time, and told when
-   it clears.
-6. A malformed or unfinished frame is reported, and gets no forecast.
+4. A forecast stops where it would depend on sky that's outside the picture or hidden. That goes by
+   the measured drift.
+5. I'm warned of every cloud that the drift carries over the sun at a whole second within that time,
+   and told when it clears. Shade that falls between two whole seconds needs no warning.
+6. A malformed or unfinished frame is reported, and gets no forecast. But one that's cut short with
+   more input after it may get a line before the run ends with an error.
+7. What the frames hold in hidden cells never changes anything that's printed.
 
 ## Other rules
 - The sun stays in its cell for the whole run.
+- The mask is read once, before any frame, so its faults are reported first. As with frames, only
+  spaces may follow its picture.
+- Hidden cells are looked for at whole seconds, as shade is. So a thin mast that the drift carries
+  past the sun between two of them doesn't stop a forecast.
+- When a frozen camera resumes, its first new frame is taken to be one interval after the repeated
+  one. So that line's drift may be too fast, or it may have none.
 - Each forecast uses only the latest two frames, and each pair's rounds start from rest.
 - Motion is measured on frames that are blurred over 5 by 5 cells. Shade is read from the frame as it
   came, so a grainy cloud edge that creeps over the sun may be listed as several quick changes.
