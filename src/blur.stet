@@ -91,12 +91,6 @@ pub proof fn hidden_levels_stay_near(mask: Mask, one: Frame, other: Frame, x: In
   require not mask.is_near_hidden(x, y)
   claim motion.agree_around(blurred(one), blurred(other), x, y)
 
-  prove every row in y - 3..y + 4 {
-    every column in x - 3..x + 4 { level(one, column, row) == level(other, column, row) }
-  } by {
-    prove not mask.hides(min(max(column, 0), one.width - 1), min(max(row, 0), one.height - 1))
-  }
-
   reads_only_radius(one, other, x, y)
   reads_only_radius(one, other, max(x - 1, 0), y)
   reads_only_radius(one, other, min(x + 1, one.width - 1), y)

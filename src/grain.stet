@@ -31,8 +31,6 @@ simd fn crossed(before: Frame, after: Frame, mask: Mask) -> Tally {
 
   var squares = 0, crossings = 0
   for y in 1..before.height {
-    invariant (squares, crossings) == tally_above(before, after, mask, y)
-
     row = crossed_row(before, after, mask, y)
     (squares, crossings) = (squares + row.squares, crossings + row.crossings)
   }

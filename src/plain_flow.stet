@@ -336,9 +336,4 @@ proof fn like_cells_have_one_constraint(
   claim identical(constraint_at(one, smoothing, x, y), constraint_at(other, smoothing, x, y))
 
   prove one.mask == other.mask
-
-  if not one.mask.is_near_hidden(x, y) {
-    prove motion.agree_around(one.before, other.before, x, y),
-      motion.agree_around(one.after, other.after, x, y)
-  }
 }

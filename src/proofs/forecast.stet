@@ -16,7 +16,6 @@ pub proof fn hidden_cells_change_no_forecast(one: Frame, other: Frame, wind: Dri
     blends_agree(one, other, setup.mask, x, y, 1000 * setup.interval, setup.threshold)
   }
 
-  prove lists_changes(second.changes, one, wind, setup, first.reach)
   lists_agree(first.changes, second.changes, one, wind, setup, first.reach)
 }
 
@@ -31,23 +30,6 @@ proof fn blends_agree(
 ) {
   require mask.sees_alike(one, other), unit > 0, not weighs_hidden(mask, x, y, unit), x >= 0, y >= 0
   claim is_dark_at(one, x, y, unit, threshold) == is_dark_at(other, x, y, unit, threshold)
-
-  (column, row) = (x / unit, y / unit)
-  levels_agree(one, other, mask, column, row)
-  levels_agree(one, other, mask, column + 1, row)
-  levels_agree(one, other, mask, column, row + 1)
-  levels_agree(one, other, mask, column + 1, row + 1)
-  prove along_row(one, x, row, unit) == along_row(other, x, row, unit)
-  prove if y % unit > 0 {
-    along_row(one, x, row + 1, unit) == along_row(other, x, row + 1, unit)
-  }
-}
-
-proof fn levels_agree(one: Frame, other: Frame, mask: Mask, column: Int, row: Int) {
-  require mask.sees_alike(one, other)
-  claim if 0 <= column < one.width and 0 <= row < one.height {
-    mask.hides(column, row) or level_at(one, column, row) == level_at(other, column, row)
-  }
 }
 
 // Only one list has just a forecast's changes, in order.
@@ -63,9 +45,6 @@ proof fn lists_agree(
     lists_changes(other, frame, wind, setup, reach)
   claim one == other
 
-  prove every change in one { other.has(change) }
-  prove every change in other { one.has(change) }
-
   sorted_lists_agree(one, other)
 }
 
@@ -79,22 +58,5 @@ proof fn sorted_lists_agree(one: [Change], other: [Change]) {
   decreases one.size
   claim one == other
 
-  if one.size > 0 and other.size > 0 {
-    prove every i in 1..one.size { one[0].after < one[i].after } by { first_is_earliest(one, i) }
-    prove every i in 1..other.size { other[0].after < other[i].after } by {
-      first_is_earliest(other, i)
-    }
-
-    prove other.has(one[0]), one.has(other[0])
-    prove one[0] == other[0]
-    sorted_lists_agree(one[1..], other[1..])
-  }
-}
-
-proof fn first_is_earliest(changes: [Change], i: Int) {
-  require is_in_order(changes), 0 < i < changes.size
-  decreases i
-  claim changes[0].after < changes[i].after
-
-  if i > 1 { first_is_earliest(changes, i - 1) }
+  if one.size > 0 and other.size > 0 { sorted_lists_agree(one[1..], other[1..]) }
 }

@@ -28,6 +28,7 @@ proof fn pairs_are_alike(one: Job, other: Job, mask: Mask) {
       }
     }
   } by {
+    // The same reason holds for each of the two frames.
     blur.hidden_levels_stay_near(mask, one.before, other.before, x, y)
     blur.hidden_levels_stay_near(mask, one.after, other.after, x, y)
   }

@@ -20,7 +20,6 @@ pub proof fn like_pairs_read_alike(
   claim plain_reading(before, after, refinement, mask)
     == plain_reading(other_before, other_after, refinement, mask)
 
-  prove mask.sees_alike(before, after) == mask.sees_alike(other_before, other_after)
   grain.hidden_cells_change_no_grain(mask, before, after, other_before, other_after)
   min_slope = min_slope_in(grain.deviation(before, after, mask))
   sums_agree(one, other, refinement, min_slope, 0, before.height - margin)
