@@ -8,16 +8,28 @@ None.
 2. A frame that's the same as the one before it in every sky cell shows no drift, and promises
    nothing ahead, whether the sky is still or the camera frozen.
 3. Every forecast says how far ahead it looks, and predicts nothing beyond that.
-4. A forecast stops where it would depend on sky that's outside the picture or hidden. That goes by
-   the measured drift.
-5. I'm warned of every cloud that the drift carries over the sun at a whole second within that time,
-   and told when it clears. Shade that falls between two whole seconds needs no warning.
+4. A forecast stops where it would depend on sky that's outside the picture or hidden, or on a time
+   outside the sun's path. That goes by the measured drift. A blocked second depends on no sky.
+5. Within that time, I'm told of every change among clear, shaded and blocked, at the sun's place at
+   each whole second. One that comes and goes between two whole seconds needs no warning.
 6. A malformed or unfinished frame is reported, and gets no forecast. But one that's cut short with
    more input after it may get a line before the run ends with an error.
 7. What the frames hold in hidden cells never changes anything that's printed.
+8. A path that stays on one sky cell forecasts just what `--sun` does, while it lasts.
+9. What glare cells hold never changes a measured drift. They're still sky cells in rules 2 to 5,
+   unless the mask hides them.
 
 ## Other rules
-- The sun stays in its cell for the whole run.
+- Without a path, the sun stays in its cell for the whole run.
+- A time has two digits in each part, and `--start` is at most 23:59:59, like an entry. A path isn't
+  used again after midnight.
+- In a path, a cell's column and row are digits alone. Spaces and tabs may surround the time and the
+  cell, a line with nothing else is blank, and lines may end in CR LF.
+- The path is read once, after the mask and before any frame. Only its first fault is reported, and
+  blank lines count in the line's number. Its cells are held against the first frame when that comes.
+- A forecast that reaches the last entry short of the horizon says `end of sun path`, whatever sky
+  would have come next.
+- A pair that differs only in its glare isn't a repeat, so it's measured as a still sky.
 - The mask is read once, before any frame, so its faults are reported first. As with frames, only
   spaces may follow its picture.
 - Hidden cells are looked for at whole seconds, as shade is. So a thin mast that the drift carries
