@@ -1,7 +1,7 @@
 // Words the forecast for one frame as a line of text.
-import ./drift { Drift, Reading, Speed, parts_per_cell }
+import ./drift { Drift, Reading, Speed }
 import ./forecast { Forecast, Seconds, Setup }
-import ./grid { Frame }
+import ./grid { Frame, parts_per_cell }
 
 pub fn line(frame: Frame, reading: Reading, setup: Setup) -> Text {
   require setup.sun.x < frame.width, setup.sun.y < frame.height

@@ -1,11 +1,6 @@
 const strip = Frame { width: 7, height: 1, cells: [200, 200, 56, 56, 200, 200, 200] }
 
-const usual = Setup {
-  sun: forecast.Cell { x: 6, y: 0 },
-  threshold: 128,
-  interval: 10,
-  horizon: 600,
-}
+const usual = Setup { sun: grid.Cell { x: 6, y: 0 }, threshold: 128, interval: 10, horizon: 600 }
 
 test "a line gives each change, and how far ahead it looks" {
   expect line(strip, :steady(Drift { x: 500, y: 0 }), usual)

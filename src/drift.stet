@@ -7,16 +7,13 @@ import cpu/simd512
 import ./blur
 import ./flow { Lanes, Source }
 import ./grain
-import ./grid { Frame }
+import ./grid { Frame, parts_per_cell }
 import ./masking { Mask }
 import ./motion { Pair, Refinement }
 import ./plain_flow
 import ./slopes { Slopes, steps_per_slope }
 
 part proofs/drift, proofs/like_pairs
-
-// Drift and positions are counted in thousandths of a cell, so that a forecast is exact arithmetic.
-pub const parts_per_cell = 1000
 
 // The method only holds for small moves. This is in thousandths of a cell per frame.
 const max_speed = 3000

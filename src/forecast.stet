@@ -2,8 +2,8 @@
 //
 // The sky that will be at the sun in t seconds is now t seconds upwind of it. So the forecast walks
 // upwind from the sun, a second at a time, and reads the frame as it goes.
-import ./drift { Drift, parts_per_cell }
-import ./grid { Frame }
+import ./drift { Drift }
+import ./grid { Cell, Frame, parts_per_cell }
 import ./masking { Mask }
 
 part proofs/forecast
@@ -12,9 +12,6 @@ pub const max_seconds = 24 * 60 * 60
 
 pub type Seconds = Int where 0 <= it <= max_seconds
 pub type Period = Int where 1 <= it <= max_seconds
-pub type Coordinate = Int where 0 <= it < grid.max_side
-
-pub data Cell { x: Coordinate, y: Coordinate }
 
 pub data Setup {
   sun: Cell,

@@ -3,7 +3,7 @@ fn picture(rows: [Str]) -> Frame {
   grid.filled_by(rows[0].size, rows.size, (x, y) => u8(if rows[y][x] == '#' { 56 } else { 200 }))
 }
 
-fn sun_at(x: Coordinate, y: Coordinate) -> Setup {
+fn sun_at(x: grid.Coordinate, y: grid.Coordinate) -> Setup {
   Setup { sun: Cell { x, y }, threshold: 128, interval: 10, horizon: 600 }
 }
 

@@ -3,6 +3,17 @@
 pub const max_side = 4096
 
 pub type Side = Int where 1 <= it <= max_side
+pub type Coordinate = Int where 0 <= it < max_side
+
+pub data Cell { x: Coordinate, y: Coordinate }
+
+// Drift and positions are counted in thousandths of a cell, so that a forecast is exact arithmetic.
+pub const parts_per_cell = 1000
+
+pub type Parts = Int where 0 <= it < max_side * parts_per_cell
+
+// A point that may be between cells.
+pub data Place { x: Parts, y: Parts }
 
 // The cells are stored row by row.
 pub data Grid<T> { width: Side, height: Side, cells: List<T> } where cells.size == width * height

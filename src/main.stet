@@ -6,8 +6,8 @@ import ./blur
 import ./bulletin
 import ./drift
 import ./flow { Lanes }
-import ./forecast { Cell, Setup }
-import ./grid { Frame }
+import ./forecast { Setup }
+import ./grid { Cell, Frame }
 import ./made_up { Sky, Wind }
 import ./masking { Mask }
 import ./motion { Pair, Refinement }

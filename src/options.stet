@@ -1,8 +1,8 @@
 // The command line. The comments on commands and fields are the text of --help.
 import cli
 import ./flow { Lanes }
-import ./forecast { Coordinate, Period }
-import ./grid { Side }
+import ./forecast { Period }
+import ./grid { Coordinate, Side }
 import ./motion { Rounds, Smoothing }
 
 // Predicts when clouds will shade solar panels, from successive pictures of the sky.
