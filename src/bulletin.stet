@@ -1,39 +1,39 @@
 // Words the forecast for one frame as a line of text.
 import ./drift { Drift, Reading, Speed }
-import ./forecast { Forecast, Seconds, Setup }
+import ./forecast { Forecast, Seconds, Setup, State }
 import ./grid { Frame, parts_per_cell }
 
-pub fn line(frame: Frame, reading: Reading, setup: Setup) -> Text {
-  require setup.sun.x < frame.width, setup.sun.y < frame.height
+pub fn line(frame: Frame, reading: Reading, setup: Setup, now: Int = 0) -> Text {
+  require setup.sun.is_in(frame, now)
 
   // It gives the whole forecast and how far ahead that looks. With no drift to go by, it only says
   // how things are now.
   claim if reading is :steady(wind) {
-    result == wording(forecast.predict(frame, wind, setup), wind)
+    result == wording(forecast.predict(frame, wind, setup, now), wind)
   } else if reading is :repeated {
-    result == repeated_wording(frame, setup)
+    result == repeated_wording(frame, setup, now)
   } else {
-    result == now_in(frame, setup) + " now; looks 0s ahead (" + reason_for(reading) + ")"
+    result == now_in(frame, setup, now) + " now; looks 0s ahead (" + reason_for(reading) + ")"
   }
 
+  state = forecast.state_now(frame, setup, now)
   match reading {
-    :steady(wind) => with_drift(forecast.predict(frame, wind, setup), wind)
-    :repeated => without_drift(frame, setup, "frame repeated") + "; no drift"
-    :no_edges => without_drift(frame, setup, "no cloud edges to follow")
-    :too_fast => without_drift(frame, setup, "clouds too fast to follow")
-    :scattered => without_drift(frame, setup, "clouds not moving together")
+    :steady(wind) => with_drift(forecast.predict(frame, wind, setup, now), wind)
+    :repeated => without_drift(state, "frame repeated") + "; no drift"
+    :no_edges => without_drift(state, "no cloud edges to follow")
+    :too_fast => without_drift(state, "clouds too fast to follow")
+    :scattered => without_drift(state, "clouds not moving together")
   }
 }
 
 fn with_drift(outlook: Forecast, wind: Drift) -> Text {
   claim result == wording(outlook, wind)
 
-  var text = "{state(outlook.is_shaded)} now"
+  var text = "{outlook.state.name} now"
   for at, change in outlook.changes {
-    invariant text
-      == shade_word(outlook.is_shaded) + " now" + changes_wording(outlook.changes[..at])
+    invariant text == state_word(outlook.state) + " now" + changes_wording(outlook.changes[..at])
 
-    text.add(", {state(change.is_shaded)} in {span(change.after)}")
+    text.add(", {change.state.name} in {span(change.after)}")
   }
 
   text.add("; looks {span(outlook.reach)} ahead")
@@ -41,6 +41,7 @@ fn with_drift(outlook: Forecast, wind: Drift) -> Text {
     :horizon => {}
     :edge_of_picture => text.add(" (edge of picture)")
     :hidden_sky => text.add(" (hidden sky)")
+    :end_of_path => text.add(" (end of sun path)")
   }
 
   text
@@ -52,12 +53,8 @@ fn with_drift(outlook: Forecast, wind: Drift) -> Text {
 }
 
 // If the drift isn't known, any sky might be next, including what's outside the picture.
-fn without_drift(frame: Frame, setup: Setup, reason: Str) -> Text {
-  "{state(forecast.is_shaded(frame, setup))} now; looks 0s ahead ({reason})"
-}
-
-fn state(is_shaded: Bool) -> Str {
-  if is_shaded { "shaded" } else { "clear" }
+fn without_drift(state: State, reason: Str) -> Text {
+  "{state.name} now; looks 0s ahead ({reason})"
 }
 
 fn span(seconds: Seconds) -> Text {
@@ -80,9 +77,10 @@ spec fn wording(outlook: Forecast, wind: Drift) -> [u8] {
     :horizon => ""
     :edge_of_picture => " (edge of picture)"
     :hidden_sky => " (hidden sky)"
+    :end_of_path => " (end of sun path)"
   }
 
-  shade_word(outlook.is_shaded)
+  state_word(outlook.state)
     + " now"
     + changes_wording(outlook.changes)
     + "; looks "
@@ -93,26 +91,24 @@ spec fn wording(outlook: Forecast, wind: Drift) -> [u8] {
 }
 
 // The sky may be still, or the camera frozen while clouds come on. So nothing is promised.
-pub spec fn repeated_wording(frame: Frame, setup: Setup) -> [u8] {
-  require setup.sun.x < frame.width, setup.sun.y < frame.height
-
-  now_in(frame, setup) + " now; looks 0s ahead (frame repeated); no drift"
+pub spec fn repeated_wording(frame: Frame, setup: Setup, now: Int) -> [u8] {
+  now_in(frame, setup, now) + " now; looks 0s ahead (frame repeated); no drift"
 }
 
-spec fn now_in(frame: Frame, setup: Setup) -> [u8] {
-  require setup.sun.x < frame.width, setup.sun.y < frame.height
-
-  shade_word(frame.at(setup.sun.x, setup.sun.y) < setup.threshold)
+spec fn now_in(frame: Frame, setup: Setup, now: Int) -> [u8] {
+  if forecast.state_at(frame, setup, now) is some(state) { state_word(state) } else { "" }
 }
 
-spec fn shade_word(is_shaded: Bool) -> [u8] {
-  if is_shaded { "shaded" } else { "clear" }
+spec fn state_word(state: State) -> [u8] {
+  match state {
+    :clear => "clear"
+    :shaded => "shaded"
+    :blocked => "blocked"
+  }
 }
 
 spec fn changes_wording(changes: [forecast.Change]) -> [u8] {
-  changes.flat_map(
-    change => ", " + shade_word(change.is_shaded) + " in " + time_wording(change.after)
-  )
+  changes.flat_map(change => ", " + state_word(change.state) + " in " + time_wording(change.after))
 }
 
 spec fn time_wording(seconds: Int) -> [u8] {

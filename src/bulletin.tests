@@ -1,6 +1,14 @@
+import ./masking
+import ./sun_path
+
 const strip = Frame { width: 7, height: 1, cells: [200, 200, 56, 56, 200, 200, 200] }
 
-const usual = Setup { sun: grid.Cell { x: 6, y: 0 }, threshold: 128, interval: 10, horizon: 600 }
+const usual = Setup {
+  sun: :fixed(grid.Cell { x: 6, y: 0 }),
+  threshold: 128,
+  interval: 10,
+  horizon: 600,
+}
 
 test "a line gives each change, and how far ahead it looks" {
   expect line(strip, :steady(Drift { x: 500, y: 0 }), usual)
@@ -19,6 +27,23 @@ test "without a drift, a line promises nothing and says why" {
   expect line(strip, :too_fast, usual) == "clear now; looks 0s ahead (clouds too fast to follow)"
   expect line(strip, :scattered, Setup { ..usual, threshold: 201 })
     == "shaded now; looks 0s ahead (clouds not moving together)"
+}
+
+test "a line tells of a blocked sun, and of the path's end" {
+  setup = Setup {
+    ..usual,
+    sun: :moving(sun_path.parse("00:00:00 6,0\n00:00:40 2,0"), 0),
+    mask: masking.of_picture(Frame { width: 7, height: 1, cells: [1, 1, 1, 1, 0, 1, 1] }),
+  }
+
+  expect line(strip, :steady(Drift { x: 0, y: 0 }), setup)
+    == "clear now, blocked in 11s, shaded in 30s; looks 40s ahead (end of sun path); no drift"
+  for (now, state) in [(10, "clear"), (11, "blocked"), (40, "shaded")] {
+    expect line(strip, :repeated, setup, now)
+      == "{state} now; looks 0s ahead (frame repeated); no drift"
+    expect line(strip, :no_edges, setup, now)
+      == "{state} now; looks 0s ahead (no cloud edges to follow)"
+  }
 }
 
 test "every speed prints as a decimal number of cells" {

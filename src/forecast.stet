@@ -1,10 +1,12 @@
-// Carries the latest frame along by the drift, and says when the sun is shaded.
+// Carries the latest frame along by the drift, and says when the sun is shaded or blocked.
 //
-// The sky that will be at the sun in t seconds is now t seconds upwind of it. So the forecast walks
-// upwind from the sun, a second at a time, and reads the frame as it goes.
+// The sky that will be at the sun in t seconds is now t seconds upwind of where the sun will be.
+// So the forecast walks upwind, a second at a time, and reads the frame as it goes.
+import ./clock { TimeOfDay }
 import ./drift { Drift }
-import ./grid { Cell, Frame, parts_per_cell }
+import ./grid { Cell, Frame, Place, parts_per_cell }
 import ./masking { Mask }
+import ./sun_path { SunPath }
 
 part proofs/forecast
 
@@ -13,79 +15,115 @@ pub const max_seconds = 24 * 60 * 60
 pub type Seconds = Int where 0 <= it <= max_seconds
 pub type Period = Int where 1 <= it <= max_seconds
 
+// `start` is the first frame's time on the clock.
+pub type Sun = fixed(Cell) | moving(SunPath, start: TimeOfDay)
+
+// `time` is in seconds from the first frame, and so is `now` below.
+pub inline fn Sun.place_at(self, time: Int) -> Place? {
+  match self {
+    :fixed(cell) => cell.place()
+    :moving(path, start) => path.place_at(start + time)
+  }
+}
+
+pub fn Sun.is_in(self, frame: Frame, time: Int) -> Bool {
+  @place_at(time) is some(place)
+    and place.x <= (frame.width - 1) * parts_per_cell
+    and place.y <= (frame.height - 1) * parts_per_cell
+}
+
 pub data Setup {
-  sun: Cell,
+  sun: Sun,
   threshold: u8,     // Sky that's darker than this is cloud.
   interval: Period,  // The time between frames.
   horizon: Period,   // The furthest to look ahead.
   mask: Mask = masking.open_sky(),
 }
 
-pub data Change { after: Seconds, is_shaded: Bool }
+// The sun is blocked while it's behind the mask.
+pub type State = clear | shaded | blocked
 
-pub type Limit = horizon | edge_of_picture | hidden_sky
+pub data Change { after: Seconds, state: State }
+
+pub type Limit = horizon | edge_of_picture | hidden_sky | end_of_path
 
 // `reach` is how far ahead it looks, and `limit` is why it looks no further.
-pub data Forecast { is_shaded: Bool, changes: List<Change>, reach: Seconds, limit: Limit }
+pub data Forecast { state: State, changes: List<Change>, reach: Seconds, limit: Limit }
 
-pub fn predict(frame: Frame, wind: Drift, setup: Setup) -> Forecast {
-  require setup.sun.x < frame.width, setup.sun.y < frame.height
+pub fn predict(frame: Frame, wind: Drift, setup: Setup, now: Int = 0) -> Forecast {
+  require setup.sun.is_in(frame, now)
 
-  // It never depends on sky that's outside the picture or hidden.
-  claim every t in 0..result.reach + 1 { is_in_picture(frame, wind, setup, t) }
-  claim every t in 1..result.reach + 1 { not is_hidden_due(wind, setup, t) }
+  // It never depends on a time outside the path, or on sky that's outside the picture or hidden.
+  claim every t in 0..result.reach + 1 { stop_due(frame, wind, setup, now, t) is none }
 
   // Only those make it stop short of the horizon, and it says which.
   claim result.reach <= setup.horizon
   claim if result.reach == setup.horizon {
     result.limit == :horizon
-  } else if not is_in_picture(frame, wind, setup, result.reach + 1) {
-    result.limit == :edge_of_picture
   } else {
-    result.limit == :hidden_sky and is_hidden_due(wind, setup, result.reach + 1)
+    stop_due(frame, wind, setup, now, result.reach + 1) == result.limit
   }
 
-  // It starts from the sun's own cell, and lists just the changes within its reach, in order.
-  claim result.is_shaded == (frame.at(setup.sun.x, setup.sun.y) < setup.threshold)
-  claim lists_changes(result.changes, frame, wind, setup, result.reach)
+  // It starts from the sun's own place, and lists just the changes within its reach, in order.
+  claim result.state == state_at(frame, setup, now)
+  claim lists_changes(result.changes, frame, wind, setup, now, result.reach)
 
-  // With no drift, nothing is forecast to change.
-  claim if wind.x == 0 and wind.y == 0 { result.changes.is_empty() }
+  // With no drift, nothing is forecast to change for a fixed sun.
+  claim if setup.sun is :fixed(_) and wind.x == 0 and wind.y == 0 { result.changes.is_empty() }
 
   unit = parts_per_cell * setup.interval
-  is_shaded_now = is_shaded(frame, setup)
-  var changes = List<Change>(), was_shaded = is_shaded_now, reach: Seconds = 0
+  state = state_now(frame, setup, now)
+  var changes = List<Change>(), latest = state, reach: Seconds = 0
   var limit = Limit.horizon
   while reach < setup.horizon {
     // What's been found so far is the whole forecast, up to `reach`.
-    invariant lists_changes(changes, frame, wind, setup, reach)
-    invariant was_shaded == is_cloud_due(frame, wind, setup, reach)
+    invariant every t in 0..reach + 1 { stop_due(frame, wind, setup, now, t) is none }
+    invariant lists_changes(changes, frame, wind, setup, now, reach)
+    invariant latest == state_due(frame, wind, setup, now, reach)
 
     after = reach + 1
-    x = setup.sun.x * unit - wind.x * after
-    y = setup.sun.y * unit - wind.y * after
-    if not (0 <= x <= (frame.width - 1) * unit and 0 <= y <= (frame.height - 1) * unit) {
-      limit = :edge_of_picture
+    sun = setup.sun.place_at(now + after) else {
+      limit = :end_of_path
       break
     }
 
-    if is_hidden(setup.mask, x, y, unit) {
-      limit = :hidden_sky
-      break
+    var next = State.blocked
+    if not is_hidden(setup.mask, sun.x, sun.y, parts_per_cell) {
+      x = sun.x * setup.interval - wind.x * after
+      y = sun.y * setup.interval - wind.y * after
+      if not (0 <= x <= (frame.width - 1) * unit and 0 <= y <= (frame.height - 1) * unit) {
+        limit = :edge_of_picture
+        break
+      }
+
+      if is_hidden(setup.mask, x, y, unit) {
+        limit = :hidden_sky
+        break
+      }
+
+      next = if is_cloud(frame, x, y, unit, setup.threshold) { :shaded } else { :clear }
     }
 
-    will_be_shaded = is_cloud(frame, x, y, unit, setup.threshold)
-    if will_be_shaded != was_shaded { changes.push(Change { after, is_shaded: will_be_shaded }) }
-    (was_shaded, reach) = (will_be_shaded, after)
+    if next != latest { changes.push(Change { after, state: next }) }
+    (latest, reach) = (next, after)
   }
 
-  Forecast { is_shaded: is_shaded_now, changes, reach, limit }
+  Forecast { state, changes, reach, limit }
 }
 
-pub fn is_shaded(frame: Frame, setup: Setup) -> Bool {
-  require setup.sun.x < frame.width, setup.sun.y < frame.height
+pub fn state_now(frame: Frame, setup: Setup, now: Int) -> State {
+  require setup.sun.is_in(frame, now)
+  claim result == state_at(frame, setup, now)
 
-  frame.at(setup.sun.x, setup.sun.y) < setup.threshold
+  // A fixed sun on a sky cell goes by that cell alone.
+  claim if setup.sun is :fixed(cell) and not setup.mask.hides(cell.x, cell.y) {
+    result == if frame.at(cell.x, cell.y) < setup.threshold { State.shaded } else { State.clear }
+  }
+
+  sun = setup.sun.place_at(now) else panic("the sun is in the picture")
+  if is_hidden(setup.mask, sun.x, sun.y, parts_per_cell) { return :blocked }
+  (x, y, unit) = (sun.x * setup.interval, sun.y * setup.interval, parts_per_cell * setup.interval)
+  if is_cloud(frame, x, y, unit, setup.threshold) { :shaded } else { :clear }
 }
 
 // How many steps of a position make a cell. It's chosen so that a second's drift is a whole number.
@@ -147,24 +185,32 @@ proof fn blend_keeps_side(from: Int, to: Int, part: Int, unit: Int, limit: Int) 
 
 // Where the sky that reaches the sun in `t` seconds is now, along one axis.
 spec fn upwind(sun: Int, speed: Int, setup: Setup, t: Int) -> Int {
-  sun * (1000 * setup.interval) - speed * t
+  sun * setup.interval - speed * t
 }
 
-spec fn is_in_picture(frame: Frame, wind: Drift, setup: Setup, t: Int) -> Bool {
-  0 <= upwind(setup.sun.x, wind.x, setup, t) <= (frame.width - 1) * (1000 * setup.interval)
-    and 0 <= upwind(setup.sun.y, wind.y, setup, t) <= (frame.height - 1) * (1000 * setup.interval)
+// Why nothing can be said of the sun in `t` seconds, if that's so.
+spec fn stop_due(frame: Frame, wind: Drift, setup: Setup, now: Int, t: Int) -> Limit? {
+  sun = setup.sun.place_at(now + t) else return :end_of_path
+  if weighs_hidden(setup.mask, sun.x, sun.y, 1000) { return none }
+  (x, y) = (upwind(sun.x, wind.x, setup, t), upwind(sun.y, wind.y, setup, t))
+  unit = 1000 * setup.interval
+  if not (0 <= x <= (frame.width - 1) * unit and 0 <= y <= (frame.height - 1) * unit) {
+    return :edge_of_picture
+  }
+
+  if weighs_hidden(setup.mask, x, y, unit) { :hidden_sky } else { none }
 }
 
-spec fn is_cloud_due(frame: Frame, wind: Drift, setup: Setup, t: Int) -> Bool {
-  x = upwind(setup.sun.x, wind.x, setup, t)
-  y = upwind(setup.sun.y, wind.y, setup, t)
-  is_dark_at(frame, x, y, 1000 * setup.interval, setup.threshold)
+spec fn state_due(frame: Frame, wind: Drift, setup: Setup, now: Int, t: Int) -> State? {
+  sun = try setup.sun.place_at(now + t)
+  if weighs_hidden(setup.mask, sun.x, sun.y, 1000) { return :blocked }
+  (x, y) = (upwind(sun.x, wind.x, setup, t), upwind(sun.y, wind.y, setup, t))
+  if is_dark_at(frame, x, y, 1000 * setup.interval, setup.threshold) { :shaded } else { :clear }
 }
 
-spec fn is_hidden_due(wind: Drift, setup: Setup, t: Int) -> Bool {
-  x = upwind(setup.sun.x, wind.x, setup, t)
-  y = upwind(setup.sun.y, wind.y, setup, t)
-  weighs_hidden(setup.mask, x, y, 1000 * setup.interval)
+// How the sun is in the frame itself, whatever the drift.
+pub spec fn state_at(frame: Frame, setup: Setup, now: Int) -> State? {
+  state_due(frame, Drift { x: 0, y: 0 }, setup, now, 0)
 }
 
 // A hidden cell has a weight above zero in `is_dark_at`.
@@ -211,16 +257,17 @@ spec fn lists_changes(
   frame: Frame,
   wind: Drift,
   setup: Setup,
+  now: Int,
   reach: Int,
 ) -> Bool {
   (every change in changes {
     1 <= change.after <= reach
-      and change.is_shaded == is_cloud_due(frame, wind, setup, change.after)
-      and change.is_shaded != is_cloud_due(frame, wind, setup, change.after - 1)
+      and change.state == state_due(frame, wind, setup, now, change.after)
+      and change.state != state_due(frame, wind, setup, now, change.after - 1)
   })
     and (every i in 1..changes.size { changes[i - 1].after < changes[i].after })
     and (every t in 1..reach + 1 {
-      if is_cloud_due(frame, wind, setup, t) != is_cloud_due(frame, wind, setup, t - 1) {
+      if state_due(frame, wind, setup, now, t) != state_due(frame, wind, setup, now, t - 1) {
         any change in changes { change.after == t }
       }
     })

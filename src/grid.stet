@@ -15,6 +15,8 @@ pub type Parts = Int where 0 <= it < max_side * parts_per_cell
 // A point that may be between cells.
 pub data Place { x: Parts, y: Parts }
 
+pub fn Cell.place(self) -> Place { Place { x: @x * parts_per_cell, y: @y * parts_per_cell } }
+
 // The cells are stored row by row.
 pub data Grid<T> { width: Side, height: Side, cells: List<T> } where cells.size == width * height
 

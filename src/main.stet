@@ -89,9 +89,7 @@ spec fn is_mask_of(mask: Mask, picture: Frame?) -> Bool {
 
 fn setup_for(frame: Frame, mask: Mask, options: Forecast) -> Setup {
   claim if succeeds { is_as_asked(result, frame, options) }
-  claim if succeeds {
-    result.mask == mask and not mask.hides(result.sun.x, result.sun.y)
-  }
+  claim if succeeds { result.mask == mask and not hides_fixed_sun(result) }
 
   sun = if options.sun is some(given) {
     Cell { x: given.x, y: given.y }
@@ -102,7 +100,7 @@ fn setup_for(frame: Frame, mask: Mask, options: Forecast) -> Setup {
   if sun.x >= frame.width or sun.y >= frame.height { fail BadInput.sun_outside(sun) }
   if mask.hides(sun.x, sun.y) { fail BadInput.sun_hidden(sun) }
   Setup {
-    sun,
+    sun: :fixed(sun),
     threshold: options.threshold,
     interval: options.interval,
     horizon: options.horizon,
@@ -117,13 +115,18 @@ spec fn is_as_asked(setup: Setup, frame: Frame, options: Forecast) -> Bool {
     (frame.width / 2, frame.height / 2)
   }
 
-  setup.sun.x == x
-    and setup.sun.y == y
+  setup.sun is :fixed(cell)
+    and cell.x == x
+    and cell.y == y
     and x < frame.width
     and y < frame.height
     and setup.threshold == options.threshold
     and setup.interval == options.interval
     and setup.horizon == options.horizon
+}
+
+spec fn hides_fixed_sun(setup: Setup) -> Bool {
+  setup.sun is :fixed(cell) and setup.mask.hides(cell.x, cell.y)
 }
 
 // Large frames get fewer cores, so that about this many cells are being worked on at once.
@@ -156,7 +159,7 @@ fn Jobs.next(edit self) -> Job? {
 
 fn Job.line(self, refinement: Refinement, setup: Setup, lanes: Lanes) -> Text {
   require @before.width == @after.width, @before.height == @after.height
-  require setup.sun.x < @after.width, setup.sun.y < @after.height
+  require setup.sun.is_in(@after, 0)
   require setup.mask.fits(@after.width, @after.height)
   spec reading = drift.plain_reading(@before, @after, refinement, setup.mask)
 
@@ -165,7 +168,7 @@ fn Job.line(self, refinement: Refinement, setup: Setup, lanes: Lanes) -> Text {
 
   // A repeated frame shows no drift, and promises nothing ahead.
   claim if setup.mask.sees_alike(@before, @after) {
-    result == "frame {@number}: " + bulletin.repeated_wording(@after, setup) + "\n"
+    result == "frame {@number}: " + bulletin.repeated_wording(@after, setup, 0) + "\n"
   }
 
   found = drift.between(@before, @after, refinement, lanes, setup.mask)
@@ -187,9 +190,9 @@ fn print_forecasts(options: Forecast) {
       and any next_frame(_) returned some(first) { is_as_asked(setup, first, options) }
   }
 
-  // The mask is the one that was read, and it never hides the sun.
+  // The mask is the one that was read, and it never hides a fixed sun.
   claim before Job.line(_, _, setup, _) {
-    not setup.mask.hides(setup.sun.x, setup.sun.y)
+    not hides_fixed_sun(setup)
       and any read_mask_picture(_) returned picture { is_mask_of(setup.mask, picture) }
   }
 

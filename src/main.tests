@@ -136,7 +136,7 @@ fn gusty_frames(count: Size, seed: u32) -> List<Frame> {
 
 // What `forecast --rounds 3` prints, worked out one pair after another.
 fn lines_for(frames: [Frame]) -> Text {
-  setup = Setup { sun: Cell { x: 9, y: 8 }, threshold: 128, interval: 10, horizon: 600 }
+  setup = Setup { sun: :fixed(Cell { x: 9, y: 8 }), threshold: 128, interval: 10, horizon: 600 }
   var lines = ""
   for at in 1..frames.size {
     reading =

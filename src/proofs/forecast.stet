@@ -1,22 +1,30 @@
 // Why frames that differ only in hidden cells get the same forecast.
 part of forecast
 
-pub proof fn hidden_cells_change_no_forecast(one: Frame, other: Frame, wind: Drift, setup: Setup) {
-  require setup.sun.x < one.width, setup.sun.y < one.height
-  require setup.mask.sees_alike(one, other), not setup.mask.hides(setup.sun.x, setup.sun.y)
-  claim predict(one, wind, setup) == predict(other, wind, setup)
+pub proof fn hidden_cells_change_no_forecast(
+  one: Frame,
+  other: Frame,
+  wind: Drift,
+  setup: Setup,
+  now: Int,
+) {
+  require setup.sun.is_in(one, now)
+  require setup.mask.sees_alike(one, other)
+  claim predict(one, wind, setup, now) == predict(other, wind, setup, now)
 
-  (first, second) = (predict(one, wind, setup), predict(other, wind, setup))
+  (first, second) = (predict(one, wind, setup, now), predict(other, wind, setup, now))
   prove first.reach == second.reach
-  prove not is_hidden_due(wind, setup, 0)
   prove every t in 0..first.reach + 1 {
-    is_cloud_due(one, wind, setup, t) == is_cloud_due(other, wind, setup, t)
+    state_due(one, wind, setup, now, t) == state_due(other, wind, setup, now, t)
   } by {
-    (x, y) = (upwind(setup.sun.x, wind.x, setup, t), upwind(setup.sun.y, wind.y, setup, t))
-    blends_agree(one, other, setup.mask, x, y, 1000 * setup.interval, setup.threshold)
+    if setup.sun.place_at(now + t) is some(sun)
+        and not weighs_hidden(setup.mask, sun.x, sun.y, 1000) {
+      (x, y) = (upwind(sun.x, wind.x, setup, t), upwind(sun.y, wind.y, setup, t))
+      blends_agree(one, other, setup.mask, x, y, 1000 * setup.interval, setup.threshold)
+    }
   }
 
-  lists_agree(first.changes, second.changes, one, wind, setup, first.reach)
+  lists_agree(first.changes, second.changes, one, wind, setup, now, first.reach)
 }
 
 proof fn blends_agree(
@@ -39,10 +47,11 @@ proof fn lists_agree(
   frame: Frame,
   wind: Drift,
   setup: Setup,
+  now: Int,
   reach: Int,
 ) {
-  require lists_changes(one, frame, wind, setup, reach),
-    lists_changes(other, frame, wind, setup, reach)
+  require lists_changes(one, frame, wind, setup, now, reach),
+    lists_changes(other, frame, wind, setup, now, reach)
   claim one == other
 
   sorted_lists_agree(one, other)

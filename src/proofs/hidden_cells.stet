@@ -66,8 +66,8 @@ pub proof fn hidden_cells_change_no_line(
   setup: Setup,
   lanes: Lanes,
 ) {
-  require one.is_like(other, setup.mask), not setup.mask.hides(setup.sun.x, setup.sun.y)
-  require setup.sun.x < one.after.width, setup.sun.y < one.after.height
+  require one.is_like(other, setup.mask)
+  require setup.sun.is_in(one.after, 0)
   claim if one.line(refinement, setup, lanes) returns line
       and other.line(refinement, setup, lanes) returns other_line {
     line == other_line
@@ -78,6 +78,6 @@ pub proof fn hidden_cells_change_no_line(
     one.before, one.after, other.before, other.after, refinement, setup.mask,
   )
   if drift.plain_reading(one.before, one.after, refinement, setup.mask) is :steady(wind) {
-    forecast.hidden_cells_change_no_forecast(one.after, other.after, wind, setup)
+    forecast.hidden_cells_change_no_forecast(one.after, other.after, wind, setup, 0)
   }
 }
