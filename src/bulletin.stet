@@ -1,7 +1,17 @@
 // Words the forecast for one frame as a line of text.
+import ./clock
 import ./drift { Drift, Reading, Speed }
 import ./forecast { Forecast, Seconds, Setup, State }
 import ./grid { Frame, parts_per_cell }
+
+pub fn heading(number: Int, setup: Setup) -> Text {
+  match setup.sun {
+    :fixed(_) => "frame {number}: "
+    :moving(_, start) => "frame {number} at {clock.format(start + setup.time_of(number))}: "
+  }
+}
+
+pub const sun_unknown = "sun unknown; looks 0s ahead (outside sun path)"
 
 pub fn line(frame: Frame, reading: Reading, setup: Setup, now: Int = 0) -> Text {
   require setup.sun.is_in(frame, now)

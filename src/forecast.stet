@@ -40,6 +40,9 @@ pub data Setup {
   mask: Mask = masking.open_sky(),
 }
 
+// Frames are numbered from 1.
+pub fn Setup.time_of(self, number: Int) -> Int { (number - 1) * @interval }
+
 // The sun is blocked while it's behind the mask.
 pub type State = clear | shaded | blocked
 

@@ -6,7 +6,7 @@ import ./blur
 import ./bulletin
 import ./drift
 import ./flow { Lanes }
-import ./forecast { Setup }
+import ./forecast { Setup, Sun }
 import ./grid { Cell, Frame }
 import ./made_up { Sky, Wind }
 import ./masking { Mask }
@@ -14,6 +14,7 @@ import ./motion { Pair, Refinement }
 import ./options { Command, Forecast, MakeSky, Velocities }
 import ./pgm
 import ./plain_flow
+import ./sun_path { SunPath }
 import ./trial
 
 part proofs/hidden_cells
@@ -27,6 +28,7 @@ type BadInput =
   | bad_mask(pgm.Problem)
   | mask_not_one_picture
   | mask_of_other_size
+  | bad_path(sun_path.Problem)
 
 fn BadInput.message(self) -> Text {
   match self {
@@ -37,6 +39,7 @@ fn BadInput.message(self) -> Text {
     :bad_mask(problem) => "the mask: {problem.message}"
     :mask_not_one_picture => "the mask must be exactly one picture"
     :mask_of_other_size => "the mask's size differs from the first frame's"
+    :bad_path(problem) => "the sun path: {problem.message()}"
   }
 }
 
@@ -87,20 +90,40 @@ spec fn is_mask_of(mask: Mask, picture: Frame?) -> Bool {
   }
 }
 
-fn setup_for(frame: Frame, mask: Mask, options: Forecast) -> Setup {
-  claim if succeeds { is_as_asked(result, frame, options) }
-  claim if succeeds { result.mask == mask and not hides_fixed_sun(result) }
-
-  sun = if options.sun is some(given) {
-    Cell { x: given.x, y: given.y }
-  } else {
-    Cell { x: frame.width / 2, y: frame.height / 2 }
+// This comes before the frames too. It's none if the options don't place the sun.
+fn read_sun(options: Forecast) -> Sun? {
+  claim if succeeds {
+    match result {
+      some(:fixed(cell)) => options.sun is some(sun) and cell.x == sun.x and cell.y == sun.y
+      some(:moving(_, start)) => options.start?.time == start
+      none => options.sun is none and options.sun_path is none
+    }
   }
 
-  if sun.x >= frame.width or sun.y >= frame.height { fail BadInput.sun_outside(sun) }
-  if mask.hides(sun.x, sun.y) { fail BadInput.sun_hidden(sun) }
+  if options.sun is some(given) { return Sun.fixed(Cell { x: given.x, y: given.y }) }
+  (file, start) = (try options.sun_path, try options.start)
+  text = io.read(file.path()).utf8_lossy()
+  path = sun_path.parse(text) catch problem { fail BadInput.bad_path(problem) }
+  Sun.moving(path, start.time)
+}
+
+fn setup_for(frame: Frame, mask: Mask, given: Sun?, options: Forecast) -> Setup {
+  claim if succeeds { is_as_asked(result, frame, given, options) }
+  claim if succeeds { result.mask == mask and not hides_fixed_sun(result) }
+
+  sun = given else Sun.fixed(Cell { x: frame.width / 2, y: frame.height / 2 })
+  match sun {
+    :fixed(cell) => {
+      if cell.x >= frame.width or cell.y >= frame.height { fail BadInput.sun_outside(cell) }
+      if mask.hides(cell.x, cell.y) { fail BadInput.sun_hidden(cell) }
+    }
+    :moving(path, _) => path.check_inside(frame.width, frame.height) catch problem {
+      fail BadInput.bad_path(problem)
+    }
+  }
+
   Setup {
-    sun: :fixed(sun),
+    sun,
     threshold: options.threshold,
     interval: options.interval,
     horizon: options.horizon,
@@ -108,18 +131,14 @@ fn setup_for(frame: Frame, mask: Mask, options: Forecast) -> Setup {
   }
 }
 
-spec fn is_as_asked(setup: Setup, frame: Frame, options: Forecast) -> Bool {
-  (x, y) = if options.sun is some(sun) {
-    (sun.x, sun.y)
-  } else {
-    (frame.width / 2, frame.height / 2)
+spec fn is_as_asked(setup: Setup, frame: Frame, given: Sun?, options: Forecast) -> Bool {
+  is_inside = match setup.sun {
+    :fixed(cell) => cell.x < frame.width and cell.y < frame.height
+    :moving(path, _) => path.is_inside(frame.width, frame.height)
   }
 
-  setup.sun is :fixed(cell)
-    and cell.x == x
-    and cell.y == y
-    and x < frame.width
-    and y < frame.height
+  setup.sun == (given else Sun.fixed(Cell { x: frame.width / 2, y: frame.height / 2 }))
+    and is_inside
     and setup.threshold == options.threshold
     and setup.interval == options.interval
     and setup.horizon == options.horizon
@@ -159,20 +178,28 @@ fn Jobs.next(edit self) -> Job? {
 
 fn Job.line(self, refinement: Refinement, setup: Setup, lanes: Lanes) -> Text {
   require @before.width == @after.width, @before.height == @after.height
-  require setup.sun.is_in(@after, 0)
   require setup.mask.fits(@after.width, @after.height)
   spec reading = drift.plain_reading(@before, @after, refinement, setup.mask)
+  spec time = setup.time_of(@number)
+  spec head = bulletin.heading(@number, setup)
 
-  // It carries the later frame forward, by the drift that the plain version would find.
-  claim result == "frame {@number}: " + bulletin.line(@after, reading, setup) + "\n"
-
-  // A repeated frame shows no drift, and promises nothing ahead.
-  claim if setup.mask.sees_alike(@before, @after) {
-    result == "frame {@number}: " + bulletin.repeated_wording(@after, setup, 0) + "\n"
+  // It carries the later frame forward, by the drift that the plain version would find. Outside the
+  // path it promises nothing.
+  claim if setup.sun.place_at(time) is none {
+    result == head + "sun unknown; looks 0s ahead (outside sun path)\n"
+  } else {
+    result == head + bulletin.line(@after, reading, setup, time) + "\n"
   }
 
+  // A repeated frame shows no drift, and promises nothing ahead.
+  claim if setup.mask.sees_alike(@before, @after) and setup.sun.place_at(time) is not none {
+    result == head + bulletin.repeated_wording(@after, setup, time) + "\n"
+  }
+
+  (heading, now) = (bulletin.heading(@number, setup), setup.time_of(@number))
+  if setup.sun.place_at(now) is none { return "{heading}{bulletin.sun_unknown}\n" }
   found = drift.between(@before, @after, refinement, lanes, setup.mask)
-  "frame {@number}: {bulletin.line(@after, found, setup)}\n"
+  "{heading}{bulletin.line(@after, found, setup, now)}\n"
 }
 
 // Each core reads a frame and works on the pair that it ends. A line is printed as soon as it and
@@ -187,8 +214,12 @@ fn print_forecasts(options: Forecast) {
     refinement.smoothing == options.smoothing
       and refinement.rounds == options.rounds
       and (options.lanes is none or options.lanes == lanes)
-      and any next_frame(_) returned some(first) { is_as_asked(setup, first, options) }
+      and any next_frame(_) returned some(first) {
+        any read_sun(_) returned given { is_as_asked(setup, first, given, options) }
+      }
   }
+
+  claim before read_sun(asked) { identical(asked, options) }
 
   // The mask is the one that was read, and it never hides a fixed sun.
   claim before Job.line(_, _, setup, _) {
@@ -198,9 +229,10 @@ fn print_forecasts(options: Forecast) {
 
   refinement = Refinement { smoothing: options.smoothing, rounds: options.rounds }
   mask_picture = read_mask_picture(options.mask)
+  given_sun = read_sun(options)
   var stream = pgm.Stream(io.reader_or_stdin(options.file?.path()))
   first = next_frame(edit stream) else return
-  setup = setup_for(first, mask_for(first, mask_picture), options)
+  setup = setup_for(first, mask_for(first, mask_picture), given_sun, options)
   lanes = options.lanes else trial.fastest_lanes()
   cores.at_most(cells_at_once.ceil_div(first.cells.size))
   _ = cores.fold_stream(

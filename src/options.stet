@@ -1,5 +1,6 @@
 // The command line. The comments on commands and fields are the text of --help.
 import cli
+import ./clock { TimeOfDay }
 import ./flow { Lanes }
 import ./forecast { Period }
 import ./grid { Coordinate, Side }
@@ -20,6 +21,8 @@ pub data Forecast {
   file: cli.File?,  // PGM frames, or else standard input
   mask: cli.File?,  // a PGM picture that's 0 wherever the frames don't show sky
   sun: SunOption?,  // the sun's cell, from 0,0 at the top left, or else the middle
+  sun_path: cli.File?,  // the sun's cells through the day, in lines such as 09:30:00 62,118
+  start: StartOption?,  // the first frame's time, for --sun-path
   threshold: u8 = 128,  // sky that's darker than this is cloud
   interval: Period = 10,  // seconds between frames
   horizon: Period = 600,  // the most seconds to look ahead
@@ -27,9 +30,16 @@ pub data Forecast {
   rounds: Rounds = usual_rounds,  // rounds of refinement for each pair
   lanes: Lanes?,  // cells to refine at once, or else whichever is faster
 }
+  where (sun_path is none) == (start is none), "--sun-path and --start go together",
+    sun is none or sun_path is none, "--sun can't be used with --sun-path"
 
 Forecast is cli.Cli {
-  file as "FILE", mask as "--mask FILE", sun as "--sun X,Y", lanes as "--lanes"
+  file as "FILE",
+  mask as "--mask FILE",
+  sun as "--sun X,Y",
+  sun_path as "--sun-path FILE",
+  start as "--start HH:MM:SS",
+  lanes as "--lanes"
 }
 
 pub data Velocities {
@@ -68,6 +78,18 @@ pub SunOption is FromText {
     (x, y) = (try left.to_int(), try (try right).to_int())
     SunOption { x: try Coordinate.of(x), y: try Coordinate.of(y) }
   }
+}
+
+pub data StartOption { time: TimeOfDay }
+
+pub StartOption is Shown {
+  fn text(self) -> Text { clock.format(@time) }
+}
+
+pub StartOption is FromText {
+  misfit = "must be a time from 00:00:00 to 23:59:59"
+
+  fn read(text: Str) -> StartOption? { StartOption { time: try clock.parse(text) } }
 }
 
 pub data WindOption { x: F64, y: F64 }

@@ -51,6 +51,8 @@ fn numbers_in(text: Str) -> (TimeOfDay, Int, Int)? {
 }
 
 pub fn SunPath.check_inside(self, width: Int, height: Int) {
+  claim succeeds == @is_inside(width, height)
+
   for entry in @entries {
     if entry.cell.x >= width or entry.cell.y >= height { fail Problem.outside(entry.line) }
   }
@@ -80,6 +82,10 @@ fn part_way(from: Coordinate, to: Coordinate, gone: TimeOfDay, whole: TimeOfDay)
   require gone <= whole, whole > 0
 
   parts_per_cell * (from * (whole - gone) + to * gone) / whole
+}
+
+pub spec fn SunPath.is_inside(self, width: Int, height: Int) -> Bool {
+  every entry in @entries { entry.cell.x < width and entry.cell.y < height }
 }
 
 spec fn is_in_order(entries: [Entry]) -> Bool {

@@ -67,7 +67,6 @@ pub proof fn hidden_cells_change_no_line(
   lanes: Lanes,
 ) {
   require one.is_like(other, setup.mask)
-  require setup.sun.is_in(one.after, 0)
   claim if one.line(refinement, setup, lanes) returns line
       and other.line(refinement, setup, lanes) returns other_line {
     line == other_line
@@ -77,7 +76,9 @@ pub proof fn hidden_cells_change_no_line(
   drift.like_pairs_read_alike(
     one.before, one.after, other.before, other.after, refinement, setup.mask,
   )
-  if drift.plain_reading(one.before, one.after, refinement, setup.mask) is :steady(wind) {
-    forecast.hidden_cells_change_no_forecast(one.after, other.after, wind, setup, 0)
+  now = setup.time_of(one.number)
+  if setup.sun.is_in(one.after, now)
+      and drift.plain_reading(one.before, one.after, refinement, setup.mask) is :steady(wind) {
+    forecast.hidden_cells_change_no_forecast(one.after, other.after, wind, setup, now)
   }
 }
