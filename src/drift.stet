@@ -12,6 +12,7 @@ import ./masking { Mask }
 import ./motion { Pair, Refinement }
 import ./plain_flow
 import ./slopes { Slopes, steps_per_slope }
+import ./sun_glare { Glare }
 
 part proofs/drift, proofs/like_pairs
 
@@ -56,20 +57,22 @@ pub fn between(
   refinement: Refinement,
   lanes: Lanes,
   mask: Mask = masking.open_sky(),
+  glare: Glare? = none,
 ) -> Reading {
   require before.width == after.width, before.height == after.height
   require mask.fits(before.width, before.height)
 
   // It's what the plain version's velocities give, if they're weighed one cell at a time.
-  claim result == plain_reading(before, after, refinement, mask)
+  claim result == plain_reading(before, after, refinement, mask, glare)
 
   // A frame that's sent again is never taken for a measurement, and no other is taken for a repeat.
   claim (result == :repeated) == mask.sees_alike(before, after)
 
   if mask.shows_same_sky(before, after) { return :repeated }
 
-  pair = Pair { before: blur.blurred(before), after: blur.blurred(after), mask }
-  noise = grain.deviation(before, after, mask)
+  with_glare = sun_glare.added_to(mask, glare, before.width, before.height)
+  pair = Pair { before: blur.blurred(before), after: blur.blurred(after), mask: with_glare }
+  noise = grain.deviation(before, after, with_glare)
   min_slope = min_slope_in(noise)
   totals_of(flow.field_of(pair, refinement, lanes), pair, min_slope).reading(noise)
 }
@@ -289,11 +292,25 @@ pub spec fn plain_reading(
   after: Frame,
   refinement: Refinement,
   mask: Mask,
+  glare: Glare?,
 ) -> Reading {
   require before.width == after.width, before.height == after.height
   require mask.fits(before.width, before.height)
 
   if mask.sees_alike(before, after) { return :repeated }
+  with_glare = sun_glare.added_to(mask, glare, before.width, before.height)
+  plain_measurement(before, after, refinement, with_glare)
+}
+
+pub spec fn plain_measurement(
+  before: Frame,
+  after: Frame,
+  refinement: Refinement,
+  mask: Mask,
+) -> Reading {
+  require before.width == after.width, before.height == after.height
+  require mask.fits(before.width, before.height)
+
   pair = Pair { before: blur.blurred(before), after: blur.blurred(after), mask }
   noise = grain.deviation(before, after, mask)
   min_slope = min_slope_in(noise)

@@ -6,6 +6,7 @@ import ./clock { TimeOfDay }
 import ./drift { Drift }
 import ./grid { Cell, Frame, Place, parts_per_cell }
 import ./masking { Mask }
+import ./sun_glare { Glare, Radius }
 import ./sun_path { SunPath }
 
 part proofs/forecast
@@ -38,10 +39,20 @@ pub data Setup {
   interval: Period,  // The time between frames.
   horizon: Period,   // The furthest to look ahead.
   mask: Mask = masking.open_sky(),
+  glare: Radius? = none,
 }
 
 // Frames are numbered from 1.
 pub fn Setup.time_of(self, number: Int) -> Int { (number - 1) * @interval }
+
+// `number` is that of the pair's later frame.
+pub fn Setup.glare_of(self, number: Int) -> Glare? {
+  Glare {
+    radius: try @glare,
+    sun_before: @sun.place_at(@time_of(number - 1)),
+    sun_after: @sun.place_at(@time_of(number)),
+  }
+}
 
 // The sun is blocked while it's behind the mask.
 pub type State = clear | shaded | blocked

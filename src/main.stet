@@ -14,6 +14,7 @@ import ./motion { Pair, Refinement }
 import ./options { Command, Forecast, MakeSky, Velocities }
 import ./pgm
 import ./plain_flow
+import ./sun_glare
 import ./sun_path { SunPath }
 import ./trial
 
@@ -128,6 +129,7 @@ fn setup_for(frame: Frame, mask: Mask, given: Sun?, options: Forecast) -> Setup 
     interval: options.interval,
     horizon: options.horizon,
     mask,
+    glare: options.glare,
   }
 }
 
@@ -142,6 +144,7 @@ spec fn is_as_asked(setup: Setup, frame: Frame, given: Sun?, options: Forecast) 
     and setup.threshold == options.threshold
     and setup.interval == options.interval
     and setup.horizon == options.horizon
+    and setup.glare == options.glare
 }
 
 spec fn hides_fixed_sun(setup: Setup) -> Bool {
@@ -179,7 +182,8 @@ fn Jobs.next(edit self) -> Job? {
 fn Job.line(self, refinement: Refinement, setup: Setup, lanes: Lanes) -> Text {
   require @before.width == @after.width, @before.height == @after.height
   require setup.mask.fits(@after.width, @after.height)
-  spec reading = drift.plain_reading(@before, @after, refinement, setup.mask)
+  spec reading =
+    drift.plain_reading(@before, @after, refinement, setup.mask, setup.glare_of(@number))
   spec time = setup.time_of(@number)
   spec head = bulletin.heading(@number, setup)
 
@@ -198,7 +202,7 @@ fn Job.line(self, refinement: Refinement, setup: Setup, lanes: Lanes) -> Text {
 
   (heading, now) = (bulletin.heading(@number, setup), setup.time_of(@number))
   if setup.sun.place_at(now) is none { return "{heading}{bulletin.sun_unknown}\n" }
-  found = drift.between(@before, @after, refinement, lanes, setup.mask)
+  found = drift.between(@before, @after, refinement, lanes, setup.mask, setup.glare_of(@number))
   "{heading}{bulletin.line(@after, found, setup, now)}\n"
 }
 

@@ -5,6 +5,7 @@ import ./flow { Lanes }
 import ./forecast { Period }
 import ./grid { Coordinate, Side }
 import ./motion { Rounds, Smoothing }
+import ./sun_glare { Radius }
 
 // Predicts when clouds will shade solar panels, from successive pictures of the sky.
 pub type Command =
@@ -23,6 +24,7 @@ pub data Forecast {
   sun: SunOption?,  // the sun's cell, from 0,0 at the top left, or else the middle
   sun_path: cli.File?,  // the sun's cells through the day, in lines such as 09:30:00 62,118
   start: StartOption?,  // the first frame's time, for --sun-path
+  glare: Radius?,  // measure no motion within this many cells of the sun
   threshold: u8 = 128,  // sky that's darker than this is cloud
   interval: Period = 10,  // seconds between frames
   horizon: Period = 600,  // the most seconds to look ahead
@@ -39,6 +41,7 @@ Forecast is cli.Cli {
   sun as "--sun X,Y",
   sun_path as "--sun-path FILE",
   start as "--start HH:MM:SS",
+  glare as "--glare R",
   lanes as "--lanes"
 }
 

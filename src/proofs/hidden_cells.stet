@@ -72,13 +72,14 @@ pub proof fn hidden_cells_change_no_line(
     line == other_line
   }
 
-  pairs_are_alike(one, other, setup.mask)
+  (now, glare) = (setup.time_of(one.number), setup.glare_of(one.number))
+  with_glare = sun_glare.added_to(setup.mask, glare, one.after.width, one.after.height)
+  pairs_are_alike(one, other, with_glare)
   drift.like_pairs_read_alike(
-    one.before, one.after, other.before, other.after, refinement, setup.mask,
+    one.before, one.after, other.before, other.after, refinement, with_glare,
   )
-  now = setup.time_of(one.number)
-  if setup.sun.is_in(one.after, now)
-      and drift.plain_reading(one.before, one.after, refinement, setup.mask) is :steady(wind) {
+  reading = drift.plain_reading(one.before, one.after, refinement, setup.mask, glare)
+  if setup.sun.is_in(one.after, now) and reading is :steady(wind) {
     forecast.hidden_cells_change_no_forecast(one.after, other.after, wind, setup, now)
   }
 }

@@ -17,8 +17,8 @@ pub proof fn like_pairs_read_alike(
 
   require one.is_like(other)
 
-  claim plain_reading(before, after, refinement, mask)
-    == plain_reading(other_before, other_after, refinement, mask)
+  claim plain_measurement(before, after, refinement, mask)
+    == plain_measurement(other_before, other_after, refinement, mask)
 
   grain.hidden_cells_change_no_grain(mask, before, after, other_before, other_after)
   min_slope = min_slope_in(grain.deviation(before, after, mask))
