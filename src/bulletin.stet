@@ -5,6 +5,12 @@ import ./forecast { Forecast, Seconds, Setup, State }
 import ./grid { Frame, parts_per_cell }
 
 pub fn heading(number: Int, setup: Setup) -> Text {
+  claim if setup.sun is :moving(_, start) {
+    result == "frame {number} at " + clock.format(start + (number - 1) * setup.interval) + ": "
+  } else {
+    result == "frame {number}: "
+  }
+
   match setup.sun {
     :fixed(_) => "frame {number}: "
     :moving(_, start) => "frame {number} at {clock.format(start + setup.time_of(number))}: "
@@ -13,7 +19,7 @@ pub fn heading(number: Int, setup: Setup) -> Text {
 
 pub const sun_unknown = "sun unknown; looks 0s ahead (outside sun path)"
 
-pub fn line(frame: Frame, reading: Reading, setup: Setup, now: Int = 0) -> Text {
+pub fn line(frame: Frame, reading: Reading, setup: Setup, now: Size = 0) -> Text {
   require setup.sun.is_in(frame, now)
 
   // It gives the whole forecast and how far ahead that looks. With no drift to go by, it only says
@@ -101,11 +107,11 @@ spec fn wording(outlook: Forecast, wind: Drift) -> [u8] {
 }
 
 // The sky may be still, or the camera frozen while clouds come on. So nothing is promised.
-pub spec fn repeated_wording(frame: Frame, setup: Setup, now: Int) -> [u8] {
+pub spec fn repeated_wording(frame: Frame, setup: Setup, now: Size) -> [u8] {
   now_in(frame, setup, now) + " now; looks 0s ahead (frame repeated); no drift"
 }
 
-spec fn now_in(frame: Frame, setup: Setup, now: Int) -> [u8] {
+spec fn now_in(frame: Frame, setup: Setup, now: Size) -> [u8] {
   if forecast.state_at(frame, setup, now) is some(state) { state_word(state) } else { "" }
 }
 

@@ -63,7 +63,13 @@ pub fn between(
   require mask.fits(before.width, before.height)
 
   // It's what the plain version's velocities give, if they're weighed one cell at a time.
-  claim result == plain_reading(before, after, refinement, mask, glare)
+  claim result == plain_reading(
+    before,
+    after,
+    refinement,
+    mask,
+    sun_glare.added_to(mask, glare, before.width, before.height),
+  )
 
   // A frame that's sent again is never taken for a measurement, and no other is taken for a repeat.
   claim (result == :repeated) == mask.sees_alike(before, after)
@@ -292,13 +298,12 @@ pub spec fn plain_reading(
   after: Frame,
   refinement: Refinement,
   mask: Mask,
-  glare: Glare?,
+  with_glare: Mask,
 ) -> Reading {
   require before.width == after.width, before.height == after.height
-  require mask.fits(before.width, before.height)
+  require mask.fits(before.width, before.height), with_glare.fits(before.width, before.height)
 
   if mask.sees_alike(before, after) { return :repeated }
-  with_glare = sun_glare.added_to(mask, glare, before.width, before.height)
   plain_measurement(before, after, refinement, with_glare)
 }
 

@@ -43,14 +43,14 @@ pub data Setup {
 }
 
 // Frames are numbered from 1.
-pub fn Setup.time_of(self, number: Int) -> Int { (number - 1) * @interval }
+pub fn Setup.time_of(self, number: Int) -> Size { (number - 1) * @interval }
 
-// `number` is that of the pair's later frame.
-pub fn Setup.glare_of(self, number: Int) -> Glare? {
+// `now` is the time of the pair's later frame.
+pub fn Setup.glare_at(self, now: Size) -> Glare? {
   Glare {
     radius: try @glare,
-    sun_before: @sun.place_at(@time_of(number - 1)),
-    sun_after: @sun.place_at(@time_of(number)),
+    sun_before: @sun.place_at(now - @interval),
+    sun_after: @sun.place_at(now),
   }
 }
 
@@ -64,7 +64,7 @@ pub type Limit = horizon | edge_of_picture | hidden_sky | end_of_path
 // `reach` is how far ahead it looks, and `limit` is why it looks no further.
 pub data Forecast { state: State, changes: List<Change>, reach: Seconds, limit: Limit }
 
-pub fn predict(frame: Frame, wind: Drift, setup: Setup, now: Int = 0) -> Forecast {
+pub fn predict(frame: Frame, wind: Drift, setup: Setup, now: Size = 0) -> Forecast {
   require setup.sun.is_in(frame, now)
 
   // It never depends on a time outside the path, or on sky that's outside the picture or hidden.
@@ -92,7 +92,9 @@ pub fn predict(frame: Frame, wind: Drift, setup: Setup, now: Int = 0) -> Forecas
   }
 }
 
-inline fn walk(frame: Frame, wind: Drift, setup: Setup, now: Int, is_moving: Bool) -> Forecast {
+inline fn walk(frame: Frame, wind: Drift, setup: Setup, now: Size, is_moving: Bool) -> Forecast {
+  proved require setup.sun.is_in(frame, now), is_moving or setup.sun is :fixed(_)
+
   unit = parts_per_cell * setup.interval
   state = state_now(frame, setup, now)
   var changes = List<Change>(), latest = state, reach: Seconds = 0
@@ -140,7 +142,7 @@ inline fn walk(frame: Frame, wind: Drift, setup: Setup, now: Int, is_moving: Boo
   Forecast { state, changes, reach, limit }
 }
 
-pub fn state_now(frame: Frame, setup: Setup, now: Int) -> State {
+pub fn state_now(frame: Frame, setup: Setup, now: Size) -> State {
   require setup.sun.is_in(frame, now)
   claim result == state_at(frame, setup, now)
 
@@ -218,7 +220,7 @@ spec fn upwind(sun: Int, speed: Int, setup: Setup, t: Int) -> Int {
 }
 
 // Why nothing can be said of the sun in `t` seconds, if that's so.
-spec fn stop_due(frame: Frame, wind: Drift, setup: Setup, now: Int, t: Int) -> Limit? {
+spec fn stop_due(frame: Frame, wind: Drift, setup: Setup, now: Size, t: Int) -> Limit? {
   sun = setup.sun.place_at(now + t) else return :end_of_path
   if weighs_hidden(setup.mask, sun.x, sun.y, 1000) { return none }
   (x, y) = (upwind(sun.x, wind.x, setup, t), upwind(sun.y, wind.y, setup, t))
@@ -230,7 +232,7 @@ spec fn stop_due(frame: Frame, wind: Drift, setup: Setup, now: Int, t: Int) -> L
   if weighs_hidden(setup.mask, x, y, unit) { :hidden_sky } else { none }
 }
 
-spec fn state_due(frame: Frame, wind: Drift, setup: Setup, now: Int, t: Int) -> State? {
+spec fn state_due(frame: Frame, wind: Drift, setup: Setup, now: Size, t: Int) -> State? {
   sun = try setup.sun.place_at(now + t)
   if weighs_hidden(setup.mask, sun.x, sun.y, 1000) { return :blocked }
   (x, y) = (upwind(sun.x, wind.x, setup, t), upwind(sun.y, wind.y, setup, t))
@@ -238,7 +240,7 @@ spec fn state_due(frame: Frame, wind: Drift, setup: Setup, now: Int, t: Int) -> 
 }
 
 // How the sun is in the frame itself, whatever the drift.
-pub spec fn state_at(frame: Frame, setup: Setup, now: Int) -> State? {
+pub spec fn state_at(frame: Frame, setup: Setup, now: Size) -> State? {
   state_due(frame, Drift { x: 0, y: 0 }, setup, now, 0)
 }
 
@@ -286,7 +288,7 @@ spec fn lists_changes(
   frame: Frame,
   wind: Drift,
   setup: Setup,
-  now: Int,
+  now: Size,
   reach: Int,
 ) -> Bool {
   (every change in changes {

@@ -96,7 +96,8 @@ fn read_sun(options: Forecast) -> Sun? {
   claim if succeeds {
     match result {
       some(:fixed(cell)) => options.sun is some(sun) and cell.x == sun.x and cell.y == sun.y
-      some(:moving(_, start)) => options.start?.time == start
+      some(:moving(path, start)) => options.start?.time == start
+        and any sun_path.parse(_) returned parsed { parsed == path }
       none => options.sun is none and options.sun_path is none
     }
   }
@@ -182,9 +183,10 @@ fn Jobs.next(edit self) -> Job? {
 fn Job.line(self, refinement: Refinement, setup: Setup, lanes: Lanes) -> Text {
   require @before.width == @after.width, @before.height == @after.height
   require setup.mask.fits(@after.width, @after.height)
-  spec reading =
-    drift.plain_reading(@before, @after, refinement, setup.mask, setup.glare_of(@number))
   spec time = setup.time_of(@number)
+  spec with_glare =
+    sun_glare.added_to(setup.mask, setup.glare_at(time), @before.width, @before.height)
+  spec reading = drift.plain_reading(@before, @after, refinement, setup.mask, with_glare)
   spec head = bulletin.heading(@number, setup)
 
   // It carries the later frame forward, by the drift that the plain version would find. Outside the
@@ -202,7 +204,7 @@ fn Job.line(self, refinement: Refinement, setup: Setup, lanes: Lanes) -> Text {
 
   (heading, now) = (bulletin.heading(@number, setup), setup.time_of(@number))
   if setup.sun.place_at(now) is none { return "{heading}{bulletin.sun_unknown}\n" }
-  found = drift.between(@before, @after, refinement, lanes, setup.mask, setup.glare_of(@number))
+  found = drift.between(@before, @after, refinement, lanes, setup.mask, setup.glare_at(now))
   "{heading}{bulletin.line(@after, found, setup, now)}\n"
 }
 

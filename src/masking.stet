@@ -31,12 +31,14 @@ pub fn of_picture(take picture: Frame) -> Mask {
 
 // Spreads the hidden cells along the rows, and then along the columns.
 fn near_hidden_in(picture: Frame) -> List<List<Bool>> {
+  claim never panics
   claim marks_near(result, picture)
 
   beside = List.filled_by(picture.height, y => {
     List.filled_by(picture.width, x => has_hidden_beside(picture, x, y))
   })
 
+  prove every row in 0..picture.height { beside[row].size == picture.width }
   List.filled_by(picture.height, y => {
     List.filled_by(picture.width, x => any_in_reach(y, picture.height, row => beside[row][x]))
   })

@@ -10,6 +10,8 @@ pub data Glare { radius: Radius, sun_before: Place?, sun_after: Place? }
 // Returns the mask that a pair's drift and grain are measured with.
 pub fn added_to(mask: Mask, glare: Glare?, width: Side, height: Side) -> Mask {
   require mask.fits(width, height)
+  claim never panics
+  claim terminates
   claim result.fits(width, height)
   claim every y in 0..height {
     every x in 0..width {

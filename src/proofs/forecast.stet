@@ -6,7 +6,7 @@ pub proof fn hidden_cells_change_no_forecast(
   other: Frame,
   wind: Drift,
   setup: Setup,
-  now: Int,
+  now: Size,
 ) {
   require setup.sun.is_in(one, now)
   require setup.mask.sees_alike(one, other)
@@ -25,6 +25,16 @@ pub proof fn hidden_cells_change_no_forecast(
   }
 
   lists_agree(first.changes, second.changes, one, wind, setup, now, first.reach)
+}
+
+pub proof fn hidden_cells_change_no_state(one: Frame, other: Frame, setup: Setup, now: Size) {
+  require setup.mask.sees_alike(one, other)
+  claim state_at(one, setup, now) == state_at(other, setup, now)
+
+  if setup.sun.place_at(now) is some(sun) and not weighs_hidden(setup.mask, sun.x, sun.y, 1000) {
+    (x, y) = (sun.x * setup.interval, sun.y * setup.interval)
+    blends_agree(one, other, setup.mask, x, y, 1000 * setup.interval, setup.threshold)
+  }
 }
 
 proof fn blends_agree(
@@ -47,8 +57,8 @@ proof fn lists_agree(
   frame: Frame,
   wind: Drift,
   setup: Setup,
-  now: Int,
-  reach: Int,
+  now: Size,
+  reach: Seconds,
 ) {
   require lists_changes(one, frame, wind, setup, now, reach),
     lists_changes(other, frame, wind, setup, now, reach)

@@ -72,13 +72,20 @@ pub proof fn hidden_cells_change_no_line(
     line == other_line
   }
 
-  (now, glare) = (setup.time_of(one.number), setup.glare_of(one.number))
-  with_glare = sun_glare.added_to(setup.mask, glare, one.after.width, one.after.height)
+  now = setup.time_of(one.number)
+  with_glare =
+    sun_glare.added_to(setup.mask, setup.glare_at(now), one.after.width, one.after.height)
+  prove one.is_like(other, with_glare)
   pairs_are_alike(one, other, with_glare)
   drift.like_pairs_read_alike(
     one.before, one.after, other.before, other.after, refinement, with_glare,
   )
-  reading = drift.plain_reading(one.before, one.after, refinement, setup.mask, glare)
+  reading = drift.plain_reading(one.before, one.after, refinement, setup.mask, with_glare)
+  prove setup.mask.sees_alike(one.before, one.after)
+    == setup.mask.sees_alike(other.before, other.after)
+  prove reading
+    == drift.plain_reading(other.before, other.after, refinement, setup.mask, with_glare)
+  forecast.hidden_cells_change_no_state(one.after, other.after, setup, now)
   if setup.sun.is_in(one.after, now) and reading is :steady(wind) {
     forecast.hidden_cells_change_no_forecast(one.after, other.after, wind, setup, now)
   }
