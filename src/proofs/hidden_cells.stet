@@ -1,4 +1,5 @@
-// What the frames hold in hidden cells never changes anything that's printed.
+// What the frames hold in hidden cells never changes anything that's printed, and what they hold in
+// glare cells never changes a measured drift.
 part of main
 
 spec fn Job.is_like(self, other: Job, mask: Mask) -> Bool {
@@ -89,4 +90,39 @@ pub proof fn hidden_cells_change_no_line(
   if setup.sun.is_in(one.after, now) and reading is :steady(wind) {
     forecast.hidden_cells_change_no_forecast(one.after, other.after, wind, setup, now)
   }
+}
+
+spec fn differ_only_in(glare: sun_glare.Glare?, one: Frame, other: Frame) -> Bool {
+  one.width == other.width and one.height == other.height and every y in 0..one.height {
+    every x in 0..one.width {
+      sun_glare.is_glare(glare, x, y) or one.at(x, y) == other.at(x, y)
+    }
+  }
+}
+
+// Glare cells count in telling a repeat, which isn't a measurement.
+pub proof fn glare_changes_no_measured_drift(
+  one: Job,
+  other: Job,
+  refinement: Refinement,
+  lanes: Lanes,
+  mask: Mask,
+  glare: sun_glare.Glare?,
+) {
+  require one.before.width == one.after.width, one.before.height == one.after.height
+  require mask.fits(one.before.width, one.before.height)
+  require differ_only_in(glare, one.before, other.before),
+    differ_only_in(glare, one.after, other.after)
+  claim if drift.between(one.before, one.after, refinement, lanes, mask, glare) returns reading
+      and drift.between(
+        other.before, other.after, refinement, lanes, mask, glare,
+      ) returns other_reading {
+    reading == other_reading or reading == :repeated or other_reading == :repeated
+  }
+
+  with_glare = sun_glare.added_to(mask, glare, one.before.width, one.before.height)
+  pairs_are_alike(one, Job { ..other, number: one.number }, with_glare)
+  drift.like_pairs_read_alike(
+    one.before, one.after, other.before, other.after, refinement, with_glare,
+  )
 }
