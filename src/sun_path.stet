@@ -102,3 +102,12 @@ spec fn is_on_the_way(place: Place, from: Entry, to: Entry, time: Int) -> Bool {
 spec fn is_floor(quotient: Int, dividend: Int, divisor: Int) -> Bool {
   quotient * divisor <= dividend < (quotient + 1) * divisor
 }
+
+pub spec fn SunPath.stays_on(self, cell: Cell, until: Int) -> Bool {
+  @entries.last()?.time == until and every entry in @entries { entry.cell == cell }
+}
+
+pub proof fn staying_path_keeps_its_place(path: SunPath, cell: Cell, until: Int, time: Int) {
+  require path.stays_on(cell, until)
+  claim if path.place_at(time) is some(place) { place == cell.place() }
+}

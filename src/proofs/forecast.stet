@@ -1,4 +1,5 @@
-// Why frames that differ only in hidden cells get the same forecast.
+// Why frames that differ only in hidden cells get the same forecast, and so do a fixed sun and a
+// path that stays on its cell.
 part of forecast
 
 pub proof fn hidden_cells_change_no_forecast(
@@ -78,4 +79,41 @@ proof fn sorted_lists_agree(one: [Change], other: [Change]) {
   claim one == other
 
   if one.size > 0 and other.size > 0 { sorted_lists_agree(one[1..], other[1..]) }
+}
+
+// The path lasts for `left` more seconds.
+pub proof fn staying_path_is_a_fixed_sun(
+  frame: Frame,
+  wind: Drift,
+  setup: Setup,
+  now: Size,
+  cell: Cell,
+  left: Seconds,
+) {
+  require setup.sun is :moving(path, start) and path.stays_on(cell, start + now + left)
+  require setup.sun.is_in(frame, now)
+
+  spec fixed_setup = Setup { ..setup, sun: :fixed(cell) }
+  spec staying = predict(frame, wind, setup, now)
+  spec fixed = predict(frame, wind, fixed_setup, now)
+  claim staying.state == fixed.state and staying.reach == min(fixed.reach, left)
+  claim every change in staying.changes { fixed.changes.has(change) }
+  claim every change in fixed.changes { staying.changes.has(change) == (change.after <= left) }
+  claim staying.limit
+    == if staying.reach == left and left < setup.horizon { Limit.end_of_path } else { fixed.limit }
+
+  prove every t in 0..left + 1 { setup.sun.place_at(now + t) == cell.place() } by {
+    if setup.sun is :moving(path, start) {
+      sun_path.staying_path_keeps_its_place(path, cell, start + now + left, start + now + t)
+    }
+  }
+
+  prove setup.sun.place_at(now) == cell.place(), setup.sun.place_at(now + left + 1) is none
+  prove stop_due(frame, wind, setup, now, left + 1) == :end_of_path
+  prove every t in 0..left + 1 {
+    stop_due(frame, wind, setup, now, t) == stop_due(frame, wind, fixed_setup, now, t)
+      and state_due(frame, wind, setup, now, t) == state_due(frame, wind, fixed_setup, now, t)
+  }
+
+  prove staying.reach == min(fixed.reach, left)
 }
