@@ -22,8 +22,6 @@ pub fn Problem.message(self) -> Text {
 pub fn parse(text: Str) -> SunPath {
   var entries = List<Entry>()
   for index, line in text.lines() {
-    invariant is_in_order(entries)
-
     if line.is_blank() { continue }
     entry = parse_entry(line, index + 1)
     if entries.last() is some(previous) and entry.time <= previous.time {
@@ -105,9 +103,4 @@ spec fn is_floor(quotient: Int, dividend: Int, divisor: Int) -> Bool {
 
 pub spec fn SunPath.stays_on(self, cell: Cell, until: Int) -> Bool {
   @entries.last()?.time == until and every entry in @entries { entry.cell == cell }
-}
-
-pub proof fn staying_path_keeps_its_place(path: SunPath, cell: Cell, until: Int, time: Int) {
-  require path.stays_on(cell, until)
-  claim if path.place_at(time) is some(place) { place == cell.place() }
 }

@@ -102,18 +102,10 @@ pub proof fn staying_path_is_a_fixed_sun(
   claim staying.limit
     == if staying.reach == left and left < setup.horizon { Limit.end_of_path } else { fixed.limit }
 
-  prove every t in 0..left + 1 { setup.sun.place_at(now + t) == cell.place() } by {
-    if setup.sun is :moving(path, start) {
-      sun_path.staying_path_keeps_its_place(path, cell, start + now + left, start + now + t)
-    }
-  }
-
+  prove every t in 0..left + 1 { setup.sun.place_at(now + t) == cell.place() }
   prove setup.sun.place_at(now) == cell.place(), setup.sun.place_at(now + left + 1) is none
-  prove stop_due(frame, wind, setup, now, left + 1) == :end_of_path
   prove every t in 0..left + 1 {
     stop_due(frame, wind, setup, now, t) == stop_due(frame, wind, fixed_setup, now, t)
       and state_due(frame, wind, setup, now, t) == state_due(frame, wind, fixed_setup, now, t)
   }
-
-  prove staying.reach == min(fixed.reach, left)
 }
