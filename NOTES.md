@@ -1,7 +1,11 @@
 # Notes
 
 ## Open questions about the spec
-None.
+- May a load be started if it would still be running after the forecast ends? By the ticket's words
+  alone, `clear now; looks 0s ahead (frame repeated)` would get `start now`, since it lists no shade.
+  That promises sun that nothing has seen, against rules 2 to 4, so it gets `wait` (rule 11). The cost
+  is that a `--need` above `--horizon` always gets `wait`, and so does a cloudless sky, which looks
+  0s ahead.
 
 ## Rules that must always hold
 1. With any mask or none, the fast velocities are exactly those of the plain version, bit for bit.
@@ -18,6 +22,12 @@ None.
 8. A path that stays on one sky cell forecasts just what `--sun` does, while it lasts.
 9. What glare cells hold never changes a measured drift. They're still sky cells in rules 2 to 5,
    unless the mask hides them.
+10. I'm never told to start a load that a listed shade or blocking would interrupt. One that comes
+    exactly `--need` seconds after the start counts.
+11. Nor am I told to start a load that would end after the last second that the line looks ahead to.
+    It may end on that very second.
+12. The start that I'm given is the earliest that will do, and I'm only told to wait if none will.
+13. `--need` changes nothing in a line but its ending.
 
 ## Other rules
 - Without a path, the sun stays in its cell for the whole run.
