@@ -1,8 +1,9 @@
 // Words the forecast for one frame as a line of text.
 import ./clock
 import ./drift { Drift, Reading, Speed }
-import ./forecast { Forecast, Seconds, Setup, State }
+import ./forecast { Forecast, Period, Seconds, Setup, State }
 import ./grid { Frame, parts_per_cell }
+import ./load
 
 pub fn heading(number: Int, setup: Setup) -> Text {
   claim if setup.sun is :moving(_, start) {
@@ -17,28 +18,60 @@ pub fn heading(number: Int, setup: Setup) -> Text {
   }
 }
 
-pub const sun_unknown = "sun unknown; looks 0s ahead (outside sun path)"
+pub fn sun_unknown(need: Period?) -> Text {
+  "sun unknown; looks 0s ahead (outside sun path)" + advice(none, need)
+}
 
-pub fn line(frame: Frame, reading: Reading, setup: Setup, now: Size = 0) -> Text {
+pub fn line(
+  frame: Frame,
+  reading: Reading,
+  setup: Setup,
+  now: Size = 0,
+  need: Period? = none,
+) -> Text {
   require setup.sun.is_in(frame, now)
 
-  // It gives the whole forecast and how far ahead that looks. With no drift to go by, it only says
-  // how things are now.
+  // It gives the whole forecast and how far ahead that looks, and then when to start any load. With
+  // no drift to go by, it only says how things are now, and a load has to wait.
   claim if reading is :steady(wind) {
-    result == wording(forecast.predict(frame, wind, setup, now), wind)
+    outlook = forecast.predict(frame, wind, setup, now)
+    result == wording(outlook, wind) + advice_wording(outlook, need)
   } else if reading is :repeated {
-    result == repeated_wording(frame, setup, now)
+    result == repeated_wording(frame, setup, now) + wait_wording(need)
   } else {
-    result == now_in(frame, setup, now) + " now; looks 0s ahead (" + reason_for(reading) + ")"
+    result
+      == now_in(frame, setup, now)
+        + " now; looks 0s ahead ("
+        + reason_for(reading)
+        + ")"
+        + wait_wording(need)
   }
 
   state = forecast.state_now(frame, setup, now)
-  match reading {
-    :steady(wind) => with_drift(forecast.predict(frame, wind, setup, now), wind)
+  report = match reading {
+    :steady(wind) => {
+      outlook = forecast.predict(frame, wind, setup, now)
+      return with_drift(outlook, wind) + advice(outlook, need)
+    }
     :repeated => without_drift(state, "frame repeated") + "; no drift"
     :no_edges => without_drift(state, "no cloud edges to follow")
     :too_fast => without_drift(state, "clouds too fast to follow")
     :scattered => without_drift(state, "clouds not moving together")
+  }
+
+  report + advice(none, need)
+}
+
+// `outlook` is none for a line that has no drift or no sun to go by.
+fn advice(outlook: Forecast?, need: Period?) -> Text {
+  claim result
+    == if outlook is some(known) { advice_wording(known, need) } else { wait_wording(need) }
+
+  seconds = need else return ""
+  if outlook is some(known) and load.earliest_start(known, seconds) is some(start) {
+    if start == 0 { "; start now" } else { "; start in {span(start)}" }
+  } else {
+    "; wait"
   }
 }
 
@@ -104,6 +137,19 @@ spec fn wording(outlook: Forecast, wind: Drift) -> [u8] {
     + " ahead"
     + why
     + drift_wording(wind)
+}
+
+spec fn advice_wording(outlook: Forecast, need: Period?) -> [u8] {
+  seconds = need else return ""
+  match load.earliest_start(outlook, seconds) {
+    some(0) => "; start now"
+    some(start) => "; start in " + time_wording(start)
+    none => "; wait"
+  }
+}
+
+pub spec fn wait_wording(need: Period?) -> [u8] {
+  if need is none { "" } else { "; wait" }
 }
 
 // The sky may be still, or the camera frozen while clouds come on. So nothing is promised.

@@ -64,3 +64,8 @@ test "a reader gets back the very second of any time" (seconds: Seconds) {
     expect seconds_in(span(time)) == time
   }
 }
+
+test "without a drift, a load has to wait though the sun is clear" {
+  reading = each(Reading.repeated, Reading.no_edges, Reading.too_fast, Reading.scattered)
+  expect line(strip, reading, usual, need: 1) == line(strip, reading, usual) + "; wait"
+}

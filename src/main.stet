@@ -6,7 +6,7 @@ import ./blur
 import ./bulletin
 import ./drift
 import ./flow { Lanes }
-import ./forecast { Setup, Sun }
+import ./forecast { Period, Setup, Sun }
 import ./grid { Cell, Frame }
 import ./made_up { Sky, Wind }
 import ./masking { Mask }
@@ -180,7 +180,7 @@ fn Jobs.next(edit self) -> Job? {
   Job { before, after, number: @stream.count }
 }
 
-fn Job.line(self, refinement: Refinement, setup: Setup, lanes: Lanes) -> Text {
+fn Job.line(self, refinement: Refinement, setup: Setup, lanes: Lanes, need: Period?) -> Text {
   require @before.width == @after.width, @before.height == @after.height
   require setup.mask.fits(@after.width, @after.height)
   spec time = setup.time_of(@number)
@@ -192,33 +192,39 @@ fn Job.line(self, refinement: Refinement, setup: Setup, lanes: Lanes) -> Text {
   // It carries the later frame forward, by the drift that the plain version would find. Outside the
   // path it promises nothing.
   claim if setup.sun.place_at(time) is none {
-    result == head + "sun unknown; looks 0s ahead (outside sun path)\n"
+    result
+      == head
+        + "sun unknown; looks 0s ahead (outside sun path)"
+        + bulletin.wait_wording(need)
+        + "\n"
   } else {
-    result == head + bulletin.line(@after, reading, setup, time) + "\n"
+    result == head + bulletin.line(@after, reading, setup, time, need) + "\n"
   }
 
   // A repeated frame shows no drift, and promises nothing ahead.
   claim if setup.mask.sees_alike(@before, @after) and setup.sun.place_at(time) is not none {
-    result == head + bulletin.repeated_wording(@after, setup, time) + "\n"
+    result
+      == head + bulletin.repeated_wording(@after, setup, time) + bulletin.wait_wording(need) + "\n"
   }
 
   (heading, now) = (bulletin.heading(@number, setup), setup.time_of(@number))
-  if setup.sun.place_at(now) is none { return "{heading}{bulletin.sun_unknown}\n" }
+  if setup.sun.place_at(now) is none { return "{heading}{bulletin.sun_unknown(need)}\n" }
   found = drift.between(@before, @after, refinement, lanes, setup.mask, setup.glare_at(now))
-  "{heading}{bulletin.line(@after, found, setup, now)}\n"
+  "{heading}{bulletin.line(@after, found, setup, now, need)}\n"
 }
 
 // Each core reads a frame and works on the pair that it ends. A line is printed as soon as it and
 // those before it are ready, even while another core waits for a camera's next frame.
 fn print_forecasts(options: Forecast) {
   // Lines are only made for pairs that were read whole, and under the options as they were given.
-  claim before Job.line(job, _, _, _) {
+  claim before Job.line(job, _, _, _, _) {
     any Jobs.next(_) returned next { next == job }
   }
 
-  claim before Job.line(_, refinement, setup, lanes) {
+  claim before Job.line(_, refinement, setup, lanes, need) {
     refinement.smoothing == options.smoothing
       and refinement.rounds == options.rounds
+      and need == options.need
       and (options.lanes is none or options.lanes == lanes)
       and any next_frame(_) returned some(first) {
         any read_sun(_) returned given { is_as_asked(setup, first, given, options) }
@@ -228,7 +234,7 @@ fn print_forecasts(options: Forecast) {
   claim before read_sun(asked) { identical(asked, options) }
 
   // The mask is the one that was read, and it never hides a fixed sun.
-  claim before Job.line(_, _, setup, _) {
+  claim before Job.line(_, _, setup, _, _) {
     not hides_fixed_sun(setup)
       and any read_mask_picture(_) returned picture { is_mask_of(setup.mask, picture) }
   }
@@ -246,7 +252,7 @@ fn print_forecasts(options: Forecast) {
     Jobs.next,
     :in_order,
     (),
-    job => job.line(refinement, setup, lanes),
+    job => job.line(refinement, setup, lanes, options.need),
     (edit _, take line) => io.write_stdout(line),
   )
 }

@@ -547,3 +547,87 @@ test "whatever both frames' glare holds, the drift is as if it were masked" (
     expect dazzled.exit_code == 0 and dazzled.stdout.cut(';').1 == masked.stdout.cut(';').1
   })
 }
+
+// Three frames of upright bands of cloud, which move right by a cell in each.
+fn run_on_bands(arguments: Str) -> CommandResult {
+  levels = "HR]hrxzxri]RG>979>EMTY[ZUNE<4/,.4=IUakrutoh^UMGDEHOV]cffbZ"
+  frames = [2, 1, 0].map(offset => grid.filled_by(56, 12, (x, _) => levels[x + offset]))
+  run_command("forecast --threshold 80 --smoothing 2 {arguments}", input: encoded(frames))
+}
+
+test "a load starts now if it ends before the shade comes" with scenarios {
+  with_tool(() => {
+    for (need, advice) in [(37, "start now"), (38, "start in 1m31s")] {
+      expect run_on_bands("--sun 54,6 --need {need}") == CommandResult {
+        stdout: """
+          frame 2: clear now, shaded in 47s, clear in 1m41s, shaded in 3m18s, clear in 4m53s, shaded in 5m44s, clear in 7m03s; looks 8m41s ahead (edge of picture); drift 1.036,0.000; start now
+          frame 3: clear now, shaded in 38s, clear in 1m31s, shaded in 3m08s, clear in 4m43s, shaded in 5m34s, clear in 6m54s, shaded in 8m34s; looks 8m41s ahead (edge of picture); drift 1.036,0.000; {advice}
+
+          """,
+      }
+    }
+  })
+}
+
+test "a load gets the first clear spell that's long enough, or else waits" with scenarios {
+  with_tool(() => {
+    expect run_on_bands("--sun 50,6 --need 90") == CommandResult {
+      stdout: """
+        frame 2: clear now, shaded in 9s, clear in 1m02s, shaded in 2m39s, clear in 4m14s, shaded in 5m05s, clear in 6m25s; looks 8m02s ahead (edge of picture); drift 1.036,0.000; start in 1m02s
+        frame 3: shaded now, clear in 52s, shaded in 2m29s, clear in 4m05s, shaded in 4m56s, clear in 6m15s, shaded in 7m55s; looks 8m02s ahead (edge of picture); drift 1.036,0.000; start in 52s
+
+        """,
+    }
+
+    expect run_on_bands("--horizon 240 --sun 54,6 --need 120") == CommandResult {
+      stdout: """
+        frame 2: clear now, shaded in 47s, clear in 1m41s, shaded in 3m18s; looks 4m00s ahead; drift 1.036,0.000; wait
+        frame 3: clear now, shaded in 38s, clear in 1m31s, shaded in 3m08s; looks 4m00s ahead; drift 1.036,0.000; wait
+
+        """,
+    }
+  })
+}
+
+test "a load isn't started into shade that's just beyond the horizon" with scenarios {
+  with_tool(() => {
+    for (need, advice) in [(46, "start now"), (47, "wait")] {
+      expect run_on_bands("--horizon 46 --sun 54,6 --need {need}").stdout.lines()[0]
+        == "frame 2: clear now; looks 46s ahead; drift 1.036,0.000; {advice}"
+    }
+  })
+}
+
+test "a load waits out a blocked sun, and an unknown one" with scenarios {
+  path = "09:30:00 16,18\n09:31:00 16,24\n09:40:00 16,24\n"
+  frames = [ramp(0, 26), ramp(1, 26)]
+  with_tool(() => {
+    write_mask(frames[0], (_, y) => y == 21)
+    for (need, advice) in [(45, "start in 30s"), (46, "wait")] {
+      expect run_on_path(path, "--start 09:30:00 --mask mask --need {need}", frames)
+        == CommandResult {
+          stdout: "frame 2 at 09:30:10: clear now, blocked in 11s, clear in 30s, shaded in 1m16s; looks 2m40s ahead (edge of picture); drift 1.000,0.000; {advice}\n",
+        }
+    }
+
+    expect run_on_path(path, "--start 09:26:40 --need 10", frames) == CommandResult {
+      stdout: "frame 2 at 09:26:50: sun unknown; looks 0s ahead (outside sun path); wait\n",
+    }
+  })
+}
+
+test "a load's need is a whole number from 1 to 86400" with scenarios {
+  input = "P5 2 2 255 abcdP5 2 2 255 abce"
+  with_tool(() => {
+    for need in ["0", "86401", "1.5", "-1", "90s", "99999999999999999999", ""] {
+      result = run_command("forecast --need {need}", input: input)
+      expect result.exit_code == 2 and result.stdout == "" and result.stderr.contains("need")
+    }
+
+    for need in [1, 86400] {
+      expect run_command("forecast --need {need}", input: input) == CommandResult {
+        stdout: "frame 2: shaded now; looks 0s ahead (no cloud edges to follow); wait\n",
+      }
+    }
+  })
+}

@@ -28,6 +28,7 @@ pub data Forecast {
   threshold: u8 = 128,  // sky that's darker than this is cloud
   interval: Period = 10,  // seconds between frames
   horizon: Period = 600,  // the most seconds to look ahead
+  need: Period?,  // say when to start a load that runs for this many seconds
   smoothing: Smoothing = usual_smoothing,  // Horn-Schunck's alpha, in levels
   rounds: Rounds = usual_rounds,  // rounds of refinement for each pair
   lanes: Lanes?,  // cells to refine at once, or else whichever is faster

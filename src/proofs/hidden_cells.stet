@@ -66,10 +66,11 @@ pub proof fn hidden_cells_change_no_line(
   refinement: Refinement,
   setup: Setup,
   lanes: Lanes,
+  need: Period?,
 ) {
   require one.is_like(other, setup.mask)
-  claim if one.line(refinement, setup, lanes) returns line
-      and other.line(refinement, setup, lanes) returns other_line {
+  claim if one.line(refinement, setup, lanes, need) returns line
+      and other.line(refinement, setup, lanes, need) returns other_line {
     line == other_line
   }
 
