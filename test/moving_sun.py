@@ -1,5 +1,5 @@
 #!/usr/bin/env python3
-# The built program follows the sun, and isn't slowed by its disc.
+# The built program follows the sun, says when to start a load, and isn't slowed by the sun's disc.
 import math
 import os
 import random
@@ -60,9 +60,10 @@ def weights(side, x, y):
     }
 
 
+# Returns the forecast's words, and the sun's state at each second that it looks at.
 def model(side, cells, mask, path, now, drift, interval, horizon):
     if not place(path, now):
-        return "sun unknown; looks 0s ahead (outside sun path)"
+        return "sun unknown; looks 0s ahead (outside sun path)", []
 
     states, why = [], ""
     for ahead in range(horizon + 1):
@@ -83,7 +84,14 @@ def model(side, cells, mask, path, now, drift, interval, horizon):
             break
 
     changes = "".join(f", {states[t]} in {span(t)}" for t in range(1, len(states)) if states[t] != states[t - 1])
-    return f"{states[0]} now{changes}; looks {span(len(states) - 1)} ahead{why}"
+    return f"{states[0]} now{changes}; looks {span(len(states) - 1)} ahead{why}", states
+
+
+def advice(states, need):
+    for start in range(len(states)):
+        if states[start : start + need + 1] == ["clear"] * (need + 1):
+            return f"start in {span(start)}" if start else "start now"
+    return "wait"
 
 
 def check_against_model():
@@ -100,20 +108,24 @@ def check_against_model():
         frames = sky(side, "--frames", 8, "--seed", seed, "--wind=%f,%f" % (rng.uniform(-1, 1), rng.uniform(-1, 1)))
         options = ("--mask", "mask.pgm", "--glare", 3, "--interval", interval, "--horizon", horizon)
         lines = forecast(side, frames, *path_options(path, start), *options)
-        assert len(lines) == 7
+        need = 1 + seed % 30
+        advised = forecast(side, frames, *path_options(path, start), *options, "--need", need)
+        assert len(lines) == len(advised) == 7
         for index, line in enumerate(lines, start=1):
             now = start + index * interval
             is_repeat = all(a == b for a, b, is_sky in zip(frames[index - 1], frames[index], mask) if is_sky)
             is_blank = line.endswith("(no cloud edges to follow)")
             furthest = 0 if is_repeat or is_blank else horizon
-            said = model(side, frames[index], mask, path, now, drift_in(line), interval, furthest)
+            said, states = model(side, frames[index], mask, path, now, drift_in(line), interval, furthest)
             if furthest == 0 and place(path, now):
                 said += " (frame repeated); no drift" if is_repeat else " (no cloud edges to follow)"
             assert line.split("; drift")[0] == f"frame {index + 1} at {clock(now)}: {said}", (line, said)
-            seen += said
+            assert advised[index - 1] == f"{line}; {advice(states, need)}", (advised[index - 1], need)
+            seen += said + advice(states, need)
 
     for words in ["unknown", "end of", "edge of", "hidden", "blocked now", "blocked in", "shaded in", "clear in"]:
         assert words in seen, words
+    assert "start now" in seen and "start in" in seen and "wait" in seen
 
 
 def with_disc(side, cells, sun, radius):
