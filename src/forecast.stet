@@ -220,7 +220,7 @@ spec fn upwind(sun: Int, speed: Int, setup: Setup, t: Int) -> Int {
 }
 
 // Why nothing can be said of the sun in `t` seconds, if that's so.
-spec fn stop_due(frame: Frame, wind: Drift, setup: Setup, now: Size, t: Int) -> Limit? {
+pub spec fn stop_due(frame: Frame, wind: Drift, setup: Setup, now: Size, t: Int) -> Limit? {
   sun = setup.sun.place_at(now + t) else return :end_of_path
   if weighs_hidden(setup.mask, sun.x, sun.y, 1000) { return none }
   (x, y) = (upwind(sun.x, wind.x, setup, t), upwind(sun.y, wind.y, setup, t))
@@ -232,7 +232,7 @@ spec fn stop_due(frame: Frame, wind: Drift, setup: Setup, now: Size, t: Int) -> 
   if weighs_hidden(setup.mask, x, y, unit) { :hidden_sky } else { none }
 }
 
-spec fn state_due(frame: Frame, wind: Drift, setup: Setup, now: Size, t: Int) -> State? {
+pub spec fn state_due(frame: Frame, wind: Drift, setup: Setup, now: Size, t: Int) -> State? {
   sun = try setup.sun.place_at(now + t)
   if weighs_hidden(setup.mask, sun.x, sun.y, 1000) { return :blocked }
   (x, y) = (upwind(sun.x, wind.x, setup, t), upwind(sun.y, wind.y, setup, t))

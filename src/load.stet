@@ -1,10 +1,34 @@
 // Finds when to start a load that needs unbroken sun.
-import ./forecast { Forecast, Period, Seconds }
+import ./drift { Drift }
+import ./forecast { Change, Forecast, Period, Seconds, Setup, State }
+import ./grid { Frame }
+
+part proofs/load
 
 // It's 0 for now, and none if no start will do. The load runs for `need` seconds.
 pub fn earliest_start(outlook: Forecast, need: Period) -> Seconds? {
+  // The start will do, and no earlier one would. It's only none if there's no such start.
+  claim if is_in_order(outlook) and result is some(start) { will_do(outlook, need, start) }
+  claim if is_in_order(outlook) {
+    every t in 0..(result else outlook.reach + 1) { not will_do(outlook, need, t) }
+  }
+
   var clear_since: Seconds? = if outlook.state == :clear { 0 } else { none }
-  for change in outlook.changes {
+  for at, change in outlook.changes {
+    // `clear_since` is the earliest start that the changes so far haven't spoiled.
+    invariant if is_in_order(outlook) and clear_since is some(since) {
+      clears_at(outlook.state, outlook.changes[..at], since)
+        and not is_spoiled(outlook.changes[..at], need, since)
+    }
+
+    invariant if is_in_order(outlook) {
+      every t in 0..(clear_since else forecast.max_seconds + 1) {
+        if clears_at(outlook.state, outlook.changes[..at], t) {
+          is_spoiled(outlook.changes, need, t)
+        }
+      }
+    }
+
     if clear_since is some(since) and since + need < change.after { break }
     clear_since = if change.state == :clear { clear_since else change.after } else { none }
   }
@@ -12,4 +36,28 @@ pub fn earliest_start(outlook: Forecast, need: Period) -> Seconds? {
   // No shade is listed beyond the forecast's reach, but that doesn't mean that none is coming.
   start = try clear_since
   if start + need <= outlook.reach { start } else { none }
+}
+
+spec fn is_in_order(outlook: Forecast) -> Bool {
+  (every change in outlook.changes { change.after > 0 }) and every j in 0..outlook.changes.size {
+    every i in 0..j { outlook.changes[i].after < outlook.changes[j].after }
+  }
+}
+
+spec fn will_do(outlook: Forecast, need: Int, start: Int) -> Bool {
+  clears_at(outlook.state, outlook.changes, start)
+    and not is_spoiled(outlook.changes, need, start)
+    and start + need <= outlook.reach
+}
+
+// The line says `clear now` or `clear in` for that second.
+spec fn clears_at(now: State, changes: [Change], start: Int) -> Bool {
+  (start == 0 and now == :clear)
+    or any change in changes { change.after == start and change.state == :clear }
+}
+
+spec fn is_spoiled(changes: [Change], need: Int, start: Int) -> Bool {
+  any change in changes {
+    change.state != :clear and start <= change.after <= start + need
+  }
 }

@@ -1,0 +1,87 @@
+// Why a load that's started as advised has sun for every second of its run, by the frame itself.
+part of load
+
+pub proof fn load_gets_the_first_unbroken_sun(
+  frame: Frame,
+  wind: Drift,
+  setup: Setup,
+  now: Size,
+  need: Period,
+) {
+  require setup.sun.is_in(frame, now)
+
+  spec outlook = forecast.predict(frame, wind, setup, now)
+  spec advised = earliest_start(outlook, need)
+
+  // Nothing that's listed interrupts the load, and it never runs on sky that nobody has seen.
+  claim if advised is some(start) {
+    not is_spoiled(outlook.changes, need, start)
+      and start + need <= outlook.reach
+      and is_clear_from(frame, wind, setup, now, start, start + need)
+  }
+
+  // No earlier second would do, whether or not a change is listed for it.
+  claim every t in 0..(advised else outlook.reach + 1) {
+    t + need > outlook.reach or not is_clear_from(frame, wind, setup, now, t, t + need)
+  } by {
+    if t + need <= outlook.reach and is_clear_from(frame, wind, setup, now, t, t + need) {
+      spell_has_a_start(frame, wind, setup, now, need, t)
+    }
+  }
+
+  prove is_in_order(outlook)
+  if advised is some(start) { run_is_clear(frame, wind, setup, now, start, start + need) }
+}
+
+spec fn is_clear_from(
+  frame: Frame,
+  wind: Drift,
+  setup: Setup,
+  now: Size,
+  first: Int,
+  last: Int,
+) -> Bool {
+  every t in first..last + 1 {
+    forecast.stop_due(frame, wind, setup, now, t) is none
+      and forecast.state_due(frame, wind, setup, now, t) == State.clear
+  }
+}
+
+proof fn run_is_clear(frame: Frame, wind: Drift, setup: Setup, now: Size, first: Int, last: Int) {
+  require setup.sun.is_in(frame, now)
+
+  spec outlook = forecast.predict(frame, wind, setup, now)
+
+  require 0 <= first <= last, will_do(outlook, last - first, first)
+  decreases last - first
+
+  claim is_clear_from(frame, wind, setup, now, first, last)
+
+  if last > first { run_is_clear(frame, wind, setup, now, first, last - 1) }
+}
+
+// A run that's clear throughout could as well begin where its clear spell does.
+proof fn spell_has_a_start(
+  frame: Frame,
+  wind: Drift,
+  setup: Setup,
+  now: Size,
+  need: Period,
+  first: Int,
+) {
+  require setup.sun.is_in(frame, now)
+
+  spec outlook = forecast.predict(frame, wind, setup, now)
+
+  require 0 <= first, first + need <= outlook.reach
+  require is_clear_from(frame, wind, setup, now, first, first + need)
+  decreases first
+
+  claim any start in 0..first + 1 { will_do(outlook, need, start) }
+
+  if first > 0 and forecast.state_due(frame, wind, setup, now, first - 1) == State.clear {
+    spell_has_a_start(frame, wind, setup, now, need, first - 1)
+  } else {
+    prove will_do(outlook, need, first)
+  }
+}
