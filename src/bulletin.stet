@@ -141,9 +141,13 @@ spec fn wording(outlook: Forecast, wind: Drift) -> [u8] {
 
 spec fn advice_wording(outlook: Forecast, need: Period?) -> [u8] {
   seconds = need else return ""
-  match load.earliest_start(outlook, seconds) {
+  start_wording(load.earliest_start(outlook, seconds))
+}
+
+pub spec fn start_wording(start: Seconds?) -> [u8] {
+  match start {
     some(0) => "; start now"
-    some(start) => "; start in " + time_wording(start)
+    some(after) => "; start in " + time_wording(after)
     none => "; wait"
   }
 }

@@ -6,7 +6,7 @@ import ./blur
 import ./bulletin
 import ./drift
 import ./flow { Lanes }
-import ./forecast { Period, Setup, Sun }
+import ./forecast { Period, Seconds, Setup, Sun }
 import ./grid { Cell, Frame }
 import ./made_up { Sky, Wind }
 import ./masking { Mask }
@@ -18,7 +18,7 @@ import ./sun_glare
 import ./sun_path { SunPath }
 import ./trial
 
-part proofs/hidden_cells
+part proofs/endings, proofs/hidden_cells
 
 // The input can't be used. Frames are numbered from 1.
 type BadInput =
