@@ -25,6 +25,7 @@ pub proof fn load_gets_the_first_unbroken_sun(
     t + need > outlook.reach or not is_clear_from(frame, wind, setup, now, t, t + need)
   } by {
     if t + need <= outlook.reach and is_clear_from(frame, wind, setup, now, t, t + need) {
+      // Then a listed start at or before `t` would have done, and been advised.
       spell_has_a_start(frame, wind, setup, now, need, t)
     }
   }
