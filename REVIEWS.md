@@ -69,3 +69,71 @@ by the line. The worst is first. "The sky" is `make-sky --seed 2`.
 
 One more isn't written down: frames that are added to a FILE during a run are left out, and the run
 ends with 0. A live camera has to come through a pipe.
+
+## 2027-01-07, at 071f651
+A second look at the same code, where the review above didn't go. Two small bugs were found, and
+neither promises sun. Nothing panicked or hung. "The sky" is again `make-sky --seed 2`.
+
+**Tried,** on the built program:
+- `--need`'s advice against what the sky really does at each second, at six winds, and with grain.
+- Clouds from a tenth to sixteen times the usual size, sharp, faint or growing ones, pictures from 10
+  to 1,600 cells on a side, coarse and banded grain, and ranges of `--smoothing` and `--rounds`.
+- 600 pairs of unrelated, black or flat frames. None got a drift.
+- Cells that look like the spaces between frames, and cut frames with more input after them.
+- Sockets, FIFOs, non-blocking and closed streams, signals, one core and eight runs at once. A day of
+  frames at one a second, with a path, glare and `--need`, stayed under 5 MB. An idle run used no CPU.
+- Repeated, empty and oddly spelled options, odd file names, and a mask or a path from a pipe.
+
+### Bug: with a dark roof in view, a frame that's cut short is never reported
+Rule 6 and README.md say that such a run ends with an error. This `cut.py` gives the sky a roof of
+level 10 over its bottom 20 rows, and cuts frame 30 off after 1,024 bytes, as a camera that restarts
+might.
+
+    import sys
+    sky = sys.stdin.buffer.read()
+    for n in range(60):
+        frame = sky[40015 * n :][:36015] + bytes([10]) * 4000
+        sys.stdout.buffer.write(frame[:1024] if n == 29 else frame)
+
+`tmp/main make-sky --seed 2 | python3 cut.py | tmp/main forecast`, with the roof masked or not
+- Right: a message and exit 1, as with a roof of level 11.
+- Got: no message, exit 0, and 58 lines. With the mask, frame 30 says `shaded now` though the sun is
+  clear, and frames 30 and 31 say `clouds too fast to follow`. Every later frame's number is one too
+  low. So with a path the clock stays an interval behind, and the last frame is at 07:09:40 in place of
+  07:09:50. `velocities` misses the cut too.
+
+It happens with a roof of level 9, 10, 12, 13 or 32, for each cut that I tried in the frame's first
+4,000 bytes. It takes a very even roof, so a real camera would seldom do it.
+
+### Bug: smooth clouds at under 3 cells a frame are called too fast
+README.md allows that speed. The review above saw this on a slanted front, but it needs no front.
+
+`tmp/main make-sky --seed 2 --wind 2.93,0 | tmp/main forecast`
+- Right: a drift near 2.93,0.000 and the shade, as `--wind 2.9,0` gets `shaded in 1m48s`.
+- Got: `looks 0s ahead (clouds too fast to follow)` on all 59 lines. With clouds of half the size, 11
+  skies of 12 get that at 2.8.
+
+### For the owner to decide
+These add to the five above. The worst is first.
+
+1. **A cloud that grows toward the sun gets `start now`.** Take a round cloud of radius 30, with an
+   edge 16 cells wide, centered 40 cells from the sun. If it swells by 0.6 cells a frame, shade comes in
+   2m47s. `--need 300` gives `clear now; looks 10m00s ahead; no drift; start now`, and so it does at 0.9.
+   NOTES.md only calls clouds "not moving together" above one cell a frame. Should that be tighter?
+2. **Grain that's shared by neighboring cells passes for cloud,** as NOTES.md's rule on grain implies.
+   A camera that compresses or enlarges its pictures would have it. A lone cloud whose shade is 4m34s
+   off gets `wait` for `--need 300` with fine grain of up to 4 levels. The same grain in blocks of 4 by 4
+   gives `shaded in 5m30s … start now`. Grain of up to 8 levels in whole rows turns the drift from
+   1,0 to 1.002,0.398, and loses the warning. README.md gives no such limit.
+3. **More frames a minute make the advice worse.** Run the sky with `--grain 4` and `--need 120`. At one
+   frame in 10 s, no advised load meets more than 6 s of shade. Give the same clouds a frame every
+   second (`--wind=.08,-.03 --frames 591`, and `--interval 1`), and frame 472's `start in 7m52s` meets
+   92 s of it. Should README.md say how far clouds have to move between frames?
+4. **`--smoothing` loses warnings well below README.md's "about 50" if clouds are faint.** Take the
+   sky's first two frames at a third of the contrast around 128. The default gives `shaded in 6m03s`,
+   20 gives `7m26s`, 30 gives `9m35s`, and 49 lists no shade. With `--need 400`, the last three all say
+   `start now`.
+5. **`start in` has no margin, and tends to be early,** since the drift is 1 to 3% too fast on clean
+   skies, and 10% or more with very small or sharp clouds. On eight skies at `--wind 1.5,0.5`,
+   232 of 277 such loads met shade, for up to 6 s. None of the 140 that got `start now` did. Should
+   README.md tell a script to switch on only at `start now`?
