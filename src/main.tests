@@ -631,3 +631,40 @@ test "a load's need is a whole number from 1 to 86400" with scenarios {
     }
   })
 }
+
+// An upright band of cloud in a clear sky. Its left side is at the given column.
+fn band(left: Int, width: grid.Side, height: grid.Side) -> Frame {
+  grid.filled_by(width, height, (x, _) => u8((30 + 10 * (x - left - 7).abs()).clamp(50, 110)))
+}
+
+const band_forecast = "forecast --threshold 80 --smoothing 1"
+
+// The sun is in row 20, and its disc whites out its whole glare.
+fn run_with_disc(bands: [Frame], sun_x: Int, arguments: Str = "") -> CommandResult {
+  input = encoded(bands.map(frame => with_disc(frame, sun_x, 20, 3)))
+  run_command("{band_forecast} --sun {sun_x},20 --glare 3 --need 20 {arguments}", input: input)
+}
+
+test "with cloud on the glare's rim, a load starts at the next clearing" with scenarios {
+  with_tool(() => {
+    expect run_with_disc([17, 18, 19].map(left => band(left, 42, 26)), 34) == CommandResult {
+      stdout: """
+        frame 2: clear now, shaded in 39s, clear in 2m17s; looks 5m31s ahead (edge of picture); drift 1.027,0.000; start now
+        frame 3: clear now, shaded in 38s, clear in 2m07s; looks 5m31s ahead (edge of picture); drift 1.027,0.000; start in 2m07s
+
+        """,
+    }
+  })
+}
+
+test "a load waits for a cloud to leave the rim, unless that cell is masked" with scenarios {
+  bands = [12, 13, 14].map(left => band(left, 36, 26))
+  said = "clear now; looks 1m56s ahead (edge of picture); drift 1.027,0.000"
+  with_tool(() => {
+    expect run_with_disc(bands, 12)
+      == CommandResult { stdout: "frame 2: {said}; wait\nframe 3: {said}; start now\n" }
+    write_mask(bands[0], (x, y) => (x, y) == (16, 20))
+    expect run_with_disc(bands[..2], 12, "--mask mask")
+      == CommandResult { stdout: "frame 2: {said}; start now\n" }
+  })
+}

@@ -144,6 +144,13 @@ def check_fixed_disc():
     assert math.dist(drift_in(line), (0.8, -0.3)) <= 0.02, line
 
 
+def check_disc_starts_no_load_under_cloud():
+    frames = sky(200, "--seed", 2)
+    lines = forecast(200, [with_disc(200, cells, (100, 100), 12) for cells in frames], "--glare", 12, "--need", 120)
+    started = [cells for cells, line in zip(frames[1:], lines) if line.endswith("start now")]
+    assert started and all(cells[100 * 200 + 100] >= 128 for cells in started), len(started)
+
+
 # Ten hours, at a frame a minute.
 def check_moving_disc():
     start = 7 * 3600
@@ -160,4 +167,5 @@ def check_moving_disc():
 
 check_against_model()
 check_fixed_disc()
+check_disc_starts_no_load_under_cloud()
 check_moving_disc()
