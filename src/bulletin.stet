@@ -47,6 +47,11 @@ pub fn line(
         + wait_wording(need)
   }
 
+  // A cloud on the glare's rim may go on behind the sun's disc, so it never starts a load now.
+  claim if need is not none and forecast.is_rim_cloudy(frame, setup, now) {
+    not result.ends_with("start now")
+  }
+
   state = forecast.state_now(frame, setup, now)
   report = match reading {
     :steady(wind) => {

@@ -244,6 +244,19 @@ pub spec fn state_at(frame: Frame, setup: Setup, now: Size) -> State? {
   state_due(frame, Drift { x: 0, y: 0 }, setup, now, 0)
 }
 
+// An unmasked cell on the glare's rim is cloud in the frame itself.
+pub spec fn is_rim_cloudy(frame: Frame, setup: Setup, now: Size) -> Bool {
+  radius = setup.glare else return false
+  sun = setup.sun.place_at(now) else return false
+  any y in 0..frame.height {
+    any x in 0..frame.width {
+      sun_glare.is_rim(radius, sun, x, y)
+        and not setup.mask.hides(x, y)
+        and frame.at(x, y) < setup.threshold
+    }
+  }
+}
+
 // A hidden cell has a weight above zero in `is_dark_at`.
 spec fn weighs_hidden(mask: Mask, x: Int, y: Int, unit: Int) -> Bool {
   if unit <= 0 { return false }

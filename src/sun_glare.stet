@@ -50,4 +50,11 @@ pub spec fn is_glare(glare: Glare?, x: Int, y: Int) -> Bool {
   }
 }
 
+// The cell is further than the radius from the sun, and at most one cell further than that.
+pub spec fn is_rim(radius: Int, sun: Place, x: Int, y: Int) -> Bool {
+  square(1000 * radius)
+    < square(1000 * x - sun.x) + square(1000 * y - sun.y)
+    <= square(1000 * (radius + 1))
+}
+
 spec fn square(n: Int) -> Int { n * n }
