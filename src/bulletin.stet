@@ -35,7 +35,7 @@ pub fn line(
   // no drift to go by, it only says how things are now, and a load has to wait.
   claim if reading is :steady(wind) {
     outlook = forecast.predict(frame, wind, setup, now)
-    result == wording(outlook, wind) + advice_wording(outlook, need)
+    result == wording(outlook, wind) + advice_wording(outlook, frame, setup, now, need)
   } else if reading is :repeated {
     result == repeated_wording(frame, setup, now) + wait_wording(need)
   } else {
@@ -56,7 +56,9 @@ pub fn line(
   report = match reading {
     :steady(wind) => {
       outlook = forecast.predict(frame, wind, setup, now)
-      return with_drift(outlook, wind) + advice(outlook, need)
+      seconds = need else return with_drift(outlook, wind)
+      start = load.advised_start(outlook, frame, setup, now, seconds)
+      return with_drift(outlook, wind) + advice(start, need)
     }
     :repeated => without_drift(state, "frame repeated") + "; no drift"
     :no_edges => without_drift(state, "no cloud edges to follow")
@@ -67,16 +69,15 @@ pub fn line(
   report + advice(none, need)
 }
 
-// `outlook` is none for a line that has no drift or no sun to go by.
-fn advice(outlook: Forecast?, need: Period?) -> Text {
-  claim result
-    == if outlook is some(known) { advice_wording(known, need) } else { wait_wording(need) }
+fn advice(start: Seconds?, need: Period?) -> Text {
+  claim result == if need is none { "" } else { start_wording(start) }
+  claim if need is not none and start != 0 { result.size > 0 and result[result.size - 1] != 'w' }
 
-  seconds = need else return ""
-  if outlook is some(known) and load.earliest_start(known, seconds) is some(start) {
-    if start == 0 { "; start now" } else { "; start in {span(start)}" }
-  } else {
-    "; wait"
+  if need is none { return "" }
+  match start {
+    some(0) => "; start now"
+    some(after) => "; start in {span(after)}"
+    none => "; wait"
   }
 }
 
@@ -144,9 +145,15 @@ spec fn wording(outlook: Forecast, wind: Drift) -> [u8] {
     + drift_wording(wind)
 }
 
-spec fn advice_wording(outlook: Forecast, need: Period?) -> [u8] {
+spec fn advice_wording(
+  outlook: Forecast,
+  frame: Frame,
+  setup: Setup,
+  now: Size,
+  need: Period?,
+) -> [u8] {
   seconds = need else return ""
-  start_wording(load.earliest_start(outlook, seconds))
+  start_wording(load.advised_start(outlook, frame, setup, now, seconds))
 }
 
 pub spec fn start_wording(start: Seconds?) -> [u8] {

@@ -157,6 +157,14 @@ pub fn state_now(frame: Frame, setup: Setup, now: Size) -> State {
   if is_cloud(frame, x, y, unit, setup.threshold) { :shaded } else { :clear }
 }
 
+pub fn has_cloud_on_rim(frame: Frame, setup: Setup, now: Size) -> Bool {
+  claim result == is_rim_cloudy(frame, setup, now)
+
+  setup.glare is some(radius)
+    and setup.sun.place_at(now) is some(sun)
+    and sun_glare.has_cloud_on_rim(frame, setup.mask, radius, sun, setup.threshold)
+}
+
 // How many steps of a position make a cell. It's chosen so that a second's drift is a whole number.
 type Unit = Int where 1 <= it <= parts_per_cell * max_seconds
 

@@ -6,24 +6,41 @@ import ./grid { Frame }
 part proofs/load
 
 // It's 0 for now, and none if no start will do. The load runs for `need` seconds.
-pub fn earliest_start(outlook: Forecast, need: Period) -> Seconds? {
+pub fn advised_start(
+  outlook: Forecast,
+  frame: Frame,
+  setup: Setup,
+  now: Size,
+  need: Period,
+) -> Seconds? {
+  claim if is_in_order(outlook) and forecast.is_rim_cloudy(frame, setup, now) { result != 0 }
+
+  earliest_start(outlook, need, may_start_now: not forecast.has_cloud_on_rim(frame, setup, now))
+}
+
+// Unless it may start now, only a listed change to clear is a start.
+fn earliest_start(outlook: Forecast, need: Period, may_start_now: Bool = true) -> Seconds? {
   // The start will do, and no earlier one would. It's only none if there's no such start.
-  claim if is_in_order(outlook) and result is some(start) { will_do(outlook, need, start) }
-  claim if is_in_order(outlook) {
-    every t in 0..(result else outlook.reach + 1) { not will_do(outlook, need, t) }
+  claim if is_in_order(outlook) and result is some(start) {
+    will_do(outlook, need, may_start_now, start)
   }
 
-  var clear_since: Seconds? = if outlook.state == :clear { 0 } else { none }
+  claim if is_in_order(outlook) {
+    every t in 0..(result else outlook.reach + 1) { not will_do(outlook, need, may_start_now, t) }
+  }
+
+  is_clear_now = may_start_now and outlook.state == :clear
+  var clear_since: Seconds? = if is_clear_now { 0 } else { none }
   for at, change in outlook.changes {
     // `clear_since` is the earliest start that the changes so far haven't spoiled.
     invariant if is_in_order(outlook) and clear_since is some(since) {
-      clears_at(outlook.state, outlook.changes[..at], since)
+      clears_at(is_clear_now, outlook.changes[..at], since)
         and not is_spoiled(outlook.changes[..at], need, since)
     }
 
     invariant if is_in_order(outlook) {
       every t in 0..(clear_since else forecast.max_seconds + 1) {
-        if clears_at(outlook.state, outlook.changes[..at], t) {
+        if clears_at(is_clear_now, outlook.changes[..at], t) {
           is_spoiled(outlook.changes, need, t)
         }
       }
@@ -44,15 +61,15 @@ spec fn is_in_order(outlook: Forecast) -> Bool {
   }
 }
 
-spec fn will_do(outlook: Forecast, need: Int, start: Int) -> Bool {
-  clears_at(outlook.state, outlook.changes, start)
+spec fn will_do(outlook: Forecast, need: Int, may_start_now: Bool, start: Int) -> Bool {
+  clears_at(may_start_now and outlook.state == :clear, outlook.changes, start)
     and not is_spoiled(outlook.changes, need, start)
     and start + need <= outlook.reach
 }
 
 // The line says `clear now` or `clear in` for that second.
-spec fn clears_at(now: State, changes: [Change], start: Int) -> Bool {
-  (start == 0 and now == :clear)
+spec fn clears_at(is_clear_now: Bool, changes: [Change], start: Int) -> Bool {
+  (start == 0 and is_clear_now)
     or any change in changes { change.after == start and change.state == :clear }
 }
 

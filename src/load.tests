@@ -28,6 +28,7 @@ test "it finds the same start as trying each second in turn" (
   now: State,
   spells: List<(State, Short)>,
   need: Short,
+  may_start_now: Bool,
 ) {
   var states: List<State> = [now]
   for (state, length) in spells { states.grow_by(length, state) }
@@ -37,8 +38,9 @@ test "it finds the same start as trying each second in turn" (
   }
 
   for t in reverse 0..states.size - need {
-    if states[t..t + need + 1].all(state => state == :clear) { expected = t }
+    is_allowed = may_start_now or states[..t].any(state => state != :clear)
+    if is_allowed and states[t..t + need + 1].all(state => state == :clear) { expected = t }
   }
 
-  expect earliest_start(outlook_of(now, changes, states.size - 1), need) == expected
+  expect earliest_start(outlook_of(now, changes, states.size - 1), need, may_start_now) == expected
 }

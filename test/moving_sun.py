@@ -87,8 +87,17 @@ def model(side, cells, mask, path, now, drift, interval, horizon):
     return f"{states[0]} now{changes}; looks {span(len(states) - 1)} ahead{why}", states
 
 
-def advice(states, need):
+def is_rim_cloudy(side, cells, mask, sun, radius):
+    return sun and any(
+        level < 128 and mask[at] and radius**2 < (at % side - sun[0]) ** 2 + (at // side - sun[1]) ** 2 <= (radius + 1) ** 2
+        for at, level in enumerate(cells)
+    )
+
+
+def advice(states, need, has_cloud_on_rim):
     for start in range(len(states)):
+        if has_cloud_on_rim and set(states[: start + 1]) == {"clear"}:
+            continue
         if states[start : start + need + 1] == ["clear"] * (need + 1):
             return f"start in {span(start)}" if start else "start now"
     return "wait"
@@ -120,12 +129,13 @@ def check_against_model():
             if furthest == 0 and place(path, now):
                 said += " (frame repeated); no drift" if is_repeat else " (no cloud edges to follow)"
             assert line.split("; drift")[0] == f"frame {index + 1} at {clock(now)}: {said}", (line, said)
-            assert advised[index - 1] == f"{line}; {advice(states, need)}", (advised[index - 1], need)
-            seen += said + advice(states, need)
+            ending = advice(states, need, is_rim_cloudy(side, frames[index], mask, place(path, now), 3))
+            assert advised[index - 1] == f"{line}; {ending}", (advised[index - 1], need)
+            seen += said + ending + ("cloudy rim" if ending != advice(states, need, False) else "")
 
     for words in ["unknown", "end of", "edge of", "hidden", "blocked now", "blocked in", "shaded in", "clear in"]:
         assert words in seen, words
-    assert "start now" in seen and "start in" in seen and "wait" in seen
+    assert "start now" in seen and "start in" in seen and "wait" in seen and "cloudy rim" in seen
 
 
 def with_disc(side, cells, sun, radius):

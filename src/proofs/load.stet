@@ -11,7 +11,8 @@ pub proof fn load_gets_the_first_unbroken_sun(
   require setup.sun.is_in(frame, now)
 
   spec outlook = forecast.predict(frame, wind, setup, now)
-  spec advised = earliest_start(outlook, need)
+  spec advised = advised_start(outlook, frame, setup, now, need)
+  spec may_start_now = not forecast.is_rim_cloudy(frame, setup, now)
 
   // Nothing that's listed interrupts the load, and it never runs on sky that nobody has seen.
   claim if advised is some(start) {
@@ -20,13 +21,22 @@ pub proof fn load_gets_the_first_unbroken_sun(
       and is_clear_from(frame, wind, setup, now, start, start + need)
   }
 
-  // No earlier second would do, whether or not a change is listed for it.
+  // With cloud on the glare's rim, the clear spell that has already begun may be only the disc.
+  claim if not may_start_now and advised is some(start) {
+    start > 0 and not is_clear_from(frame, wind, setup, now, 0, start)
+  }
+
+  // Outside that spell, no earlier second would do, whether or not a change is listed for it.
   claim every t in 0..(advised else outlook.reach + 1) {
-    t + need > outlook.reach or not is_clear_from(frame, wind, setup, now, t, t + need)
+    t + need > outlook.reach
+      or not is_clear_from(frame, wind, setup, now, t, t + need)
+      or (not may_start_now and is_clear_from(frame, wind, setup, now, 0, t))
   } by {
-    if t + need <= outlook.reach and is_clear_from(frame, wind, setup, now, t, t + need) {
+    if t + need <= outlook.reach
+        and is_clear_from(frame, wind, setup, now, t, t + need)
+        and (may_start_now or not is_clear_from(frame, wind, setup, now, 0, t)) {
       // Then a listed start at or before `t` would have done, and been advised.
-      spell_has_a_start(frame, wind, setup, now, need, t)
+      spell_has_a_start(frame, wind, setup, now, need, may_start_now, t)
     }
   }
 
@@ -53,7 +63,7 @@ proof fn run_is_clear(frame: Frame, wind: Drift, setup: Setup, now: Size, first:
 
   spec outlook = forecast.predict(frame, wind, setup, now)
 
-  require 0 <= first <= last, will_do(outlook, last - first, first)
+  require 0 <= first <= last, will_do(outlook, last - first, true, first)
   decreases last - first
 
   claim is_clear_from(frame, wind, setup, now, first, last)
@@ -68,6 +78,7 @@ proof fn spell_has_a_start(
   setup: Setup,
   now: Size,
   need: Period,
+  may_start_now: Bool,
   first: Int,
 ) {
   require setup.sun.is_in(frame, now)
@@ -76,13 +87,14 @@ proof fn spell_has_a_start(
 
   require 0 <= first, first + need <= outlook.reach
   require is_clear_from(frame, wind, setup, now, first, first + need)
+  require may_start_now or not is_clear_from(frame, wind, setup, now, 0, first)
   decreases first
 
-  claim any start in 0..first + 1 { will_do(outlook, need, start) }
+  claim any start in 0..first + 1 { will_do(outlook, need, may_start_now, start) }
 
   if first > 0 and forecast.state_due(frame, wind, setup, now, first - 1) == State.clear {
-    spell_has_a_start(frame, wind, setup, now, need, first - 1)
+    spell_has_a_start(frame, wind, setup, now, need, may_start_now, first - 1)
   } else {
-    prove will_do(outlook, need, first)
+    prove will_do(outlook, need, may_start_now, first)
   }
 }
