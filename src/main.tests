@@ -668,3 +668,31 @@ test "a load waits for a cloud to leave the rim, unless that cell is masked" wit
       == CommandResult { stdout: "frame 2: {said}; start now\n" }
   })
 }
+
+// A ramp whose levels have all dropped by `dimmed`, as if it had moved right.
+fn dimmed_ramp(slope: Int, dimmed: Int, width: grid.Side, level: Int = 40) -> Frame {
+  grid.filled_by(width, 13, (x, _) => u8(level + slope * x - dimmed))
+}
+
+test "a load waits on a drift under 0.2, or on none, but exactly 0.2 is enough" with scenarios {
+  command = "forecast --threshold 50 --smoothing 1 --need 30"
+  slow = [0, 1, 3].map(dimmed => dimmed_ramp(6, dimmed, 14))
+  var frozen = copy slow[2]
+  frozen.cells[6 * 14] += 1
+  frozen.cells[6 * 14 + 13] -= 1
+  with_tool(() => {
+    expect run_command("{command} --sun 11,6", input: encoded(slow + [frozen])) == CommandResult {
+      stdout: """
+        frame 2: clear now, shaded in 9m09s; looks 10m00s ahead; drift 0.167,0.000; wait
+        frame 3: clear now, shaded in 4m26s; looks 5m30s ahead (edge of picture); drift 0.333,0.000; start now
+        frame 4: clear now; looks 10m00s ahead; no drift; wait
+
+        """,
+    }
+
+    input = encoded([0, 1].map(dimmed => dimmed_ramp(5, dimmed, 17)))
+    expect run_command("{command} --sun 14,6", input: input) == CommandResult {
+      stdout: "frame 2: clear now, shaded in 9m51s; looks 10m00s ahead; drift 0.200,0.000; start now\n",
+    }
+  })
+}
