@@ -52,6 +52,12 @@ pub fn line(
     not result.ends_with("start now")
   }
 
+  // No start of any kind is given without a drift of at least 0.2 cells a frame.
+  claim if need is not none
+      and not (reading is :steady(wind) and wind.x * wind.x + wind.y * wind.y >= 200 * 200) {
+    result.ends_with("; wait")
+  }
+
   state = forecast.state_now(frame, setup, now)
   report = match reading {
     :steady(wind) => {
