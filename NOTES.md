@@ -26,11 +26,13 @@
     exactly `--need` seconds after the start counts.
 11. Nor am I told to start a load that would end after the last second that the line looks ahead to.
     It may end on that very second.
-12. Apart from rule 14, the start that I'm given is the earliest that will do, and I'm only told to
-    wait if none will.
+12. Apart from rules 14 and 15, the start that I'm given is the earliest that will do, and I'm only
+    told to wait if none will.
 13. `--need` changes nothing in a line but its ending.
 14. I'm never told `start now` with cloud on the glare's rim. I get the earliest `clear in` that will
     do, or `wait`.
+15. I'm given no start on a line that says `no drift`, or whose printed drift's length is under 0.2
+    cells a frame.
 
 ## Other rules
 - Without a path, the sun stays in its cell for the whole run.

@@ -35,7 +35,7 @@ pub fn line(
   // no drift to go by, it only says how things are now, and a load has to wait.
   claim if reading is :steady(wind) {
     outlook = forecast.predict(frame, wind, setup, now)
-    result == wording(outlook, wind) + advice_wording(outlook, frame, setup, now, need)
+    result == wording(outlook, wind) + advice_wording(outlook, frame, wind, setup, now, need)
   } else if reading is :repeated {
     result == repeated_wording(frame, setup, now) + wait_wording(need)
   } else {
@@ -63,7 +63,7 @@ pub fn line(
     :steady(wind) => {
       outlook = forecast.predict(frame, wind, setup, now)
       seconds = need else return with_drift(outlook, wind)
-      start = load.advised_start(outlook, frame, setup, now, seconds)
+      start = load.advised_start(outlook, frame, wind, setup, now, seconds)
       return with_drift(outlook, wind) + advice(start, need)
     }
     :repeated => without_drift(state, "frame repeated") + "; no drift"
@@ -154,12 +154,13 @@ spec fn wording(outlook: Forecast, wind: Drift) -> [u8] {
 spec fn advice_wording(
   outlook: Forecast,
   frame: Frame,
+  wind: Drift,
   setup: Setup,
   now: Size,
   need: Period?,
 ) -> [u8] {
   seconds = need else return ""
-  start_wording(load.advised_start(outlook, frame, setup, now, seconds))
+  start_wording(load.advised_start(outlook, frame, wind, setup, now, seconds))
 }
 
 pub spec fn start_wording(start: Seconds?) -> [u8] {

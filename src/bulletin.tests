@@ -69,3 +69,17 @@ test "without a drift, a load has to wait though the sun is clear" {
   reading = each(Reading.repeated, Reading.no_edges, Reading.too_fast, Reading.scattered)
   expect line(strip, reading, usual, need: 1) == line(strip, reading, usual) + "; wait"
 }
+
+test "a load needs a drift whose length is 0.2, whichever way it points" {
+  sky = grid.filled_by(3, 3, (_, _) => u8(200))
+  setup = Setup { ..usual, sun: :fixed(grid.Cell { x: 1, y: 1 }) }
+  for (x, y, ending) in [
+    (-120, 160, "; start now"),
+    (-120, 159, "; wait"),
+    (0, -200, "; start now"),
+    (0, -199, "; wait"),
+  ] {
+    reading = Reading.steady(Drift { x, y })
+    expect line(sky, reading, setup, need: 1) == line(sky, reading, setup) + ending
+  }
+}

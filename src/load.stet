@@ -5,16 +5,22 @@ import ./grid { Frame }
 
 part proofs/load
 
+// A slower drift may come from a frozen camera, or from clouds that grow or don't move together.
+// This is in thousandths of a cell per frame.
+const min_speed = 200
+
 // It's 0 for now, and none if no start will do. The load runs for `need` seconds.
 pub fn advised_start(
   outlook: Forecast,
   frame: Frame,
+  wind: Drift,
   setup: Setup,
   now: Size,
   need: Period,
 ) -> Seconds? {
   claim if is_in_order(outlook) and forecast.is_rim_cloudy(frame, setup, now) { result != 0 }
 
+  if wind.x * wind.x + wind.y * wind.y < min_speed * min_speed { return none }
   earliest_start(outlook, need, may_start_now: not forecast.has_cloud_on_rim(frame, setup, now))
 }
 

@@ -94,7 +94,9 @@ def is_rim_cloudy(side, cells, mask, sun, radius):
     )
 
 
-def advice(states, need, has_cloud_on_rim):
+def advice(states, need, drift, has_cloud_on_rim):
+    if drift[0] ** 2 + drift[1] ** 2 < Fraction(2, 10) ** 2:
+        return "wait"
     for start in range(len(states)):
         if has_cloud_on_rim and set(states[: start + 1]) == {"clear"}:
             continue
@@ -129,9 +131,9 @@ def check_against_model():
             if furthest == 0 and place(path, now):
                 said += " (frame repeated); no drift" if is_repeat else " (no cloud edges to follow)"
             assert line.split("; drift")[0] == f"frame {index + 1} at {clock(now)}: {said}", (line, said)
-            ending = advice(states, need, is_rim_cloudy(side, frames[index], mask, place(path, now), 3))
+            ending = advice(states, need, drift_in(line), is_rim_cloudy(side, frames[index], mask, place(path, now), 3))
             assert advised[index - 1] == f"{line}; {ending}", (advised[index - 1], need)
-            seen += said + ending + ("cloudy rim" if ending != advice(states, need, False) else "")
+            seen += said + ending + ("cloudy rim" if ending != advice(states, need, drift_in(line), False) else "")
 
     for words in ["unknown", "end of", "edge of", "hidden", "blocked now", "blocked in", "shaded in", "clear in"]:
         assert words in seen, words

@@ -11,7 +11,7 @@ pub proof fn load_gets_the_first_unbroken_sun(
   require setup.sun.is_in(frame, now)
 
   spec outlook = forecast.predict(frame, wind, setup, now)
-  spec advised = advised_start(outlook, frame, setup, now, need)
+  spec advised = advised_start(outlook, frame, wind, setup, now, need)
   spec may_start_now = not forecast.is_rim_cloudy(frame, setup, now)
 
   // Nothing that's listed interrupts the load, and it never runs on sky that nobody has seen.
@@ -26,9 +26,11 @@ pub proof fn load_gets_the_first_unbroken_sun(
     start > 0 and not is_clear_from(frame, wind, setup, now, 0, start)
   }
 
-  // Outside that spell, no earlier second would do, whether or not a change is listed for it.
+  // Given a drift of 0.2, no earlier second outside that spell would do, whether or not a change is
+  // listed for it.
   claim every t in 0..(advised else outlook.reach + 1) {
-    t + need > outlook.reach
+    wind.x * wind.x + wind.y * wind.y < 200 * 200
+      or t + need > outlook.reach
       or not is_clear_from(frame, wind, setup, now, t, t + need)
       or (not may_start_now and is_clear_from(frame, wind, setup, now, 0, t))
   } by {
