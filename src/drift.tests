@@ -41,6 +41,50 @@ test "a straight front drifts straight ahead" {
   expect_drift(reading, Wind { x: 1.0, y: 0.0 })
 }
 
+type Degrees = Int where 0 <= it < 360
+type EdgeWidth = Int where 4 <= it <= 60
+type Contrast = Int where 70 <= it <= 255
+type Hundredths = Int where 10 <= it <= 250
+type Offset = Int where -10 <= it <= 10
+
+// It moves straight ahead, and is `offset` cells from the middle in the first frame.
+data Front {
+  slant: Degrees,
+  width: EdgeWidth,
+  contrast: Contrast,
+  is_eased: Bool,
+  speed: Hundredths,
+  offset: Offset,
+}
+
+// How far a point is ahead of the origin, and how far along the front.
+fn Front.turned(self, x: F64, y: F64) -> (F64, F64) {
+  angle = F64(@slant).to_radians()
+  (x * angle.cos() + y * angle.sin(), y * angle.cos() - x * angle.sin())
+}
+
+fn Front.frame(self, index: Int) -> Frame {
+  grid.filled_by(40, 40, (x, y) => {
+    ahead = @turned(F64(x - 20), F64(y - 20)).0 - F64(@offset) - F64(index * @speed) / 100.0
+    part = (ahead / F64(@width) + 0.5).clamp(0.0, 1.0)
+    height = if @is_eased { part * part * (3.0 - 2.0 * part) } else { part }
+    u8((127.5 + F64(@contrast) * (height - 0.5)).round().to_int_clamped(0, 255))
+  })
+}
+
+test "any lone straight front drifts ahead, and by at most 0.1 along itself" (front: Front) {
+  (before, after) = (front.frame(0), front.frame(1))
+  if before == after { return }
+  reading = between(before, after, usual, :sixteen)
+  :steady(drift) = reading else panic("the reading is {reading}")
+  (ahead, along) = front.turned(F64(drift.x) / 1000.0, F64(drift.y) / 1000.0)
+  expect along.abs() <= 0.1
+
+  // A sharp edge seems faster than it is, and rounding to whole levels moves a faint one.
+  speed = F64(front.speed) / 100.0
+  expect ahead.is_near(speed, max(0.2 * speed, 0.5))
+}
+
 type Small = Int where 1 <= it <= 30
 
 test "a sky that never changes shows no drift" (
