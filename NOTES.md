@@ -33,6 +33,8 @@
     do, or `wait`.
 15. I'm given no start on a line that says `no drift`, or whose printed drift's length is under 0.2
     cells a frame.
+16. Without grain, a lone straight front at any slant, with an edge 4 or more cells wide, gets at most
+    0.1 cells a frame of drift along it.
 
 ## Other rules
 - Without a path, the sun stays in its cell for the whole run.
@@ -59,6 +61,9 @@
 - The drift comes from cells that are at least 3 inside the border, on a slope of at least one level
   per cell, or of the grain if that's more. There are "no cloud edges to follow" if fewer than 25
   cells count, or if their squared slopes add up to less than 1000 times the grain's square.
+- Edges whose slopes stray from one direction by no more than about 2 degrees, beyond what rounding
+  and grain explain, are taken for a straight front. So are parallel bands. Wind along them is taken
+  to be none.
 - Clouds are "not moving together" if those cells' velocities typically differ from the drift by more
   than one cell per frame.
 - It takes at least two frames. A bad frame ends the run, after the lines for the frames before it.

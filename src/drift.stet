@@ -30,8 +30,8 @@ pub type Reading = steady(Drift) | repeated | no_edges | too_fast | scattered
 // A gentler slope than this, in levels per cell, may be only the rounding to whole levels.
 const min_clean_slope = 1.0
 
-// The gentlest slope that counts as a cloud's edge.
-type MinSlope = F64 where it >= min_clean_slope
+// The gentlest slope that's weighed. It's halved to find which way a straight front faces.
+type MinSlope = F64 where it >= min_clean_slope / 2.0
 
 // Fewer cells on an edge than this may be only specks.
 const min_edge_cells = 25
@@ -43,6 +43,14 @@ const min_weight_over_grain = 1000.0
 // How much a velocity counts along its edge, compared with across it. This settles the drift when
 // all edges run the same way.
 const weight_along_edge = 0.002
+
+// Even a straight front has some slope along it. On a sharp edge, the grid puts up to this share of
+// the squared slopes there.
+const max_stray_share = 0.001
+
+// Rounding and grain add up to this much in each cell, times the square of the gentlest edge's
+// slope.
+const max_stray_per_cell = 0.02
 
 // If velocities typically differ from the drift by more than this, in cells per frame, then no one
 // drift explains the frames. That happens after a gap in the recording.
@@ -80,12 +88,22 @@ pub fn between(
   pair = Pair { before: blur.blurred(before), after: blur.blurred(after), mask: with_glare }
   noise = grain.deviation(before, after, with_glare)
   min_slope = min_slope_in(noise)
-  totals_of(flow.field_of(pair, refinement, lanes), pair, min_slope).reading(noise)
+  field = flow.field_of(pair, refinement, lanes)
+  Totals { edge_cells, sums } = totals_of(field, pair, min_slope)
+  if edge_cells < min_edge_cells or sums.is_lost_in(noise) { return :no_edges }
+  if not sums.is_straight(edge_cells, min_slope) { return sums.reading(sums.best_fit()) }
+
+  // On a faint front, the cells that count as edges are those that rounding has tilted one way. So
+  // gentler slopes have a say in which way it faces.
+  facing = totals_of(field, pair, min_slope / 2.0).sums.facing()
+  sums.reading(sums.best_fit_toward(facing))
 }
 
 // Blurred grain has slopes too, which don't move with the clouds. They're typically a seventh of
 // `noise`, the grain's standard deviation, so even in the largest picture they stay below it.
 fn min_slope_in(noise: F64) -> MinSlope {
+  claim result >= min_clean_slope
+
   if noise > min_clean_slope { noise } else { min_clean_slope }
 }
 
@@ -269,16 +287,35 @@ inline fn Sums.add(edit self, terms: Terms) {
   }
 }
 
-fn Totals.reading(self, noise: F64) -> Reading {
-  if @edge_cells < min_edge_cells or @sums.is_lost_in(noise) { :no_edges } else { @sums.reading() }
-}
-
 fn Sums.is_lost_in(self, noise: F64) -> Bool { @xx + @yy < min_weight_over_grain * noise * noise }
 
-fn Sums.reading(self) -> Reading {
+// Whether the edges all run one way. Nothing then shows the wind along them, and a free fit would
+// make one up from the errors in their slopes.
+fn Sums.is_straight(self, edge_cells: Size, min_slope: MinSlope) -> Bool {
+  least_weight = (@xx + @yy - (@xx - @yy).hypot(2.0 * @xy)) / 2.0
+  least_weight
+    <= (weight_along_edge + max_stray_share) * (@xx + @yy)
+      + max_stray_per_cell * F64(edge_cells) * min_slope * min_slope
+}
+
+// The direction that has the most weight, in radians.
+fn Sums.facing(self) -> F64 { (2.0 * @xy).atan2(@xx - @yy) / 2.0 }
+
+// The weighted mean of the velocities, in cells per frame.
+fn Sums.best_fit(self) -> (F64, F64) {
   determinant = @xx * @yy - @xy * @xy  // The weight along edges keeps this above zero.
-  mean_x = (@yy * @pull_x - @xy * @pull_y) / determinant
-  mean_y = (@xx * @pull_y - @xy * @pull_x) / determinant
+  ((@yy * @pull_x - @xy * @pull_y) / determinant, (@xx * @pull_y - @xy * @pull_x) / determinant)
+}
+
+// The best of the drifts that go in that direction, or the opposite one.
+fn Sums.best_fit_toward(self, angle: F64) -> (F64, F64) {
+  (x, y) = (angle.cos(), angle.sin())
+  speed = (x * @pull_x + y * @pull_y) / (@xx * x * x + 2.0 * @xy * x * y + @yy * y * y)
+  (speed * x, speed * y)
+}
+
+fn Sums.reading(self, best_fit: (F64, F64)) -> Reading {
+  (mean_x, mean_y) = best_fit
   (x, y) = (in_parts(mean_x), in_parts(mean_y))
   if x * x + y * y > max_speed * max_speed { return :too_fast }
 
@@ -319,9 +356,11 @@ pub spec fn plain_measurement(
   pair = Pair { before: blur.blurred(before), after: blur.blurred(after), mask }
   noise = grain.deviation(before, after, mask)
   min_slope = min_slope_in(noise)
-  if edges_above(pair, min_slope, before.height - margin) < min_edge_cells { return :no_edges }
-  sums = sums_above(Source { pair, refinement }, min_slope, before.height - margin)
-  if sums.is_lost_in(noise) { :no_edges } else { sums.reading() }
+  (source, end) = (Source { pair, refinement }, before.height - margin)
+  (edge_cells, sums) = (edges_above(pair, min_slope, end), sums_above(source, min_slope, end))
+  if edge_cells < min_edge_cells or sums.is_lost_in(noise) { return :no_edges }
+  if not sums.is_straight(edge_cells, min_slope) { return sums.reading(sums.best_fit()) }
+  sums.reading(sums.best_fit_toward(sums_above(source, min_slope / 2.0, end).facing()))
 }
 
 spec fn slope_of(steps: Int) -> F64 { F64(steps) / F64(steps_per_slope) }
@@ -344,6 +383,8 @@ pub proof fn no_edge_is_near_hidden(pair: Pair, min_slope: MinSlope, x: Int, y: 
 }
 
 spec fn edges_above(pair: Pair, min_slope: MinSlope, y: Int) -> Int {
+  claim result <= grid.max_side * max(y, 0)
+
   if y <= margin {
     0
   } else {
@@ -353,6 +394,8 @@ spec fn edges_above(pair: Pair, min_slope: MinSlope, y: Int) -> Int {
 }
 
 spec fn edges_before(pair: Pair, min_slope: MinSlope, x: Int, y: Int) -> Int {
+  claim result <= max(x, 0)
+
   if x <= 0 {
     0
   } else {

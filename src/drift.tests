@@ -85,6 +85,12 @@ test "any lone straight front drifts ahead, and by at most 0.1 along itself" (fr
   expect ahead.is_near(speed, max(0.2 * speed, 0.5))
 }
 
+test "a front that's only a little curved still shows most of the wind along it" {
+  before = cloud((x, y) => (x + 76.0).hypot(y - 24.0) - 100.0)
+  after = cloud((x, y) => (x + 75.0).hypot(y - 24.5) - 100.0)
+  expect between(before, after, usual, :sixteen) == :steady(Drift { x: 1013, y: 447 })
+}
+
 type Small = Int where 1 <= it <= 30
 
 test "a sky that never changes shows no drift" (
@@ -269,6 +275,7 @@ test "any sky gives exactly the plain totals" (
   pair = pair_in(sky, 5 * width, height)
   expect_plain_totals(pair, lanes)
   expect_plain_totals(pair, lanes, 4.5)
+  expect_plain_totals(pair, lanes, 0.5)
 }
 
 test "the totals leave out the cells that are near a hidden one" (seed: u32, lanes: Lanes) {

@@ -29,3 +29,8 @@ def expect_shade(line, earliest, latest):
 
 expect_shade(forecast(20, 8, 2, "--sun", "180,40"), 390, 435)
 expect_shade(forecast(20, 4, 2.5), 100, 125)
+
+# The widest edges are barely steep enough to follow, and rounding tilts their steepest cells.
+for degrees in [1, 8, 37, 102, 200, 335]:
+    for width in [4, 30, 150, 218]:
+        forecast(degrees, width, 2.5)

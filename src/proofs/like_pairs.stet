@@ -23,6 +23,7 @@ pub proof fn like_pairs_read_alike(
   grain.hidden_cells_change_no_grain(mask, before, after, other_before, other_after)
   min_slope = min_slope_in(grain.deviation(before, after, mask))
   sums_agree(one, other, refinement, min_slope, 0, before.height - margin)
+  sums_agree(one, other, refinement, min_slope / 2.0, 0, before.height - margin)
 }
 
 proof fn sums_agree(
