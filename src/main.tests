@@ -265,6 +265,8 @@ test "a mask that can't be used is reported, and nothing is printed" with scenar
         (concat([whole, whole]), "the mask must be exactly one picture"),
         (concat([whole, turned]), "the mask must be exactly one picture"),
         (concat([whole, "x"]), "the mask must be exactly one picture"),
+        (concat([" ".repeat(9), whole]), "the mask: {too_many_spaces}"),
+        (concat([whole, " ".repeat(9)]), "the mask: {too_many_spaces}"),
         (concat([turned]), "the mask's size differs from the first frame's"),
       ] {
         scenarios.write_file("mask", contents)
@@ -694,5 +696,39 @@ test "a load waits on a drift under 0.2, or on none, but exactly 0.2 is enough" 
     expect run_command("{command} --sun 14,6", input: input) == CommandResult {
       stdout: "frame 2: clear now, shaded in 9m51s; looks 10m00s ahead; drift 0.200,0.000; start now\n",
     }
+  })
+}
+
+test "a dark roof doesn't hide a frame that's cut short" with scenarios {
+  frames = [1, 2, 3].map(left => pgm.encode(painted(band(left, 24, 16), 10, (_, y) => y >= 13)))
+  input = concat([frames[0][..40], frames[1], frames[2]])
+  with_tool(() => {
+    for command in ["{band_forecast} --sun 20,6", "velocities"] {
+      expect run_command(command, input: input) == failure(1, "frame 2: {too_many_spaces}")
+    }
+  })
+}
+
+const too_many_spaces = "more than 8 spaces in a row are outside any picture"
+
+test "a ninth space between frames ends the run, after the earlier lines" with scenarios {
+  frames = [2, 3, 4].map(left => pgm.encode(band(left, 24, 13)))
+  with_tool(() => {
+    process = start_command("{band_forecast} --sun 20,6", has_piped_output: true)
+    process.type_bytes(concat([
+      frames[0],
+      "\r\n",
+      frames[1],
+      " \t  \r\n\r\n",
+      frames[2],
+      "\n".repeat(9),
+    ]))
+    expect process.wait_for_exit(1s) == 1
+    expect process.stderr() == "cloudwarn: frame 4: {too_many_spaces}\n"
+    expect process.stdout() == """
+      frame 2: clear now, shaded in 49s, clear in 2m26s; looks 3m14s ahead (edge of picture); drift 1.029,0.000
+      frame 3: clear now, shaded in 39s, clear in 2m16s; looks 3m14s ahead (edge of picture); drift 1.030,0.000
+
+      """
   })
 }
