@@ -47,6 +47,20 @@ pub fn Stream.next_frame(edit self) -> Frame? {
     }
   }
 
+  // It passes over at most 8 bytes. A frame that's cut short is filled up from the next one, and
+  // leaves more of that one over, since even the shortest header is longer.
+  claim every input: List<u8> {
+    if (old self).reads(input) and succeeds {
+      any start in from..from + 9 {
+        if result is some(frame) {
+          header_at(input, start) returns header and header.end + frame.cells.size == @position()
+        } else {
+          start == input.size
+        }
+      }
+    }
+  }
+
   // Frames are counted as they're given, and all have the first one's size.
   claim if succeeds and result is some(frame) {
     @count == old @count + 1

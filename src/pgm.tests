@@ -25,6 +25,18 @@ test "a frame that ends anywhere too soon is cut short" {
   for size in 1..whole.size { expect frames_in(whole[..size]) fails Problem.cut_short }
 }
 
+test "a frame that's cut anywhere is reported, whatever its one level and wherever it comes" {
+  for level in 0..=255 {
+    whole = concat(["P5 4 4 255 ", List.filled(16, u8(level))])
+    for size in 1..whole.size {
+      cut = whole[..size]
+      expect frames_in(concat([cut, whole, whole])) fails Problem(_)
+      expect frames_in(concat([whole, cut, whole])) fails Problem(_)
+      expect frames_in(concat([whole, whole, cut])) fails Problem(_)
+    }
+  }
+}
+
 test "each fault in a header is named" {
   expect frames_in("P2 1 1 255 7") fails Problem.not_pgm
   expect frames_in("P51 1 255 a") fails Problem.not_pgm
