@@ -6,6 +6,10 @@
   That promises sun that nothing has seen, against rules 2 to 4, so it gets `wait` (rule 11). The cost
   is that a `--need` above `--horizon` always gets `wait`, and so does a cloudless sky, which looks
   0s ahead.
+- Should a cut be looked for where the bytes that are left still spell whole frames? PGM can't show
+  one, and headers are to be read as they were, so three kinds pass unreported, against rule 6: a cut
+  inside a header's comment, which then runs on into the next header; a frame that lacks no more cells
+  than there are spaces after it; and cut frames whose bytes add up to a whole one.
 
 ## Rules that must always hold
 1. With any mask or none, the fast velocities are exactly those of the plain version, bit for bit.
@@ -16,8 +20,9 @@
    outside the sun's path. That goes by the measured drift. A blocked second depends on no sky.
 5. Within that time, I'm told of every change among clear, shaded and blocked, at the sun's place at
    each whole second. One that comes and goes between two whole seconds needs no warning.
-6. A malformed or unfinished frame is reported, and gets no forecast. But one that's cut short with
-   more input after it may get a line before the run ends with an error.
+6. A malformed or unfinished frame is reported, however dark or even the picture, and gets no
+   forecast. But one that's cut short with more input after it may get a line before the run ends with
+   an error.
 7. What the frames hold in hidden cells never changes anything that's printed.
 8. A path that stays on one sky cell forecasts just what `--sun` does, while it lasts.
 9. What glare cells hold never changes a measured drift. They're still sky cells in rules 2 to 5,
@@ -48,7 +53,7 @@
   would have come next.
 - A pair that differs only in its glare isn't a repeat, so it's measured as a still sky.
 - The mask is read once, before any frame, so its faults are reported first. As with frames, only
-  spaces may follow its picture.
+  up to 8 spaces may follow its picture.
 - Hidden cells are looked for at whole seconds, as shade is. So a thin mast that the drift carries
   past the sun between two of them doesn't stop a forecast.
 - When a frozen camera resumes, its first new frame is taken to be one interval after the repeated

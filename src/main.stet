@@ -69,7 +69,11 @@ fn read_mask_picture(file: cli.File?) -> Frame? {
 
   var stream = pgm.Stream(io.reader((try file).path()))
   picture = stream.next_frame() catch pgm.Problem(problem) { fail BadInput.bad_mask(problem) }
-  extra = stream.next_frame() catch pgm.Problem(_) { fail BadInput.mask_not_one_picture }
+  extra = stream.next_frame() catch pgm.Problem(problem) {
+    if problem == :too_many_spaces { fail BadInput.bad_mask(problem) }
+    fail BadInput.mask_not_one_picture
+  }
+
   if picture is none or extra is not none { fail BadInput.mask_not_one_picture }
   picture
 }

@@ -11,7 +11,11 @@ pub table Problem | message: Str {
   bad_depth       | "its level of white must be 255"
   cut_short       | "it's cut short"
   other_size      | "its size differs from the first frame's"
+  too_many_spaces | "more than 8 spaces in a row are outside any picture"
 }
+
+// A longer run may be the dark cells that are left over after a frame that was cut short.
+const max_spaces = 8
 
 pub fn encode(frame: Frame) -> List<u8> {
   concat(["P5\n{frame.width} {frame.height}\n255\n", frame.cells])
@@ -70,15 +74,18 @@ pub fn Stream.next_frame(edit self) -> Frame? {
     @count == old @count and @size == old @size
   }
 
+  var spaces = 0
   while @peek() is some(byte) and byte.is_space() {
-    invariant @is_further_than(old self)
+    invariant @is_further_than(old self), @position() == from + spaces, spaces <= max_spaces
     invariant every input: List<u8> {
       if (old self).reads(input) {
         @position() <= input.size and after_spaces(input, @position()) == after_spaces(input, from)
       }
     }
 
+    if spaces == max_spaces { fail Problem.too_many_spaces }
     @reader.skip(1)
+    spaces += 1
   }
 
   if @peek() is none { return none }

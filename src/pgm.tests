@@ -37,6 +37,14 @@ test "a frame that's cut anywhere is reported, whatever its one level and wherev
   }
 }
 
+test "8 spaces may come before, between and after frames, and 9 may not" {
+  (whole, eight) = ("P5          1 1 255 \n", " \t\r\n".repeat(2))
+  expect frames_in(eight + whole + eight + whole + eight).size == 2
+  for input in [" " + eight + whole, whole + eight + " " + whole, whole + eight + " "] {
+    expect frames_in(input) fails Problem.too_many_spaces
+  }
+}
+
 test "each fault in a header is named" {
   expect frames_in("P2 1 1 255 7") fails Problem.not_pgm
   expect frames_in("P51 1 255 a") fails Problem.not_pgm

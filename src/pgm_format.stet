@@ -9,6 +9,7 @@ spec fn frame_at(input: [u8], at: Int, size: (Side, Side)?) -> Header? fails Pro
   require at >= 0
 
   start = after_spaces(input, at)
+  if start - at > 8 { fail :too_many_spaces }
   if start >= input.size { return none }
   header = header_at(input, start)
   if size is some(first) and first != (header.width, header.height) { fail :other_size }
