@@ -732,3 +732,16 @@ test "a ninth space between frames ends the run, after the earlier lines" with s
       """
   })
 }
+
+test "clouds are too fast only above 3.5 cells a frame" with scenarios {
+  input = encoded([0, 10, 21].map(dimmed => dimmed_ramp(3, dimmed, 21, 60)))
+  with_tool(() => {
+    expect run_command("{band_forecast} --sun 18,6", input: input) == CommandResult {
+      stdout: """
+        frame 2: clear now, shaded in 24s; looks 53s ahead (edge of picture); drift 3.334,0.000
+        frame 3: clear now; looks 0s ahead (clouds too fast to follow)
+
+        """,
+    }
+  })
+}

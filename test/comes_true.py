@@ -10,8 +10,8 @@ HEADER = len(b"P5\n200 200\n255\n")
 LINE = re.compile(r"frame (\d+): (\w+) now((?:, \w+ in \w+)*); looks (\w+) ahead")
 
 
-def run(*arguments):
-    return subprocess.run([os.environ["PROGRAM"], *arguments], check=True, capture_output=True).stdout
+def run(*arguments, input=None):
+    return subprocess.run([os.environ["PROGRAM"], *arguments], input=input, check=True, capture_output=True).stdout
 
 
 def seconds(span):
@@ -44,3 +44,7 @@ def check(*sky_options):
 
 came_true = check() | check("--seed", "5", "--wind=-1.2,1.4", "--grain", "3")
 assert came_true == {"shaded", "clear"}, came_true
+
+# A wind that's just under the 3 cells a frame that README.md allows.
+lines = run("forecast", input=run("make-sky", "--seed", "2", "--wind", "2.93,0")).decode().splitlines()
+assert len(lines) == FRAMES - 1 and all("; drift " in line for line in lines), lines[0]
