@@ -315,6 +315,11 @@ fn Sums.best_fit_toward(self, angle: F64) -> (F64, F64) {
 }
 
 fn Sums.reading(self, best_fit: (F64, F64)) -> Reading {
+  // Clouds are too fast just when the drift that would be printed is longer than 3.5 cells a frame.
+  claim (result == :too_fast)
+    == (in_parts(best_fit.0) * in_parts(best_fit.0) + in_parts(best_fit.1) * in_parts(best_fit.1)
+      > 3500 * 3500)
+
   (mean_x, mean_y) = best_fit
   (x, y) = (in_parts(mean_x), in_parts(mean_y))
   if x * x + y * y > max_speed * max_speed { return :too_fast }

@@ -44,7 +44,7 @@ test "a straight front drifts straight ahead" {
 type Degrees = Int where 0 <= it < 360
 type EdgeWidth = Int where 4 <= it <= 60
 type Contrast = Int where 70 <= it <= 255
-type Hundredths = Int where 10 <= it <= 250
+type Hundredths = Int where 10 <= it <= 299
 type Offset = Int where -10 <= it <= 10
 
 // It moves straight ahead, and is `offset` cells from the middle in the first frame.
@@ -174,6 +174,15 @@ test "a front that moves too little to change any level is a repeat" {
   (before, after) = (cloud((x, _) => (x - 24.0) / 6.0), cloud((x, _) => (x - 23.9) / 6.0))
   expect before == after
   expect between(before, after, usual, :sixteen) == :repeated
+}
+
+test "a wind just under 3 cells a frame is followed, in any sky and direction" (
+  seed: u32,
+  direction: Degrees,
+) {
+  angle = F64(direction).to_radians()
+  sky = Sky { seed, wind: Wind { x: 2.99 * angle.cos(), y: 2.99 * angle.sin() } }
+  expect reading_of(sky) is :steady(_) | :no_edges | :repeated  // So small a sky may be blank.
 }
 
 test "a gale is too fast to follow" {
