@@ -47,7 +47,7 @@ test "a line tells of a blocked sun, and of the path's end" {
 }
 
 test "every speed prints as a decimal number of cells" {
-  for parts in -3000..=3000 { expect speed(parts) == (F64(parts) / 1000.0).to_fixed(3) }
+  for parts in -3500..=3500 { expect speed(parts) == (F64(parts) / 1000.0).to_fixed(3) }
 }
 
 fn seconds_in(text: Str) -> Int? {

@@ -16,8 +16,9 @@ import ./sun_glare { Glare }
 
 part proofs/drift, proofs/like_pairs
 
-// The method only holds for small moves. This is in thousandths of a cell per frame.
-const max_speed = 3000
+// The method only holds for moves of under 3 cells, which it may measure as somewhat more. This is
+// in thousandths of a cell per frame.
+const max_speed = 3500
 
 pub type Speed = Int where -max_speed <= it <= max_speed
 

@@ -220,7 +220,7 @@ test "any two frames get a reading, and any one frame twice is a repeat" (
   (before, after) = (drawn(first, edit rng), drawn(second, edit rng))
   refinement = Refinement { smoothing, rounds }
   if between(before, after, refinement, lanes) is :steady(drift) {
-    expect drift.x * drift.x + drift.y * drift.y <= 3000 * 3000
+    expect drift.x * drift.x + drift.y * drift.y <= 3500 * 3500
   }
 
   expect between(before, before, refinement, lanes) == :repeated

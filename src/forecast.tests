@@ -37,9 +37,9 @@ test "a sun on the upwind border has no forecast, however slow the drift" {
 }
 
 test "the longest interval and horizon fit the arithmetic" {
-  setup = Setup { ..sun_at(3, 3), threshold: 255, interval: max_seconds, horizon: max_seconds }
-  white = grid.filled_by(4, 4, (_, _) => u8(255))
-  expect predict(white, Drift { x: 3000, y: 3000 }, setup)
+  setup = Setup { ..sun_at(4, 4), threshold: 255, interval: max_seconds, horizon: max_seconds }
+  white = grid.filled_by(5, 5, (_, _) => u8(255))
+  expect predict(white, Drift { x: 3500, y: 3500 }, setup)
     == Forecast { state: :clear, changes: [], reach: max_seconds, limit: :horizon }
 }
 
