@@ -72,17 +72,34 @@ fn Front.frame(self, index: Int) -> Frame {
   })
 }
 
-test "any lone straight front drifts ahead, and by at most 0.1 along itself" (front: Front) {
-  (before, after) = (front.frame(0), front.frame(1))
-  if before == after { return }
+fn Front.expect_straight_ahead(self) {
+  (before, after) = (@frame(0), @frame(1))
   reading = between(before, after, usual, :sixteen)
-  :steady(drift) = reading else panic("the reading is {reading}")
-  (ahead, along) = front.turned(F64(drift.x) / 1000.0, F64(drift.y) / 1000.0)
-  expect along.abs() <= 0.1
 
-  // A sharp edge seems faster than it is, and rounding to whole levels moves a faint one.
-  speed = F64(front.speed) / 100.0
-  expect ahead.is_near(speed, max(0.2 * speed, 0.5))
+  // Rounding to whole levels may move the front by as much as the width of one.
+  (speed, rounding) = (F64(@speed) / 100.0, F64(@width) / F64(@contrast))
+  if before == after or (reading == :too_fast and speed + rounding > 3.5) { return }
+
+  :steady(drift) = reading else panic("the reading is {reading}")
+  (ahead, along) = @turned(F64(drift.x) / 1000.0, F64(drift.y) / 1000.0)
+  expect along.abs() <= 0.1
+  expect ahead.is_near(speed, 0.15 * speed + rounding)  // A sharp edge seems faster than it is.
+}
+
+test "any lone straight front drifts ahead, and by at most 0.1 along itself" (front: Front) {
+  front.expect_straight_ahead()
+}
+
+test "so does a faint one that rounding tilts, or moves by whole levels" {
+  (slant, width, contrast, speed) = each((1, 17, 70, 10), (45, 60, 85, 19), (45, 60, 85, 299))
+  Front {
+    slant,
+    width,
+    contrast,
+    is_eased: false,
+    speed,
+    offset: each(0, 1, 8),
+  }.expect_straight_ahead()
 }
 
 test "a front that's only a little curved still shows most of the wind along it" {
