@@ -1,11 +1,6 @@
 # Notes
 
 ## Open questions about the spec
-- May a load be started if it would still be running after the forecast ends? By the ticket's words
-  alone, `clear now; looks 0s ahead (frame repeated)` would get `start now`, since it lists no shade.
-  That promises sun that nothing has seen, against rules 2 to 4, so it gets `wait` (rule 11). The cost
-  is that a `--need` above `--horizon` always gets `wait`, and so does a cloudless sky, which looks
-  0s ahead.
 - Should a cut be looked for where the bytes that are left still spell whole frames? PGM can't show
   one, and headers are to be read as they were, so three kinds pass unreported, against rule 6: a cut
   inside a header's comment, which then runs on into the next header; a frame that lacks no more cells
@@ -30,7 +25,8 @@
 10. I'm never told to start a load that a listed shade or blocking would interrupt. One that comes
     exactly `--need` seconds after the start counts.
 11. Nor am I told to start a load that would end after the last second that the line looks ahead to.
-    It may end on that very second.
+    It may end on that very second. This holds even under a cloudless sky, or with `--need` above
+    `--horizon`.
 12. Apart from rules 14 and 15, the start that I'm given is the earliest that will do, and I'm only
     told to wait if none will.
 13. `--need` changes nothing in a line but its ending.
