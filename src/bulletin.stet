@@ -77,6 +77,8 @@ pub fn line(
 
 fn advice(start: Seconds?, need: Period?) -> Text {
   claim result == if need is none { "" } else { start_wording(start) }
+
+  // No other ending could be read as `start now`.
   claim if need is not none and start != 0 { result.size > 0 and result[result.size - 1] != 'w' }
 
   if need is none { return "" }

@@ -212,8 +212,6 @@ simd fn totals_of(field: flow.Field, pair: Pair, min_slope: MinSlope) -> Totals 
     }
 
     proof row_ends(source, min_slope, reached, y)
-    prove identical(stages[used], sums_above(source, min_slope, y + 1)),
-      totals.edge_cells == edges_above(pair, min_slope, y + 1)
     for at, next in terms[..used] {
       invariant identical(totals.sums, stages[at]),
         totals.edge_cells == edges_above(pair, min_slope, y + 1)

@@ -121,7 +121,6 @@ fn solve<n, rows>(pair: Pair, refinement: Refinement) -> Folded<n> {
     proof_only(Problem { pair, smoothing: refinement.smoothing, layout })
   constraints = constraints_of(pair, refinement.smoothing, layout)
   var blocks = List.filled((lowest_top + height + 1) * layout.run, refining.at_rest<n>())
-  proof starts_at_rest(blocks, problem)
   top = refine<n, rows>(edit blocks, constraints, layout, height, refinement.rounds, problem)
   source: ProofOnly<Source> = proof_only(Source { pair, refinement })
   Folded { first: top * layout.run, layout, blocks, source }

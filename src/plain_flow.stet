@@ -334,6 +334,4 @@ proof fn like_cells_have_one_constraint(
 ) {
   require one.is_like(other), 0 <= x < one.before.width, 0 <= y < one.before.height
   claim identical(constraint_at(one, smoothing, x, y), constraint_at(other, smoothing, x, y))
-
-  prove one.mask == other.mask
 }

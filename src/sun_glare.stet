@@ -116,6 +116,7 @@ proof fn rim_is_near(radius: Radius, sun: Place, x: Int, y: Int) {
       and (1000 * y - sun.y).abs() <= 1000 * (radius + 1)
   }
 
+  // Neither square is negative, so each alone is within the outer radius's.
   square_bounds(1000 * x - sun.x, 1000 * (radius + 1))
   square_bounds(1000 * y - sun.y, 1000 * (radius + 1))
 }

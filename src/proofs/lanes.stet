@@ -120,8 +120,6 @@ proof fn plain_round<n>(problem: Problem<n>, rounds: Int, x: Int, y: Int) {
       plain_flow.constraint_at(problem.pair, problem.smoothing, x, y),
     ),
   )
-
-  unfold problem.average(rounds, x, y)
 }
 
 proof fn column_is_plain<n>(

@@ -37,15 +37,6 @@ spec fn is_in_slot<n>(
   problem.has_row(field, slot * problem.layout.run, rounds, y)
 }
 
-proof fn starts_at_rest<n>(field: [Velocities<n>], problem: Problem<n>) {
-  spec run = problem.layout.run
-
-  require problem.is_valid(), field.size == (lowest_top + problem.pair.before.height + 1) * run
-  require every block in field { identical(block, refining.at_rest<n>()) }
-
-  claim has_picture(field, problem, lowest_top, 0)
-}
-
 // `made` is how many rounds came before this sweep.
 spec data Sweep<n> { problem: Problem<n>, made: Int, depth: Depth, is_downward: Bool }
 
