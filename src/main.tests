@@ -4,6 +4,49 @@ import server/scenarios { CommandResult, becomes_true, run_command, start_comman
 
 fn with_tool(scene: fn()) { scenarios.run(main, autostart: false, scene) }
 
+const too_many_spaces = "more than 8 spaces in a row are outside any picture"
+
+fn encoded(frames: [Frame]) -> List<u8> { frames.flat_map(frame => pgm.encode(frame)) }
+
+// A frame for each shift, in which every row is the same. `level` takes a column and the shift.
+fn upright(
+  width: grid.Side,
+  height: grid.Side,
+  shifts: [Int],
+  level: fn(Int, Int) -> Int,
+) -> List<Frame> {
+  shifts.map(shift => grid.filled_by(width, height, (x, _) => u8(level(x, shift))))
+}
+
+fn blank(width: grid.Side, height: grid.Side, levels: [Int]) -> List<Frame> {
+  upright(width, height, levels, (_, level) => level)
+}
+
+// A cloud's edge that brightens to the right, from `level` in the first column. Its slope is even,
+// so the method finds its speed exactly, unless smoothing spreads in the error at the border.
+data Ramp { width: grid.Side = 22, height: grid.Side = 12, level: Int = 40, slope: Int = 4 }
+
+// Each frame's levels have all dropped by that much, as if the ramp had moved right.
+fn Ramp.dimmed(self, drops: [Int]) -> List<Frame> {
+  upright(@width, @height, drops, (x, drop) => @level + @slope * x - drop)
+}
+
+// Each frame has moved right by that many cells.
+fn Ramp.moved(self, distances: [Int]) -> List<Frame> {
+  @dimmed(distances.map(cells => @slope * cells))
+}
+
+const ramp = Ramp {}
+const tall_ramp = Ramp { height: 26 }
+
+// It suits the default threshold, which it passes at column 13.
+const wide_ramp = Ramp { width: 40, level: 76 }
+
+// A band of cloud in a clear sky. In each frame, its left side is at that column.
+fn band(width: grid.Side, height: grid.Side, lefts: [Int]) -> List<Frame> {
+  upright(width, height, lefts, (x, left) => (30 + 10 * (x - left - 7).abs()).clamp(50, 110))
+}
+
 test "make-sky writes the frames that were asked for" with scenarios {
   with_tool(() => {
     result = run_command("make-sky --frames 2 --width 3 --height 2")
@@ -24,12 +67,13 @@ test "velocities prints a grid for each pair" with scenarios {
 }
 
 test "the lanes can be chosen, and change no answer" with scenarios {
+  input = encoded(wide_ramp.moved([0, 1]))
   with_tool(() => {
     for command in ["forecast --rounds 5", "velocities --rounds 5"] {
-      usual = run_command(command, input: front(13) + front(14))
+      usual = run_command(command, input: input)
       expect usual.exit_code == 0
       for lanes in ["eight", "sixteen"] {
-        expect run_command("{command} --lanes {lanes}", input: front(13) + front(14)) == usual
+        expect run_command("{command} --lanes {lanes}", input: input) == usual
       }
 
       expect run_command("{command} --lanes four").exit_code == 2
@@ -56,37 +100,31 @@ test "input that can't be used is reported" with scenarios {
   })
 }
 
-// A cloud's straight edge, whose brightness passes 128 at the given column. Its slope is even, so
-// the method finds its speed exactly, unless smoothing spreads in the error at the picture's
-// border.
-fn front(column: Int) -> List<u8> {
-  pgm.encode(grid.filled_by(40, 12, (x, _) => u8(128 + 4 * (x - column))))
-}
-
 test "forecast warns of a front, as its options say" with scenarios {
+  input = encoded(wide_ramp.moved([0, 1]))
   with_tool(() => {
     for (arguments, expected) in [
       ("", "clear now, shaded in 1m01s; looks 3m20s ahead (edge of picture)"),
       ("--sun 30,2 --interval 1", "clear now, shaded in 17s; looks 30s ahead (edge of picture)"),
       ("--threshold 144 --horizon 90", "clear now, shaded in 21s; looks 1m30s ahead"),
     ] {
-      expect run_command("forecast --smoothing 1 {arguments}", input: front(13) + front(14))
+      expect run_command("forecast --smoothing 1 {arguments}", input: input)
         == CommandResult { stdout: "frame 2: {expected}; drift 1.000,0.000\n" }
     }
 
     // One round gets 4 * 4 / (5 * 5 + 4 * 4) of the way.
-    expect run_command("forecast --rounds 1", input: front(13) + front(14)).stdout
-      .ends_with("drift 0.390,0.000\n")
-    expect run_command("forecast", input: front(26) + front(26)) == CommandResult {
+    expect run_command("forecast --rounds 1", input: input).stdout.ends_with("drift 0.390,0.000\n")
+    expect run_command("forecast", input: encoded(wide_ramp.moved([13, 13]))) == CommandResult {
       stdout: "frame 2: shaded now; looks 0s ahead (frame repeated); no drift\n",
     }
   })
 }
 
 test "the sun has to be in the picture" with scenarios {
+  input = encoded(wide_ramp.moved([0, 1]))
   with_tool(() => {
     for sun in ["40,0", "0,12"] {
-      expect run_command("forecast --sun {sun}", input: front(13) + front(14))
+      expect run_command("forecast --sun {sun}", input: input)
         == failure(1, "the sun at {sun} is outside the picture")
     }
 
@@ -97,9 +135,9 @@ test "the sun has to be in the picture" with scenarios {
 test "a camera's frame is answered before the next one arrives" with scenarios {
   with_tool(() => {
     process = start_command("forecast", has_piped_output: true)
-    process.type_bytes(front(13))
+    process.type_bytes(encoded(wide_ramp.moved([0])))
     for number in 2..=3 {
-      process.type_bytes(front(12 + number))
+      process.type_bytes(encoded(wide_ramp.moved([number - 1])))
       expect becomes_true(1s, () => process.stdout().contains("frame {number}: clear now, shaded"))
     }
 
@@ -110,7 +148,10 @@ test "a camera's frame is answered before the next one arrives" with scenarios {
 
 test "the frames before a damaged one still get their forecasts" with scenarios {
   with_tool(() => {
-    scenarios.write_file("sky", front(26) + front(26) + front(26)[..100])
+    scenarios.write_file(
+      "sky",
+      encoded(wide_ramp.moved([13, 13])) + encoded(wide_ramp.moved([13]))[..100],
+    )
     expect run_command("forecast sky") == CommandResult {
       ..failure(1, "frame 3: it's cut short"),
       stdout: "frame 2: shaded now; looks 0s ahead (frame repeated); no drift\n",
@@ -153,7 +194,7 @@ test "wherever the input ends, each whole pair gets its line in order, and no ot
   missing: u8,
 ) with scenarios {
   frames = gusty_frames(count, seed)
-  input = frames.flat_map(frame => pgm.encode(frame))
+  input = encoded(frames)
   expected = if missing == 0 {
     CommandResult { stdout: lines_for(frames) }
   } else {
@@ -173,7 +214,7 @@ test "frames may trickle in, in pieces of any size" (size: u8) with scenarios {
   expect lines_for(frames).count("; drift ") == 2
   with_tool(() => {
     process = start_command("forecast --rounds 3", has_piped_output: true)
-    for piece in frames.flat_map(frame => pgm.encode(frame)).chunks(Int(size) + 1) {
+    for piece in encoded(frames).chunks(Int(size) + 1) {
       process.type_bytes(piece)
       scenarios.wait(10ms)
     }
@@ -184,18 +225,11 @@ test "frames may trickle in, in pieces of any size" (size: u8) with scenarios {
   })
 }
 
-// A ramp that has moved right by a cell in each frame.
-fn ramp(index: Int, height: grid.Side = 12) -> Frame {
-  grid.filled_by(22, height, (x, _) => u8(40 + 4 * (x - index)))
-}
-
 const ramp_forecast = "forecast --threshold 70 --smoothing 1"
-
-fn encoded(frames: [Frame]) -> List<u8> { frames.flat_map(frame => pgm.encode(frame)) }
 
 test "a frozen camera promises no sun, and the run goes on" with scenarios {
   with_tool(() => {
-    input = encoded([ramp(0), ramp(1), ramp(1), ramp(2)])
+    input = encoded(ramp.moved([0, 1, 1, 2]))
     expect run_command("{ramp_forecast} --sun 14,6", input: input) == CommandResult {
       stdout: """
         frame 2: clear now, shaded in 56s; looks 2m20s ahead (edge of picture); drift 1.000,0.000
@@ -253,9 +287,9 @@ fn write_mask(frame: Frame, is_hidden: fn(Int, Int) -> Bool) {
 }
 
 test "a mask that can't be used is reported, and nothing is printed" with scenarios {
-  input = encoded([ramp(0), ramp(1)])
-  whole = pgm.encode(ramp(0))
-  turned = pgm.encode(grid.filled_by(12, 22, (_, _) => u8(46)))
+  input = encoded(ramp.moved([0, 1]))
+  whole = encoded(ramp.moved([0]))
+  turned = encoded(blank(12, 22, [46]))
   with_tool(() => {
     for command in ["forecast", "velocities"] {
       for (contents, message) in [
@@ -280,9 +314,10 @@ test "a mask that can't be used is reported, and nothing is printed" with scenar
 }
 
 test "the sun can't be on a hidden cell" with scenarios {
-  input = encoded([ramp(0), ramp(1)])
+  frames = ramp.moved([0, 1])
+  input = encoded(frames)
   with_tool(() => {
-    write_mask(ramp(0), (x, _) => x is 2 | 3 | 11)
+    write_mask(frames[0], (x, _) => x is 2 | 3 | 11)
     expect run_command("forecast --mask mask --sun 3,6", input: input)
       == failure(1, "the sun at 3,6 is on a hidden cell")
     expect run_command("forecast --mask mask", input: input)
@@ -305,13 +340,14 @@ test "a mask that hides nothing changes nothing" with scenarios {
 // Paints the hidden cells of each frame with its level.
 fn expect_masked_line(
   sun: Str,
-  frames: [(Frame, u8)],
+  frames: [Frame],
+  levels: [u8],
   is_hidden: fn(Int, Int) -> Bool,
   expected: Str,
 ) {
   with_tool(() => {
-    write_mask(ramp(0), is_hidden)
-    input = encoded(frames.map(((frame, level)) => painted(frame, level, is_hidden)))
+    write_mask(frames[0], is_hidden)
+    input = encoded(List.filled_by(frames.size, at => painted(frames[at], levels[at], is_hidden)))
     expect run_command("{ramp_forecast} --sun {sun} --mask mask", input: input)
       == CommandResult { stdout: "frame 2: {expected}\n" }
   })
@@ -320,7 +356,8 @@ fn expect_masked_line(
 test "a masked mast doesn't slow the drift, and the forecast stops at it" with scenarios {
   expect_masked_line(
     "14,6",
-    [(ramp(0), 120), (ramp(1), 120)],
+    ramp.moved([0, 1]),
+    [120, 120],
     (x, _) => x is 2 | 3,
     "clear now, shaded in 56s; looks 1m40s ahead (hidden sky); drift 1.000,0.000",
   )
@@ -329,7 +366,8 @@ test "a masked mast doesn't slow the drift, and the forecast stops at it" with s
 test "a forecast may pass right along a masked roof" with scenarios {
   expect_masked_line(
     "14,9",
-    [(ramp(0), 33), (ramp(1), 33)],
+    ramp.moved([0, 1]),
+    [33, 33],
     (_, y) => y >= 10,
     "clear now, shaded in 56s; looks 2m20s ahead (edge of picture); drift 1.000,0.000",
   )
@@ -338,7 +376,8 @@ test "a forecast may pass right along a masked roof" with scenarios {
 test "a masked clock that ticks on doesn't hide a frozen camera" with scenarios {
   expect_masked_line(
     "5,6",
-    [(ramp(1), 48), (ramp(1), 120)],
+    ramp.moved([1, 1]),
+    [48, 120],
     (x, y) => x < 4 and y == 0,
     "shaded now; looks 0s ahead (frame repeated); no drift",
   )
@@ -347,7 +386,8 @@ test "a masked clock that ticks on doesn't hide a frozen camera" with scenarios 
 test "a masked mast isn't a cloud's edge" with scenarios {
   expect_masked_line(
     "14,6",
-    [(View.blank(120).frame(22, 12), 33), (View.blank(121).frame(22, 12), 33)],
+    blank(22, 12, [120, 121]),
+    [33, 33],
     (x, _) => x is 9 | 10,
     "clear now; looks 0s ahead (no cloud edges to follow)",
   )
@@ -390,7 +430,7 @@ fn run_on_path(path: [u8], arguments: Str, frames: [Frame]) -> CommandResult {
 test "a forecast follows the sun around a turn in its path" with scenarios {
   path = "09:30:00 14,6\n09:30:40 12,5\n09:40:40 18,8\n"
   with_tool(() => {
-    expect run_on_path(path, "--start 09:30:00", [ramp(0), ramp(1), ramp(2)]) == CommandResult {
+    expect run_on_path(path, "--start 09:30:00", ramp.moved([0, 1, 2])) == CommandResult {
       stdout: """
         frame 2 at 09:30:10: clear now, shaded in 36s; looks 2m10s ahead (edge of picture); drift 1.000,0.000
         frame 3 at 09:30:20: clear now, shaded in 26s; looks 2m11s ahead (edge of picture); drift 1.000,0.000
@@ -403,26 +443,25 @@ test "a forecast follows the sun around a turn in its path" with scenarios {
 test "nothing is promised outside the path, even of a repeat, and the run goes on" with scenarios {
   path = "23:59:30 9,6\n23:59:50 9,6\n"
   with_tool(() => {
-    expect run_on_path(path, "--start 23:59:10", List.filled_by(6, index => ramp(index)))
-      == CommandResult {
-        stdout: """
-          frame 2 at 23:59:20: sun unknown; looks 0s ahead (outside sun path)
-          frame 3 at 23:59:30: shaded now; looks 20s ahead (end of sun path); drift 1.000,0.000
-          frame 4 at 23:59:40: shaded now; looks 10s ahead (end of sun path); drift 1.000,0.000
-          frame 5 at 23:59:50: shaded now; looks 0s ahead (end of sun path); drift 1.000,0.000
-          frame 6 at 24:00:00: sun unknown; looks 0s ahead (outside sun path)
+    expect run_on_path(path, "--start 23:59:10", ramp.moved([0, 1, 2, 3, 4, 5])) == CommandResult {
+      stdout: """
+        frame 2 at 23:59:20: sun unknown; looks 0s ahead (outside sun path)
+        frame 3 at 23:59:30: shaded now; looks 20s ahead (end of sun path); drift 1.000,0.000
+        frame 4 at 23:59:40: shaded now; looks 10s ahead (end of sun path); drift 1.000,0.000
+        frame 5 at 23:59:50: shaded now; looks 0s ahead (end of sun path); drift 1.000,0.000
+        frame 6 at 24:00:00: sun unknown; looks 0s ahead (outside sun path)
 
-          """,
-      }
+        """,
+    }
 
-    expect run_on_path(path, "--start 23:59:40 --interval 86400", [ramp(0), ramp(0)]).stdout
+    expect run_on_path(path, "--start 23:59:40 --interval 86400", ramp.moved([0, 0])).stdout
       == "frame 2 at 47:59:40: sun unknown; looks 0s ahead (outside sun path)\n"
   })
 }
 
 test "the sun is blocked while its path is behind the mask" with scenarios {
   path = "09:30:00 16,18\n09:31:00 16,24\n09:40:00 16,24\n"
-  frames = [0, 1, 2, 2].map(index => ramp(index, 26))
+  frames = tall_ramp.moved([0, 1, 2, 2])
   with_tool(() => {
     write_mask(frames[0], (x, y) => x >= 14 and y is 20 | 21)
     expect run_on_path(path, "--start 09:30:00 --mask mask", frames) == CommandResult {
@@ -442,7 +481,7 @@ test "the sun is blocked while its path is behind the mask" with scenarios {
 }
 
 test "a path that can't be used is reported, and nothing is printed" with scenarios {
-  frames = [0, 1].map(level => View.blank(u8(level)).frame(2, 2))
+  frames = blank(2, 2, [0, 1])
   with_tool(() => {
     for (path, message) in [
       ("09:30:00 0,0\n\n09:30:00 1,1\n", "the time on line 3 isn't after the one before it"),
@@ -471,7 +510,7 @@ test "a path and a good start go together, and not with a fixed sun" with scenar
       "--sun-path sun.txt --start 9:30",
       "--sun-path sun.txt --start 24:00:00",
     ] {
-      result = run_command("forecast {arguments}", input: encoded([ramp(0), ramp(1)]))
+      result = run_command("forecast {arguments}", input: encoded(ramp.moved([0, 1])))
       expect result.exit_code == 2 and result.stdout == ""
     }
   })
@@ -482,8 +521,8 @@ fn with_disc(frame: Frame, sun_x: Int, sun_y: Int, radius: Int) -> Frame {
 }
 
 test "a disc within the glare doesn't slow the drift, and isn't a cloud's edge" with scenarios {
-  ramps = [0, 1].map(index => with_disc(ramp(index, 26), 14, 20, 2))
-  blanks = [80, 81].map(level => with_disc(View.blank(u8(level)).frame(22, 22), 11, 11, 3))
+  ramps = tall_ramp.moved([0, 1]).map(frame => with_disc(frame, 14, 20, 2))
+  blanks = blank(22, 22, [80, 81]).map(frame => with_disc(frame, 11, 11, 3))
   with_tool(() => {
     expect run_command("{ramp_forecast} --sun 14,20 --glare 2", input: encoded(ramps))
       == CommandResult {
@@ -496,7 +535,8 @@ test "a disc within the glare doesn't slow the drift, and isn't a cloud's edge" 
 }
 
 test "glare cells count in telling a repeated frame" with scenarios {
-  frames = [with_disc(ramp(0, 26), 14, 20, 0), ramp(0, 26), ramp(0, 26)]
+  var frames = tall_ramp.moved([0, 0, 0])
+  frames[0] = with_disc(frames[0], 14, 20, 0)
   path = "09:30:00 14,20\n09:31:40 4,20\n"
   with_tool(() => {
     expect run_on_path(path, "--start 09:30:00 --glare 1", frames) == CommandResult {
@@ -510,7 +550,7 @@ test "glare cells count in telling a repeated frame" with scenarios {
 }
 
 test "the glare's radius is a whole number from 1 to 4096" with scenarios {
-  input = encoded([ramp(0), ramp(1)])
+  input = encoded(ramp.moved([0, 1]))
   with_tool(() => {
     for radius in ["0", "4097", "1.5", "-1"] {
       expect run_command("forecast --glare {radius}", input: input).exit_code == 2
@@ -553,7 +593,7 @@ test "whatever both frames' glare holds, the drift is as if it were masked" (
 // Three frames of upright bands of cloud, which move right by a cell in each.
 fn run_on_bands(arguments: Str) -> CommandResult {
   levels = "HR]hrxzxri]RG>979>EMTY[ZUNE<4/,.4=IUakrutoh^UMGDEHOV]cffbZ"
-  frames = [2, 1, 0].map(offset => grid.filled_by(56, 12, (x, _) => levels[x + offset]))
+  frames = upright(56, 12, [0, 1, 2], (x, moved) => levels[x + 2 - moved])
   run_command("forecast --threshold 80 --smoothing 2 {arguments}", input: encoded(frames))
 }
 
@@ -602,7 +642,7 @@ test "a load isn't started into shade that's just beyond the horizon" with scena
 
 test "a load waits out a blocked sun, and an unknown one" with scenarios {
   path = "09:30:00 16,18\n09:31:00 16,24\n09:40:00 16,24\n"
-  frames = [ramp(0, 26), ramp(1, 26)]
+  frames = tall_ramp.moved([0, 1])
   with_tool(() => {
     write_mask(frames[0], (_, y) => y == 21)
     for (need, advice) in [(45, "start in 30s"), (46, "wait")] {
@@ -634,11 +674,6 @@ test "a load's need is a whole number from 1 to 86400" with scenarios {
   })
 }
 
-// An upright band of cloud in a clear sky. Its left side is at the given column.
-fn band(left: Int, width: grid.Side, height: grid.Side) -> Frame {
-  grid.filled_by(width, height, (x, _) => u8((30 + 10 * (x - left - 7).abs()).clamp(50, 110)))
-}
-
 const band_forecast = "forecast --threshold 80 --smoothing 1"
 
 // The sun is in row 20, and its disc whites out its whole glare.
@@ -649,7 +684,7 @@ fn run_with_disc(bands: [Frame], sun_x: Int, arguments: Str = "") -> CommandResu
 
 test "with cloud on the glare's rim, a load starts at the next clearing" with scenarios {
   with_tool(() => {
-    expect run_with_disc([17, 18, 19].map(left => band(left, 42, 26)), 34) == CommandResult {
+    expect run_with_disc(band(42, 26, [17, 18, 19]), 34) == CommandResult {
       stdout: """
         frame 2: clear now, shaded in 39s, clear in 2m17s; looks 5m31s ahead (edge of picture); drift 1.027,0.000; start now
         frame 3: clear now, shaded in 38s, clear in 2m07s; looks 5m31s ahead (edge of picture); drift 1.027,0.000; start in 2m07s
@@ -660,7 +695,7 @@ test "with cloud on the glare's rim, a load starts at the next clearing" with sc
 }
 
 test "a load waits for a cloud to leave the rim, unless that cell is masked" with scenarios {
-  bands = [12, 13, 14].map(left => band(left, 36, 26))
+  bands = band(36, 26, [12, 13, 14])
   said = "clear now; looks 1m56s ahead (edge of picture); drift 1.027,0.000"
   with_tool(() => {
     expect run_with_disc(bands, 12)
@@ -671,14 +706,9 @@ test "a load waits for a cloud to leave the rim, unless that cell is masked" wit
   })
 }
 
-// A ramp whose levels have all dropped by `dimmed`, as if it had moved right.
-fn dimmed_ramp(slope: Int, dimmed: Int, width: grid.Side, level: Int = 40) -> Frame {
-  grid.filled_by(width, 13, (x, _) => u8(level + slope * x - dimmed))
-}
-
 test "a load waits on a drift under 0.2, or on none, but exactly 0.2 is enough" with scenarios {
   command = "forecast --threshold 50 --smoothing 1 --need 30"
-  slow = [0, 1, 3].map(dimmed => dimmed_ramp(6, dimmed, 14))
+  slow = Ramp { width: 14, height: 13, slope: 6 }.dimmed([0, 1, 3])
   var frozen = copy slow[2]
   frozen.cells[6 * 14] += 1
   frozen.cells[6 * 14 + 13] -= 1
@@ -692,7 +722,7 @@ test "a load waits on a drift under 0.2, or on none, but exactly 0.2 is enough" 
         """,
     }
 
-    input = encoded([0, 1].map(dimmed => dimmed_ramp(5, dimmed, 17)))
+    input = encoded(Ramp { width: 17, height: 13, slope: 5 }.dimmed([0, 1]))
     expect run_command("{command} --sun 14,6", input: input) == CommandResult {
       stdout: "frame 2: clear now, shaded in 9m51s; looks 10m00s ahead; drift 0.200,0.000; start now\n",
     }
@@ -700,7 +730,7 @@ test "a load waits on a drift under 0.2, or on none, but exactly 0.2 is enough" 
 }
 
 test "a dark roof doesn't hide a frame that's cut short" with scenarios {
-  frames = [1, 2, 3].map(left => pgm.encode(painted(band(left, 24, 16), 10, (_, y) => y >= 13)))
+  frames = band(24, 16, [1, 2, 3]).map(frame => pgm.encode(painted(frame, 10, (_, y) => y >= 13)))
   input = concat([frames[0][..40], frames[1], frames[2]])
   with_tool(() => {
     for command in ["{band_forecast} --sun 20,6", "velocities"] {
@@ -709,10 +739,8 @@ test "a dark roof doesn't hide a frame that's cut short" with scenarios {
   })
 }
 
-const too_many_spaces = "more than 8 spaces in a row are outside any picture"
-
 test "a ninth space between frames ends the run, after the earlier lines" with scenarios {
-  frames = [2, 3, 4].map(left => pgm.encode(band(left, 24, 13)))
+  frames = band(24, 13, [2, 3, 4]).map(frame => pgm.encode(frame))
   with_tool(() => {
     process = start_command("{band_forecast} --sun 20,6", has_piped_output: true)
     process.type_bytes(concat([
@@ -734,7 +762,7 @@ test "a ninth space between frames ends the run, after the earlier lines" with s
 }
 
 test "clouds are too fast only above 3.5 cells a frame" with scenarios {
-  input = encoded([0, 10, 21].map(dimmed => dimmed_ramp(3, dimmed, 21, 60)))
+  input = encoded(Ramp { width: 21, height: 13, level: 60, slope: 3 }.dimmed([0, 10, 21]))
   with_tool(() => {
     expect run_command("{band_forecast} --sun 18,6", input: input) == CommandResult {
       stdout: """
