@@ -1,50 +1,34 @@
 // These tests run the real main on a simulated machine.
 import random
 import server/scenarios { CommandResult, becomes_true, run_command, start_command }
-
-fn with_tool(scene: fn()) { scenarios.run(main, autostart: false, scene) }
-
-const too_many_spaces = "more than 8 spaces in a row are outside any picture"
-
-fn encoded(frames: [Frame]) -> List<u8> { frames.flat_map(frame => pgm.encode(frame)) }
-
-// A frame for each shift, in which every row is the same. `level` takes a column and the shift.
-fn upright(
-  width: grid.Side,
-  height: grid.Side,
-  shifts: [Int],
-  level: fn(Int, Int) -> Int,
-) -> List<Frame> {
-  shifts.map(shift => grid.filled_by(width, height, (x, _) => u8(level(x, shift))))
+import ./command/pictures {
+  Ramp, Small, band, blank, encoded, gusty_frames, painted, ramp, tall_ramp, upright, wide_ramp,
+  with_disc,
 }
 
-fn blank(width: grid.Side, height: grid.Side, levels: [Int]) -> List<Frame> {
-  upright(width, height, levels, (_, level) => level)
+pub fn with_tool(scene: fn()) { scenarios.run(main, autostart: false, scene) }
+
+pub fn failure(exit_code: Int, message: Str) -> CommandResult {
+  CommandResult { exit_code, stderr: "cloudwarn: {message}\n" }
 }
 
-// A cloud's edge that brightens to the right, from `level` in the first column. Its slope is even,
-// so the method finds its speed exactly, unless smoothing spreads in the error at the border.
-data Ramp { width: grid.Side = 22, height: grid.Side = 12, level: Int = 40, slope: Int = 4 }
+pub const too_many_spaces = "more than 8 spaces in a row are outside any picture"
 
-// Each frame's levels have all dropped by that much, as if the ramp had moved right.
-fn Ramp.dimmed(self, drops: [Int]) -> List<Frame> {
-  upright(@width, @height, drops, (x, drop) => @level + @slope * x - drop)
+// These options suit the levels of a ramp, and of a band.
+pub const ramp_forecast = "forecast --threshold 70 --smoothing 1"
+pub const band_forecast = "forecast --threshold 80 --smoothing 1"
+
+// Writes the file "mask", with the size of `frame`.
+pub fn write_mask(frame: Frame, is_hidden: fn(Int, Int) -> Bool) {
+  picture =
+    grid.filled_by(frame.width, frame.height, (x, y) => u8(if is_hidden(x, y) { 0 } else { 46 }))
+  scenarios.write_file("mask", pgm.encode(picture))
 }
 
-// Each frame has moved right by that many cells.
-fn Ramp.moved(self, distances: [Int]) -> List<Frame> {
-  @dimmed(distances.map(cells => @slope * cells))
-}
-
-const ramp = Ramp {}
-const tall_ramp = Ramp { height: 26 }
-
-// It suits the default threshold, which it passes at column 13.
-const wide_ramp = Ramp { width: 40, level: 76 }
-
-// A band of cloud in a clear sky. In each frame, its left side is at that column.
-fn band(width: grid.Side, height: grid.Side, lefts: [Int]) -> List<Frame> {
-  upright(width, height, lefts, (x, left) => (30 + 10 * (x - left - 7).abs()).clamp(50, 110))
+// Runs `ramp_forecast` with this as the file for --sun-path.
+pub fn run_on_path(path: [u8], arguments: Str, frames: [Frame]) -> CommandResult {
+  scenarios.write_file("sun.txt", path)
+  run_command("{ramp_forecast} --sun-path sun.txt {arguments}", input: encoded(frames))
 }
 
 test "make-sky writes the frames that were asked for" with scenarios {
@@ -79,10 +63,6 @@ test "the lanes can be chosen, and change no answer" with scenarios {
       expect run_command("{command} --lanes four").exit_code == 2
     }
   })
-}
-
-fn failure(exit_code: Int, message: Str) -> CommandResult {
-  CommandResult { exit_code, stderr: "cloudwarn: {message}\n" }
 }
 
 test "input that can't be used is reported" with scenarios {
@@ -169,12 +149,6 @@ test "a reader that goes away ends the tool quietly" with scenarios {
 
 type FrameCount = Int where 2 <= it <= 9
 
-// The wind picks up from frame to frame, so that a line that's out of place shows.
-fn gusty_frames(count: Size, seed: u32) -> List<Frame> {
-  sky = Sky { seed, wind: Wind { x: 0.1, y: -0.05 } }
-  List.filled_by(count, index => sky.frame(18, 16, index * index))
-}
-
 // What `forecast --rounds 3` prints, worked out one pair after another.
 fn lines_for(frames: [Frame]) -> Text {
   setup = Setup { sun: :fixed(Cell { x: 9, y: 8 }), threshold: 128, interval: 10, horizon: 600 }
@@ -225,8 +199,6 @@ test "frames may trickle in, in pieces of any size" (size: u8) with scenarios {
   })
 }
 
-const ramp_forecast = "forecast --threshold 70 --smoothing 1"
-
 test "a frozen camera promises no sun, and the run goes on" with scenarios {
   with_tool(() => {
     input = encoded(ramp.moved([0, 1, 1, 2]))
@@ -241,7 +213,6 @@ test "a frozen camera promises no sun, and the run goes on" with scenarios {
   })
 }
 
-type Small = Int where 1 <= it <= 16
 type View = blank(u8) | cloudy(seed: u32, grain: u8)
 
 fn View.frame(self, width: grid.Side, height: grid.Side) -> Frame {
@@ -269,162 +240,6 @@ test "any frame that's repeated promises nothing, and one changed cell makes it 
     expect lines[0] == "frame 2: {now} now; looks 0s ahead (frame repeated); no drift"
     expect not lines[1].contains("repeated")
   })
-}
-
-fn painted(frame: Frame, level: u8, is_covered: fn(Int, Int) -> Bool) -> Frame {
-  grid.filled_by(frame.width, frame.height, (x, y) => if is_covered(x, y) {
-    level
-  } else {
-    frame.at(x, y)
-  })
-}
-
-// Writes the file "mask", with the size of `frame`.
-fn write_mask(frame: Frame, is_hidden: fn(Int, Int) -> Bool) {
-  picture =
-    grid.filled_by(frame.width, frame.height, (x, y) => u8(if is_hidden(x, y) { 0 } else { 46 }))
-  scenarios.write_file("mask", pgm.encode(picture))
-}
-
-test "a mask that can't be used is reported, and nothing is printed" with scenarios {
-  input = encoded(ramp.moved([0, 1]))
-  whole = encoded(ramp.moved([0]))
-  turned = encoded(blank(12, 22, [46]))
-  with_tool(() => {
-    for command in ["forecast", "velocities"] {
-      for (contents, message) in [
-        (concat(["P2"]), "the mask: it isn't a binary PGM picture, which starts with P5"),
-        (concat([whole[..100]]), "the mask: it's cut short"),
-        (concat([""]), "the mask must be exactly one picture"),
-        (concat([whole, whole]), "the mask must be exactly one picture"),
-        (concat([whole, turned]), "the mask must be exactly one picture"),
-        (concat([whole, "x"]), "the mask must be exactly one picture"),
-        (concat([" ".repeat(9), whole]), "the mask: {too_many_spaces}"),
-        (concat([whole, " ".repeat(9)]), "the mask: {too_many_spaces}"),
-        (concat([turned]), "the mask's size differs from the first frame's"),
-      ] {
-        scenarios.write_file("mask", contents)
-        expect run_command("{command} --mask mask", input: input) == failure(1, message)
-      }
-
-      expect run_command("{command} --mask missing", input: input)
-        == failure(2, "missing: no such file or folder")
-    }
-  })
-}
-
-test "the sun can't be on a hidden cell" with scenarios {
-  frames = ramp.moved([0, 1])
-  input = encoded(frames)
-  with_tool(() => {
-    write_mask(frames[0], (x, _) => x is 2 | 3 | 11)
-    expect run_command("forecast --mask mask --sun 3,6", input: input)
-      == failure(1, "the sun at 3,6 is on a hidden cell")
-    expect run_command("forecast --mask mask", input: input)
-      == failure(1, "the sun at 11,6 is on a hidden cell")
-    expect run_command("velocities --mask mask --rounds 1", input: input).exit_code == 0
-  })
-}
-
-test "a mask that hides nothing changes nothing" with scenarios {
-  frames = gusty_frames(3, 1)
-  with_tool(() => {
-    write_mask(frames[0], (_, _) => false)
-    for command in ["forecast", "velocities", "velocities --plain"] {
-      expect run_command("{command} --rounds 3 --mask mask", input: encoded(frames))
-        == run_command("{command} --rounds 3", input: encoded(frames))
-    }
-  })
-}
-
-// Paints the hidden cells of each frame with its level.
-fn expect_masked_line(
-  sun: Str,
-  frames: [Frame],
-  levels: [u8],
-  is_hidden: fn(Int, Int) -> Bool,
-  expected: Str,
-) {
-  with_tool(() => {
-    write_mask(frames[0], is_hidden)
-    input = encoded(List.filled_by(frames.size, at => painted(frames[at], levels[at], is_hidden)))
-    expect run_command("{ramp_forecast} --sun {sun} --mask mask", input: input)
-      == CommandResult { stdout: "frame 2: {expected}\n" }
-  })
-}
-
-test "a masked mast doesn't slow the drift, and the forecast stops at it" with scenarios {
-  expect_masked_line(
-    "14,6",
-    ramp.moved([0, 1]),
-    [120, 120],
-    (x, _) => x is 2 | 3,
-    "clear now, shaded in 56s; looks 1m40s ahead (hidden sky); drift 1.000,0.000",
-  )
-}
-
-test "a forecast may pass right along a masked roof" with scenarios {
-  expect_masked_line(
-    "14,9",
-    ramp.moved([0, 1]),
-    [33, 33],
-    (_, y) => y >= 10,
-    "clear now, shaded in 56s; looks 2m20s ahead (edge of picture); drift 1.000,0.000",
-  )
-}
-
-test "a masked clock that ticks on doesn't hide a frozen camera" with scenarios {
-  expect_masked_line(
-    "5,6",
-    ramp.moved([1, 1]),
-    [48, 120],
-    (x, y) => x < 4 and y == 0,
-    "shaded now; looks 0s ahead (frame repeated); no drift",
-  )
-}
-
-test "a masked mast isn't a cloud's edge" with scenarios {
-  expect_masked_line(
-    "14,6",
-    blank(22, 12, [120, 121]),
-    [33, 33],
-    (x, _) => x is 9 | 10,
-    "clear now; looks 0s ahead (no cloud edges to follow)",
-  )
-}
-
-// A rectangle, which may reach out of the picture.
-data Thing { left: Small, top: Small, width: Small, height: Small }
-
-fn Thing.covers(self, x: Int, y: Int) -> Bool {
-  0 <= x + 2 - @left < @width and 0 <= y + 2 - @top < @height
-}
-
-test "what the frames hold in hidden cells never changes anything that's printed" (
-  things: [Thing; 2],
-  seed: u32,
-  sun_x: Small,
-  sun_y: Small,
-) with scenarios {
-  sky = Sky { seed, wind: Wind { x: 0.8, y: 0.3 } }
-  frames = [0, 1, 1].map(index => sky.frame(26, 20, index))
-  var rng = random.new(seed)
-  scribbled = frames.map(frame => grid.filled_by(26, 20, (x, y) => {
-    if things.any(thing => thing.covers(x, y)) { u8(rng.below(256)) } else { frame.at(x, y) }
-  }))
-
-  with_tool(() => {
-    write_mask(frames[0], (x, y) => things.any(thing => thing.covers(x, y)))
-    for command in ["forecast --sun {sun_x + 9},{sun_y + 3}", "velocities", "velocities --plain"] {
-      expect run_command("{command} --rounds 3 --mask mask", input: encoded(scribbled))
-        == run_command("{command} --rounds 3 --mask mask", input: encoded(frames))
-    }
-  })
-}
-
-fn run_on_path(path: [u8], arguments: Str, frames: [Frame]) -> CommandResult {
-  scenarios.write_file("sun.txt", path)
-  run_command("{ramp_forecast} --sun-path sun.txt {arguments}", input: encoded(frames))
 }
 
 test "a forecast follows the sun around a turn in its path" with scenarios {
@@ -514,10 +329,6 @@ test "a path and a good start go together, and not with a fixed sun" with scenar
       expect result.exit_code == 2 and result.stdout == ""
     }
   })
-}
-
-fn with_disc(frame: Frame, sun_x: Int, sun_y: Int, radius: Int) -> Frame {
-  painted(frame, 127, (x, y) => (x - sun_x).pow(2) + (y - sun_y).pow(2) <= radius * radius)
 }
 
 test "a disc within the glare doesn't slow the drift, and isn't a cloud's edge" with scenarios {
@@ -673,8 +484,6 @@ test "a load's need is a whole number from 1 to 86400" with scenarios {
     }
   })
 }
-
-const band_forecast = "forecast --threshold 80 --smoothing 1"
 
 // The sun is in row 20, and its disc whites out its whole glare.
 fn run_with_disc(bands: [Frame], sun_x: Int, arguments: Str = "") -> CommandResult {
