@@ -47,6 +47,17 @@ test "velocities prints a grid for each pair" with scenarios {
   })
 }
 
+test "velocities gives each cell's velocity in full, and starts each pair from rest"
+    with scenarios {
+  input = "P5 4 2 255\nFNV^V^fn" + "P5 4 2 255\n@HPXPX`h".repeat(2)
+  row = "0.39699253,0.4330828 0.5132592,0.2463644 0.5132592,0.2463644 0.39699253,0.4330828\n"
+  still = "0,0 0,0 0,0 0,0\n"
+  with_tool(() => {
+    expect run_command("velocities --rounds 1", input: input)
+      == CommandResult { stdout: "frame 2\n{row}{row}frame 3\n{still}{still}" }
+  })
+}
+
 test "a reader that goes away ends the tool quietly" with scenarios {
   with_tool(() => {
     process = start_command("make-sky")

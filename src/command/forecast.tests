@@ -25,6 +25,27 @@ test "forecast warns of a front, as its options say" with scenarios {
   })
 }
 
+test "a slanted front drifts straight ahead" with scenarios {
+  frames = [36, 32].map(level => grid.filled_by(18, 14, (x, y) => u8(level + 2 * x + 4 * y)))
+  command = "forecast --threshold 80 --smoothing 1 --sun 12,11 --interval 30"
+  with_tool(() => {
+    expect run_command(command, input: encoded(frames)) == CommandResult {
+      stdout: "frame 2: clear now, shaded in 2m31s; looks 6m52s ahead (edge of picture); drift 0.400,0.800\n",
+    }
+  })
+}
+
+test "a front that rises is followed, from a camera that comments its headers" with scenarios {
+  frames = [120, 116].map(level => grid.filled_by(13, 20, (_, y) => u8(level - 4 * y)))
+  input = frames.flat_map(frame => concat(["P5\n# roof camera\n13\t20\n255\n", frame.cells]))
+  with_tool(() => {
+    expect run_command("forecast --threshold 60 --rounds 2 --lanes eight", input: input)
+      == CommandResult {
+        stdout: "frame 2: clear now, shaded in 1m04s; looks 2m23s ahead (edge of picture); drift 0.000,-0.628\n",
+      }
+  })
+}
+
 test "the lanes can be chosen, and change no answer" with scenarios {
   input = encoded(wide_ramp.moved([0, 1]))
   with_tool(() => {

@@ -15,6 +15,7 @@ test "input that can't be used is reported" with scenarios {
       too_few = failure(1, "it takes at least two frames to see any drift")
       expect run_command(command, input: "") == too_few
       expect run_command(command, input: "P5 1 1 255 a") == too_few
+      expect run_command(command, input: "P5 2 2 255 abcd\n") == too_few
       expect run_command(command, input: "P5 1 1 255 aP5 1 1 255 ")
         == failure(1, "frame 2: it's cut short")
       expect run_command(command, input: "P5 1 1 255 aP5 2 1 255 ab")
@@ -33,6 +34,16 @@ test "the frames before a damaged one still get their forecasts" with scenarios 
     expect run_command("forecast sky") == CommandResult {
       ..failure(1, "frame 3: it's cut short"),
       stdout: "frame 2: shaded now; looks 0s ahead (frame repeated); no drift\n",
+    }
+  })
+}
+
+test "so do those before one of another shape, though it has as many cells" with scenarios {
+  input = "P5 2 2 255 abcdP5 2 2 255 abceP5 4 1 255 abcd"
+  with_tool(() => {
+    expect run_command("forecast --threshold 90", input: input) == CommandResult {
+      ..failure(1, "frame 3: its size differs from the first frame's"),
+      stdout: "frame 2: clear now; looks 0s ahead (no cloud edges to follow)\n",
     }
   })
 }

@@ -21,6 +21,7 @@ test "a mask that can't be used is reported, and nothing is printed" with scenar
         (concat([whole, "x"]), "the mask must be exactly one picture"),
         (concat([" ".repeat(9), whole]), "the mask: {too_many_spaces}"),
         (concat([whole, " ".repeat(9)]), "the mask: {too_many_spaces}"),
+        (concat(["P5 2 2 255 aaaa", "\n".repeat(9)]), "the mask: {too_many_spaces}"),
         (concat([turned]), "the mask's size differs from the first frame's"),
       ] {
         scenarios.write_file("mask", contents)

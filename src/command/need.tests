@@ -111,6 +111,16 @@ test "a load waits on a drift under 0.2, or on none, but exactly 0.2 is enough" 
   })
 }
 
+test "a load waits while a cloud spreads both ways" with scenarios {
+  frames = upright(30, 12, [0, 8], (x, drop) => 50 + 2 * (2 * x - 29).abs() - drop)
+  command = "forecast --threshold 60 --smoothing 1 --sun 26,6 --need 5"
+  with_tool(() => {
+    expect run_command(command, input: encoded(frames)) == CommandResult {
+      stdout: "frame 2: clear now; looks 0s ahead (clouds not moving together); wait\n",
+    }
+  })
+}
+
 // The sun is in row 20, and its disc whites out its whole glare.
 fn run_with_disc(bands: [Frame], sun_x: Int, arguments: Str = "") -> CommandResult {
   input = encoded(bands.map(frame => with_disc(frame, sun_x, 20, 3)))
@@ -138,5 +148,20 @@ test "a load waits for a cloud to leave the rim, unless that cell is masked" wit
     write_mask(bands[0], (x, y) => (x, y) == (16, 20))
     expect run_with_disc(bands[..2], 12, "--mask mask")
       == CommandResult { stdout: "frame 2: {said}; start now\n" }
+  })
+}
+
+test "the rim goes with the sun along its path" with scenarios {
+  options = "--sun-path sun.txt --start 09:30:00 --glare 3 --need 20"
+  with_tool(() => {
+    scenarios.write_file("sun.txt", "\r\n09:30:00 36,20\r\n09:30:20 31,20\r\n09:40:00 31,20\r\n")
+    expect run_command("{band_forecast} {options}", input: encoded(band(42, 26, [14, 15, 16])))
+      == CommandResult {
+        stdout: """
+          frame 2 at 09:30:10: clear now, shaded in 39s, clear in 2m17s; looks 5m01s ahead (edge of picture); drift 1.027,0.000; start now
+          frame 3 at 09:30:20: clear now, shaded in 30s, clear in 2m07s; looks 5m01s ahead (edge of picture); drift 1.027,0.000; start in 2m07s
+
+          """,
+      }
   })
 }
