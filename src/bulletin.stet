@@ -2,6 +2,7 @@
 import ./clock
 import ./drift { Drift, Reading, Speed }
 import ./forecast { Forecast, Period, Seconds, Setup, State }
+import ./glare_rim
 import ./grid { Frame, parts_per_cell }
 import ./load
 
@@ -48,7 +49,7 @@ pub fn line(
   }
 
   // A cloud on the glare's rim may go on behind the sun's disc, so it never starts a load now.
-  claim if need is not none and forecast.is_rim_cloudy(frame, setup, now) {
+  claim if need is not none and glare_rim.is_cloudy(frame, setup, now) {
     not result.ends_with("start now")
   }
 

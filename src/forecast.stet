@@ -157,14 +157,6 @@ pub fn state_now(frame: Frame, setup: Setup, now: Size) -> State {
   if is_cloud(frame, x, y, unit, setup.threshold) { :shaded } else { :clear }
 }
 
-pub fn has_cloud_on_rim(frame: Frame, setup: Setup, now: Size) -> Bool {
-  claim result == is_rim_cloudy(frame, setup, now)
-
-  setup.glare is some(radius)
-    and setup.sun.place_at(now) is some(sun)
-    and sun_glare.has_cloud_on_rim(frame, setup.mask, radius, sun, setup.threshold)
-}
-
 // How many steps of a position make a cell. It's chosen so that a second's drift is a whole number.
 type Unit = Int where 1 <= it <= parts_per_cell * max_seconds
 
@@ -250,19 +242,6 @@ pub spec fn state_due(frame: Frame, wind: Drift, setup: Setup, now: Size, t: Int
 // How the sun is in the frame itself, whatever the drift.
 pub spec fn state_at(frame: Frame, setup: Setup, now: Size) -> State? {
   state_due(frame, Drift { x: 0, y: 0 }, setup, now, 0)
-}
-
-// An unmasked cell on the glare's rim is cloud in the frame itself.
-pub spec fn is_rim_cloudy(frame: Frame, setup: Setup, now: Size) -> Bool {
-  radius = setup.glare else return false
-  sun = setup.sun.place_at(now) else return false
-  any y in 0..frame.height {
-    any x in 0..frame.width {
-      sun_glare.is_rim(radius, sun, x, y)
-        and not setup.mask.hides(x, y)
-        and frame.at(x, y) < setup.threshold
-    }
-  }
 }
 
 // A hidden cell has a weight above zero in `is_dark_at`.

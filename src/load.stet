@@ -1,6 +1,7 @@
 // Finds when to start a load that needs unbroken sun.
 import ./drift { Drift }
 import ./forecast { Change, Forecast, Period, Seconds, Setup, State }
+import ./glare_rim
 import ./grid { Frame }
 
 part proofs/load
@@ -18,10 +19,10 @@ pub fn advised_start(
   now: Size,
   need: Period,
 ) -> Seconds? {
-  claim if is_in_order(outlook) and forecast.is_rim_cloudy(frame, setup, now) { result != 0 }
+  claim if is_in_order(outlook) and glare_rim.is_cloudy(frame, setup, now) { result != 0 }
 
   if wind.x * wind.x + wind.y * wind.y < min_speed * min_speed { return none }
-  earliest_start(outlook, need, may_start_now: not forecast.has_cloud_on_rim(frame, setup, now))
+  earliest_start(outlook, need, may_start_now: not glare_rim.has_cloud(frame, setup, now))
 }
 
 // Unless it may start now, only a listed change to clear is a start.

@@ -18,26 +18,3 @@ test "hidden cells stay hidden" {
   mast = masking.of_picture(grid.filled_by(7, 3, (x, _) => u8(x != 4)))
   expect drawn(mast, none, Place { x: 0, y: 2000 }) == ["....#..", "#...#..", "##..#.."]
 }
-
-// Draws as # each cell that would put cloud on the rim, if it were the only dark one.
-fn drawn_rim(mask: Mask, sun: Place) -> List<Text> {
-  List.filled_by(
-    4,
-    y => List
-      .filled_by(7, x => {
-        frame =
-          grid.filled_by(7, 4, (column, row) => u8(if (column, row) == (x, y) { 79 } else { 80 }))
-        if has_cloud_on_rim(frame, mask, 1, sun, 80) { "#" } else { "." }
-      })
-      .join(""),
-  )
-}
-
-test "the rim is past the radius by up to a cell, to a thousandth, and leaves out hidden cells" {
-  expect drawn_rim(masking.open_sky(), Place { x: 3000, y: 1000 })
-    == ["..#.#..", ".#...#.", "..#.#..", "...#..."]
-  expect drawn_rim(masking.open_sky(), Place { x: 3001, y: 1000 })
-    == ["..###..", "..#..#.", "..###..", "......."]
-  mast = masking.of_picture(grid.filled_by(7, 4, (x, _) => u8(x != 4)))
-  expect drawn_rim(mast, Place { x: 3000, y: 1000 }) == ["..#....", ".#...#.", "..#....", "...#..."]
-}

@@ -12,7 +12,7 @@ pub proof fn load_gets_the_first_unbroken_sun(
 
   spec outlook = forecast.predict(frame, wind, setup, now)
   spec advised = advised_start(outlook, frame, wind, setup, now, need)
-  spec may_start_now = not forecast.is_rim_cloudy(frame, setup, now)
+  spec may_start_now = not glare_rim.is_cloudy(frame, setup, now)
 
   // Nothing that's listed interrupts the load, and it never runs on sky that nobody has seen.
   claim if advised is some(start) {
