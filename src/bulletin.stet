@@ -4,7 +4,7 @@ import ./drift { Drift, Reading, Speed }
 import ./forecast { Forecast, Period, Seconds, Setup, State }
 import ./glare_rim
 import ./grid { Frame, parts_per_cell }
-import ./load
+import ./load { Advice }
 
 pub fn heading(number: Int, setup: Setup) -> Text {
   claim if setup.sun is :moving(_, start) {
@@ -20,7 +20,7 @@ pub fn heading(number: Int, setup: Setup) -> Text {
 }
 
 pub fn sun_unknown(need: Period?) -> Text {
-  "sun unknown; looks 0s ahead (outside sun path)" + advice(none, need)
+  "sun unknown; looks 0s ahead (outside sun path)" + wait_ending(need)
 }
 
 pub fn line(
@@ -36,7 +36,7 @@ pub fn line(
   // no drift to go by, it only says how things are now, and a load has to wait.
   claim if reading is :steady(wind) {
     outlook = forecast.predict(frame, wind, setup, now)
-    result == wording(outlook, wind) + advice_wording(outlook, frame, wind, setup, now, need)
+    result == wording(outlook, wind) + load_wording(outlook, frame, wind, setup, now, need)
   } else if reading is :repeated {
     result == repeated_wording(frame, setup, now) + wait_wording(need)
   } else {
@@ -59,38 +59,41 @@ pub fn line(
     result.ends_with("; wait")
   }
 
-  state = forecast.state_now(frame, setup, now)
-  report = match reading {
-    :steady(wind) => {
-      outlook = forecast.predict(frame, wind, setup, now)
-      seconds = need else return with_drift(outlook, wind)
-      start = load.advised_start(outlook, frame, wind, setup, now, seconds)
-      return with_drift(outlook, wind) + advice(start, need)
-    }
-    :repeated => without_drift(state, "frame repeated") + "; no drift"
-    :no_edges => without_drift(state, "no cloud edges to follow")
-    :too_fast => without_drift(state, "clouds too fast to follow")
-    :scattered => without_drift(state, "clouds not moving together")
-  }
-
-  report + advice(none, need)
-}
-
-fn advice(start: Seconds?, need: Period?) -> Text {
-  claim result == if need is none { "" } else { start_wording(start) }
-
-  // No other ending could be read as `start now`.
-  claim if need is not none and start != 0 { result.size > 0 and result[result.size - 1] != 'w' }
-
-  if need is none { return "" }
-  match start {
-    some(0) => "; start now"
-    some(after) => "; start in {span(after)}"
-    none => "; wait"
+  match reading {
+    :steady(wind) => with_drift(frame, wind, setup, now, need)
+    :repeated => without_drift(frame, setup, now, need, "(frame repeated); no drift")
+    :no_edges => without_drift(frame, setup, now, need, "(no cloud edges to follow)")
+    :too_fast => without_drift(frame, setup, now, need, "(clouds too fast to follow)")
+    :scattered => without_drift(frame, setup, now, need, "(clouds not moving together)")
   }
 }
 
-fn with_drift(outlook: Forecast, wind: Drift) -> Text {
+fn with_drift(frame: Frame, wind: Drift, setup: Setup, now: Size, need: Period?) -> Text {
+  require setup.sun.is_in(frame, now)
+  claim if need is not none and glare_rim.is_cloudy(frame, setup, now) {
+    not result.ends_with("start now")
+  }
+
+  outlook = forecast.predict(frame, wind, setup, now)
+  seconds = need else return report(outlook, wind)
+  advice = if load.is_too_slow(wind) {
+    Advice.wait
+  } else {
+    load.advice(outlook, seconds, glare_rim.has_cloud(frame, setup, now))
+  }
+
+  proof only_now_reads_as_now(wording(outlook, wind), advice)
+  report(outlook, wind) + ending(advice)
+}
+
+// If the drift isn't known, any sky might be next, including what's outside the picture.
+fn without_drift(frame: Frame, setup: Setup, now: Size, need: Period?, why: Str) -> Text {
+  require setup.sun.is_in(frame, now)
+
+  "{forecast.state_now(frame, setup, now).name} now; looks 0s ahead {why}" + wait_ending(need)
+}
+
+fn report(outlook: Forecast, wind: Drift) -> Text {
   claim result == wording(outlook, wind)
 
   var text = "{outlook.state.name} now"
@@ -116,9 +119,19 @@ fn with_drift(outlook: Forecast, wind: Drift) -> Text {
     }
 }
 
-// If the drift isn't known, any sky might be next, including what's outside the picture.
-fn without_drift(state: State, reason: Str) -> Text {
-  "{state.name} now; looks 0s ahead ({reason})"
+fn ending(advice: Advice) -> Text {
+  claim result == advice_wording(advice)
+
+  match advice {
+    :start(0) => "; start now"
+    :start(after) => "; start in {span(after)}"
+    :wait => "; wait"
+  }
+}
+
+// For a line that promises nothing ahead. It has no ending unless a load was asked about.
+fn wait_ending(need: Period?) -> Text {
+  if need is none { "" } else { ending(:wait) }
 }
 
 fn span(seconds: Seconds) -> Text {
@@ -154,7 +167,7 @@ spec fn wording(outlook: Forecast, wind: Drift) -> [u8] {
     + drift_wording(wind)
 }
 
-spec fn advice_wording(
+spec fn load_wording(
   outlook: Forecast,
   frame: Frame,
   wind: Drift,
@@ -163,14 +176,15 @@ spec fn advice_wording(
   need: Period?,
 ) -> [u8] {
   seconds = need else return ""
-  start_wording(load.advised_start(outlook, frame, wind, setup, now, seconds))
+  if wind.x * wind.x + wind.y * wind.y < 200 * 200 { return "; wait" }
+  advice_wording(load.advice(outlook, seconds, glare_rim.is_cloudy(frame, setup, now)))
 }
 
-pub spec fn start_wording(start: Seconds?) -> [u8] {
-  match start {
-    some(0) => "; start now"
-    some(after) => "; start in " + time_wording(after)
-    none => "; wait"
+pub spec fn advice_wording(advice: Advice) -> [u8] {
+  match advice {
+    :start(0) => "; start now"
+    :start(after) => "; start in " + time_wording(after)
+    :wait => "; wait"
   }
 }
 
@@ -227,4 +241,9 @@ spec fn reason_for(reading: Reading) -> [u8] {
     :scattered => "clouds not moving together"
     :steady(_) | :repeated => ""
   }
+}
+
+// Whatever comes before it, no other ending could be read as `start now`.
+proof fn only_now_reads_as_now(before: [u8], advice: Advice) {
+  claim (before + advice_wording(advice)).ends_with("start now") == (advice == :start(0))
 }

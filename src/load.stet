@@ -1,28 +1,28 @@
 // Finds when to start a load that needs unbroken sun.
 import ./drift { Drift }
 import ./forecast { Change, Forecast, Period, Seconds, Setup, State }
-import ./glare_rim
 import ./grid { Frame }
 
 part proofs/load
 
-// A slower drift may come from a frozen camera, or from clouds that grow or don't move together.
-// This is in thousandths of a cell per frame.
+// In thousandths of a cell per frame.
 const min_speed = 200
 
-// It's 0 for now, and none if no start will do. The load runs for `need` seconds.
-pub fn advised_start(
-  outlook: Forecast,
-  frame: Frame,
-  wind: Drift,
-  setup: Setup,
-  now: Size,
-  need: Period,
-) -> Seconds? {
-  claim if is_in_order(outlook) and glare_rim.is_cloudy(frame, setup, now) { result != 0 }
+// A start after 0 seconds is now.
+pub type Advice = start(after: Seconds) | wait
 
-  if wind.x * wind.x + wind.y * wind.y < min_speed * min_speed { return none }
-  earliest_start(outlook, need, may_start_now: not glare_rim.has_cloud(frame, setup, now))
+// So slow a drift may come from a frozen camera, or from clouds that grow or don't move together.
+// No load is started on it.
+pub fn is_too_slow(wind: Drift) -> Bool {
+  wind.x * wind.x + wind.y * wind.y < min_speed * min_speed
+}
+
+// The load runs for `need` seconds.
+pub fn advice(outlook: Forecast, need: Period, has_cloud_on_rim: Bool) -> Advice {
+  claim if is_in_order(outlook) and has_cloud_on_rim { result != :start(0) }
+
+  after = earliest_start(outlook, need, may_start_now: not has_cloud_on_rim) else return :wait
+  :start(after)
 }
 
 // Unless it may start now, only a listed change to clear is a start.

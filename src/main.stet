@@ -6,8 +6,10 @@ import ./blur
 import ./bulletin
 import ./drift
 import ./flow { Lanes }
-import ./forecast { Period, Seconds, Setup, Sun }
+import ./forecast { Period, Setup, Sun }
+import ./glare_rim
 import ./grid { Cell, Frame }
+import ./load
 import ./made_up { Sky, Wind }
 import ./masking { Mask }
 import ./motion { Pair, Refinement }

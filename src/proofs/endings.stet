@@ -12,8 +12,8 @@ pub proof fn need_only_adds_an_ending(
   require setup.mask.fits(job.after.width, job.after.height)
   claim if job.line(refinement, setup, lanes, none) returns usual
       and job.line(refinement, setup, lanes, need) returns advised {
-    any start: Seconds? {
-      advised == usual.bytes[..usual.size - 1] + bulletin.start_wording(start) + "\n"
+    any advice: load.Advice {
+      advised == usual.bytes[..usual.size - 1] + bulletin.advice_wording(advice) + "\n"
     }
   }
 }

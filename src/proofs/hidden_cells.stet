@@ -87,6 +87,7 @@ pub proof fn hidden_cells_change_no_line(
     == setup.mask.sees_alike(other.before, other.after)
   prove reading
     == drift.plain_reading(other.before, other.after, refinement, setup.mask, with_glare)
+  prove glare_rim.is_cloudy(one.after, setup, now) == glare_rim.is_cloudy(other.after, setup, now)
   forecast.hidden_cells_change_no_state(one.after, other.after, setup, now)
   if setup.sun.is_in(one.after, now) and reading is :steady(wind) {
     forecast.hidden_cells_change_no_forecast(one.after, other.after, wind, setup, now)

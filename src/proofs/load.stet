@@ -7,30 +7,29 @@ pub proof fn load_gets_the_first_unbroken_sun(
   setup: Setup,
   now: Size,
   need: Period,
+  has_cloud_on_rim: Bool,
 ) {
   require setup.sun.is_in(frame, now)
 
   spec outlook = forecast.predict(frame, wind, setup, now)
-  spec advised = advised_start(outlook, frame, wind, setup, now, need)
-  spec may_start_now = not glare_rim.is_cloudy(frame, setup, now)
+  spec advised = advice(outlook, need, has_cloud_on_rim)
+  spec may_start_now = not has_cloud_on_rim
 
   // Nothing that's listed interrupts the load, and it never runs on sky that nobody has seen.
-  claim if advised is some(start) {
+  claim if advised is :start(start) {
     not is_spoiled(outlook.changes, need, start)
       and start + need <= outlook.reach
       and is_clear_from(frame, wind, setup, now, start, start + need)
   }
 
   // With cloud on the glare's rim, the clear spell that has already begun may be only the disc.
-  claim if not may_start_now and advised is some(start) {
+  claim if not may_start_now and advised is :start(start) {
     start > 0 and not is_clear_from(frame, wind, setup, now, 0, start)
   }
 
-  // Given a drift of 0.2, no earlier second outside that spell would do, whether or not a change is
-  // listed for it.
-  claim every t in 0..(advised else outlook.reach + 1) {
-    wind.x * wind.x + wind.y * wind.y < 200 * 200
-      or t + need > outlook.reach
+  // No earlier second outside that spell would do, whether or not a change is listed for it.
+  claim every t in 0..(if advised is :start(start) { start } else { outlook.reach + 1 }) {
+    t + need > outlook.reach
       or not is_clear_from(frame, wind, setup, now, t, t + need)
       or (not may_start_now and is_clear_from(frame, wind, setup, now, 0, t))
   } by {
@@ -43,7 +42,7 @@ pub proof fn load_gets_the_first_unbroken_sun(
   }
 
   prove is_in_order(outlook)
-  if advised is some(start) { run_is_clear(frame, wind, setup, now, start, start + need) }
+  if advised is :start(start) { run_is_clear(frame, wind, setup, now, start, start + need) }
 }
 
 spec fn is_clear_from(
