@@ -13,7 +13,7 @@ import ./load
 import ./made_up { Sky, Wind }
 import ./masking { Mask }
 import ./motion { Pair, Refinement }
-import ./options { Command, Forecast, MakeSky, Velocities }
+import ./options { Command, ForecastOptions, MakeSkyOptions, VelocitiesOptions }
 import ./pgm
 import ./plain_flow
 import ./sun_glare
@@ -98,7 +98,7 @@ spec fn is_mask_of(mask: Mask, picture: Frame?) -> Bool {
 }
 
 // This comes before the frames too. It's none if the options don't place the sun.
-fn read_sun(options: Forecast) -> Sun? {
+fn read_sun(options: ForecastOptions) -> Sun? {
   claim if succeeds {
     match result {
       some(:fixed(cell)) => options.sun is some(sun) and cell.x == sun.x and cell.y == sun.y
@@ -115,7 +115,7 @@ fn read_sun(options: Forecast) -> Sun? {
   Sun.moving(path, start.time)
 }
 
-fn setup_for(frame: Frame, mask: Mask, given: Sun?, options: Forecast) -> Setup {
+fn setup_for(frame: Frame, mask: Mask, given: Sun?, options: ForecastOptions) -> Setup {
   claim if succeeds { is_as_asked(result, frame, given, options) }
   claim if succeeds { result.mask == mask and not hides_fixed_sun(result) }
 
@@ -140,7 +140,7 @@ fn setup_for(frame: Frame, mask: Mask, given: Sun?, options: Forecast) -> Setup 
   }
 }
 
-spec fn is_as_asked(setup: Setup, frame: Frame, given: Sun?, options: Forecast) -> Bool {
+spec fn is_as_asked(setup: Setup, frame: Frame, given: Sun?, options: ForecastOptions) -> Bool {
   is_inside = match setup.sun {
     :fixed(cell) => cell.x < frame.width and cell.y < frame.height
     :moving(path, _) => path.is_inside(frame.width, frame.height)
@@ -221,7 +221,7 @@ fn Job.line(self, refinement: Refinement, setup: Setup, lanes: Lanes, need: Peri
 
 // Each core reads a frame and works on the pair that it ends. A line is printed as soon as it and
 // those before it are ready, even while another core waits for a camera's next frame.
-fn print_forecasts(options: Forecast) {
+fn print_forecasts(options: ForecastOptions) {
   // Lines are only made for pairs that were read whole, and under the options as they were given.
   claim before Job.line(job, _, _, _, _) {
     any Jobs.next(_) returned next { next == job }
@@ -264,7 +264,7 @@ fn print_forecasts(options: Forecast) {
 }
 
 // A float prints as the shortest text that reads back the same, so equal text means equal floats.
-fn print_velocities(options: Velocities) {
+fn print_velocities(options: VelocitiesOptions) {
   // The scripts that compare the versions rely on getting the one that they ask for.
   claim before plain_flow.velocities(_, _) { options.plain }
   claim before flow.velocities(_, _, lanes) {
@@ -294,7 +294,7 @@ fn print_velocities(options: Velocities) {
   }
 }
 
-fn make_sky(options: MakeSky) {
+fn make_sky(options: MakeSkyOptions) {
   wind = Wind { x: options.wind.x, y: options.wind.y }
   sky = Sky { seed: options.seed, wind, grain: options.grain }
   for index in 0..options.frames {

@@ -9,16 +9,16 @@ import ./sun_glare { Radius }
 
 // Predicts when clouds will shade solar panels, from successive pictures of the sky.
 pub type Command =
-  | forecast(Forecast)      // say when the sun will be shaded, after each frame but the first
-  | velocities(Velocities)  // print each cell's velocity, for each pair of frames
-  | make_sky(MakeSky)       // write made-up frames to standard output
+  | forecast(ForecastOptions)  // say when the sun will be shaded, after each frame but the first
+  | velocities(VelocitiesOptions)  // print each cell's velocity, for each pair of frames
+  | make_sky(MakeSkyOptions)  // write made-up frames to standard output
 
 pub Command is cli.Cli
 
 const usual_smoothing = 5
 const usual_rounds = 300
 
-pub data Forecast {
+pub data ForecastOptions {
   file: cli.File?,  // PGM frames, or else standard input
   mask: cli.File?,  // a PGM picture that's 0 wherever the frames don't show sky
   sun: SunOption?,  // the sun's cell, from 0,0 at the top left, or else the middle
@@ -36,7 +36,7 @@ pub data Forecast {
   where (sun_path is none) == (start is none), "--sun-path and --start go together",
     sun is none or sun_path is none, "--sun can't be used with --sun-path"
 
-Forecast is cli.Cli {
+ForecastOptions is cli.Cli {
   file as "FILE",
   mask as "--mask FILE",
   sun as "--sun X,Y",
@@ -46,7 +46,7 @@ Forecast is cli.Cli {
   lanes as "--lanes"
 }
 
-pub data Velocities {
+pub data VelocitiesOptions {
   file: cli.File?,  // PGM frames, or else standard input
   mask: cli.File?,  // a PGM picture that's 0 wherever the frames don't show sky
   smoothing: Smoothing = usual_smoothing,  // Horn-Schunck's alpha, in levels
@@ -55,9 +55,9 @@ pub data Velocities {
   plain: Bool,  // work one cell at a time, to compare
 }
 
-Velocities is cli.Cli { file as "FILE", mask as "--mask FILE", lanes as "--lanes" }
+VelocitiesOptions is cli.Cli { file as "FILE", mask as "--mask FILE", lanes as "--lanes" }
 
-pub data MakeSky {
+pub data MakeSkyOptions {
   frames: Size = 60,                                  // how many frames
   width: Side = 200,                                  // cells across
   height: Side = 200,                                 // cells down
@@ -66,7 +66,7 @@ pub data MakeSky {
   grain: u8 = 0,                                      // the most noise in a cell's level
 }
 
-MakeSky is cli.Cli { wind as "--wind X,Y" }
+MakeSkyOptions is cli.Cli { wind as "--wind X,Y" }
 
 pub data SunOption { x: Coordinate, y: Coordinate }
 
