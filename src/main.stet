@@ -6,9 +6,10 @@ import ./blur
 import ./bulletin
 import ./drift
 import ./flow { Lanes }
-import ./forecast { Period, Setup, Sun }
+import ./forecast { Period, Setup }
 import ./glare_rim
-import ./grid { Cell, Frame }
+import ./grid { Frame }
+import ./inputs { BadInput }
 import ./load
 import ./made_up { Sky, Wind }
 import ./masking { Mask }
@@ -17,146 +18,9 @@ import ./options { Command, ForecastOptions, MakeSkyOptions, VelocitiesOptions }
 import ./pgm
 import ./plain_flow
 import ./sun_glare
-import ./sun_path { SunPath }
 import ./trial
 
 part proofs/endings, proofs/hidden_cells
-
-// The input can't be used. Frames are numbered from 1.
-type BadInput =
-  | bad_frame(number: Int, pgm.Problem)
-  | too_few_frames
-  | sun_outside(Cell)
-  | sun_hidden(Cell)
-  | bad_mask(pgm.Problem)
-  | mask_not_one_picture
-  | mask_of_other_size
-  | bad_path(sun_path.Problem)
-
-fn BadInput.message(self) -> Text {
-  match self {
-    :bad_frame(number, problem) => "frame {number}: {problem.message}"
-    :too_few_frames => "it takes at least two frames to see any drift"
-    :sun_outside(sun) => "the sun at {sun.x},{sun.y} is outside the picture"
-    :sun_hidden(sun) => "the sun at {sun.x},{sun.y} is on a hidden cell"
-    :bad_mask(problem) => "the mask: {problem.message}"
-    :mask_not_one_picture => "the mask must be exactly one picture"
-    :mask_of_other_size => "the mask's size differs from the first frame's"
-    :bad_path(problem) => "the sun path: {problem.message()}"
-  }
-}
-
-fn next_frame(edit stream: pgm.Stream) -> Frame? {
-  // A frame's problem is never passed over, and comes with that frame's number.
-  claim if succeeds {
-    any pgm.Stream.next_frame(_) returned frame { frame == result }
-  }
-
-  claim pgm.Stream.next_frame.calls.size == 1
-  claim if fails BadInput(:bad_frame(number, _)) { number == old stream.count + 1 }
-  claim if succeeds and result is not none { stream.count == old stream.count + 1 }
-  claim if succeeds and result is none { stream.count >= 2 }
-
-  frame = stream.next_frame() catch pgm.Problem(problem) {
-    fail BadInput.bad_frame(stream.count + 1, problem)
-  }
-
-  if frame is none and stream.count < 2 { fail BadInput.too_few_frames }
-  frame
-}
-
-// This comes before the frames, so that a bad mask is reported without waiting for a camera.
-fn read_mask_picture(file: cli.File?) -> Frame? {
-  claim if succeeds { (result is none) == (file is none) }
-
-  var stream = pgm.Stream(io.reader((try file).path()))
-  picture = stream.next_frame() catch pgm.Problem(problem) { fail BadInput.bad_mask(problem) }
-  extra = stream.next_frame() catch pgm.Problem(problem) {
-    if problem == :too_many_spaces { fail BadInput.bad_mask(problem) }
-    fail BadInput.mask_not_one_picture
-  }
-
-  if picture is none or extra is not none { fail BadInput.mask_not_one_picture }
-  picture
-}
-
-fn mask_for(frame: Frame, take picture: Frame?) -> Mask {
-  claim if succeeds {
-    is_mask_of(result, old picture) and result.fits(frame.width, frame.height)
-  }
-
-  given = picture else return masking.open_sky()
-  if given.width != frame.width or given.height != frame.height { fail BadInput.mask_of_other_size }
-  masking.of_picture(given)
-}
-
-spec fn is_mask_of(mask: Mask, picture: Frame?) -> Bool {
-  given = picture else return mask.hides_nothing()
-  every y in 0..given.height {
-    every x in 0..given.width { mask.hides(x, y) == (given.at(x, y) == 0) }
-  }
-}
-
-// This comes before the frames too. It's none if the options don't place the sun.
-fn read_sun(options: ForecastOptions) -> Sun? {
-  claim if succeeds {
-    match result {
-      some(:fixed(cell)) => options.sun is some(sun) and cell.x == sun.x and cell.y == sun.y
-      some(:moving(path, start)) => options.start?.time == start
-        and any sun_path.parse(_) returned parsed { parsed == path }
-      none => options.sun is none and options.sun_path is none
-    }
-  }
-
-  if options.sun is some(given) { return Sun.fixed(Cell { x: given.x, y: given.y }) }
-  (file, start) = (try options.sun_path, try options.start)
-  text = io.read(file.path()).utf8_lossy()
-  path = sun_path.parse(text) catch problem { fail BadInput.bad_path(problem) }
-  Sun.moving(path, start.time)
-}
-
-fn setup_for(frame: Frame, mask: Mask, given: Sun?, options: ForecastOptions) -> Setup {
-  claim if succeeds { is_as_asked(result, frame, given, options) }
-  claim if succeeds { result.mask == mask and not hides_fixed_sun(result) }
-
-  sun = given else Sun.fixed(Cell { x: frame.width / 2, y: frame.height / 2 })
-  match sun {
-    :fixed(cell) => {
-      if cell.x >= frame.width or cell.y >= frame.height { fail BadInput.sun_outside(cell) }
-      if mask.hides(cell.x, cell.y) { fail BadInput.sun_hidden(cell) }
-    }
-    :moving(path, _) => path.check_inside(frame.width, frame.height) catch problem {
-      fail BadInput.bad_path(problem)
-    }
-  }
-
-  Setup {
-    sun,
-    threshold: options.threshold,
-    interval: options.interval,
-    horizon: options.horizon,
-    mask,
-    glare: options.glare,
-  }
-}
-
-spec fn is_as_asked(setup: Setup, frame: Frame, given: Sun?, options: ForecastOptions) -> Bool {
-  is_inside = match setup.sun {
-    :fixed(cell) => cell.x < frame.width and cell.y < frame.height
-    :moving(path, _) => path.is_inside(frame.width, frame.height)
-  }
-
-  setup.sun == (given else Sun.fixed(Cell { x: frame.width / 2, y: frame.height / 2 }))
-    and is_inside
-    and setup.threshold == options.threshold
-    and setup.interval == options.interval
-    and setup.horizon == options.horizon
-    and setup.glare == options.glare
-}
-
-spec fn hides_fixed_sun(setup: Setup) -> Bool {
-  setup.sun is :fixed(cell) and setup.mask.hides(cell.x, cell.y)
-}
 
 // Large frames get fewer cores, so that about this many cells are being worked on at once.
 const cells_at_once = 1 << 22
@@ -169,9 +33,9 @@ type Jobs { stream: pgm.Stream, latest: Frame }
 // A job has frames of its own, since memory that another core frees is slow to be used again.
 fn Jobs.next(edit self) -> Job? {
   // Each frame that's read is paired with the one just before it, and none is skipped.
-  claim next_frame.calls.size == 1
+  claim inputs.next_frame.calls.size == 1
   claim if succeeds {
-    any next_frame(_) returned frame { frame == result?.after }
+    any inputs.next_frame(_) returned frame { frame == result?.after }
   }
 
   claim if succeeds and result is some(job) {
@@ -180,7 +44,7 @@ fn Jobs.next(edit self) -> Job? {
       and job.number == old @stream.count + 1
   }
 
-  after = try next_frame(edit @stream)
+  after = try inputs.next_frame(edit @stream)
   before = copy @latest
   @latest.cells.copy_from(after.cells)
   Job { before, after, number: @stream.count }
@@ -232,25 +96,26 @@ fn print_forecasts(options: ForecastOptions) {
       and refinement.rounds == options.rounds
       and need == options.need
       and (options.lanes is none or options.lanes == lanes)
-      and any next_frame(_) returned some(first) {
-        any read_sun(_) returned given { is_as_asked(setup, first, given, options) }
+      and any inputs.next_frame(_) returned some(first) {
+        any inputs.read_sun(_) returned given { inputs.is_as_asked(setup, first, given, options) }
       }
   }
 
-  claim before read_sun(asked) { identical(asked, options) }
+  claim before inputs.read_sun(asked) { identical(asked, options) }
 
   // The mask is the one that was read, and it never hides a fixed sun.
   claim before Job.line(_, _, setup, _, _) {
-    not hides_fixed_sun(setup)
-      and any read_mask_picture(_) returned picture { is_mask_of(setup.mask, picture) }
+    not inputs.hides_fixed_sun(setup) and any inputs.read_mask_picture(_) returned picture {
+      inputs.is_mask_of(setup.mask, picture)
+    }
   }
 
   refinement = Refinement { smoothing: options.smoothing, rounds: options.rounds }
-  mask_picture = read_mask_picture(options.mask)
-  given_sun = read_sun(options)
+  mask_picture = inputs.read_mask_picture(options.mask)
+  given_sun = inputs.read_sun(options)
   var stream = pgm.Stream(io.reader_or_stdin(options.file?.path()))
-  first = next_frame(edit stream) else return
-  setup = setup_for(first, mask_for(first, mask_picture), given_sun, options)
+  first = inputs.next_frame(edit stream) else return
+  setup = inputs.setup_for(first, inputs.mask_for(first, mask_picture), given_sun, options)
   lanes = options.lanes else trial.fastest_lanes()
   cores.at_most(cells_at_once.ceil_div(first.cells.size))
   _ = cores.fold_stream(
@@ -272,12 +137,12 @@ fn print_velocities(options: VelocitiesOptions) {
   }
 
   refinement = Refinement { smoothing: options.smoothing, rounds: options.rounds }
-  mask_picture = read_mask_picture(options.mask)
+  mask_picture = inputs.read_mask_picture(options.mask)
   var stream = pgm.Stream(io.reader_or_stdin(options.file?.path()))
-  var before = next_frame(edit stream) else return
-  mask = mask_for(before, mask_picture)
+  var before = inputs.next_frame(edit stream) else return
+  mask = inputs.mask_for(before, mask_picture)
   lanes = options.lanes else trial.fastest_lanes()
-  while next_frame(edit stream) is some(after) {
+  while inputs.next_frame(edit stream) is some(after) {
     pair = Pair { before: blur.blurred(before), after: blur.blurred(after), mask }
     field = if options.plain {
       plain_flow.velocities(pair, refinement)
