@@ -2,6 +2,7 @@
 // for each option or topic of `forecast`, and shares the helpers here.
 import server/scenarios { CommandResult, run_command, start_command }
 import ./command/pictures { encoded }
+import ./grid { Frame }
 
 pub fn with_tool(scene: fn()) { scenarios.run(main, autostart: false, scene) }
 

@@ -1,5 +1,5 @@
 // Asking when to start a load changes nothing in a line but its ending.
-part of main
+part of jobs
 
 pub proof fn need_only_adds_an_ending(
   job: Job,

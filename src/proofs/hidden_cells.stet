@@ -1,6 +1,6 @@
 // What the frames hold in hidden cells never changes anything that's printed, and what they hold in
 // glare cells never changes a measured drift.
-part of main
+part of jobs
 
 spec fn Job.is_like(self, other: Job, mask: Mask) -> Bool {
   @before.width == @after.width
