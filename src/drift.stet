@@ -2,7 +2,8 @@
 //
 // Motion only shows at a cloud's edge, and only across it. The rounds spread it along the edge and
 // into blank sky, but slowly, so a plain average would be too slow and the warnings late. Here a
-// cell's velocity counts by the steepness of its edge, and almost wholly across that edge.
+// cell's velocity counts by the steepness of its edge, and almost wholly across that edge. If
+// the edges all run one way, as on a straight front, the drift is fitted only across them.
 import cpu/simd512
 import ./blur
 import ./flow { Lanes, Source }
@@ -31,8 +32,12 @@ pub type Reading = steady(Drift) | repeated | no_edges | too_fast | scattered
 // A gentler slope than this, in levels per cell, may be only the rounding to whole levels.
 const min_clean_slope = 1.0
 
-// The gentlest slope that's weighed. It's halved to find which way a straight front faces.
-type MinSlope = F64 where it >= min_clean_slope / 2.0
+// The least slope of a cloud's edge.
+type MinSlope = F64 where it >= min_clean_slope
+
+// The gentlest slope that one pass over the cells weighs. It's an edge's least slope, except in the
+// pass that finds which way a straight front faces.
+type Cutoff = F64 where it >= min_clean_slope / 2.0
 
 // Fewer cells on an edge than this may be only specks.
 const min_edge_cells = 25
@@ -41,8 +46,8 @@ const min_edge_cells = 25
 // moves the drift across them by only about a twentieth of a cell per frame.
 const min_weight_over_grain = 1000.0
 
-// How much a velocity counts along its edge, compared with across it. This settles the drift when
-// all edges run the same way.
+// How much a velocity counts along its edge, compared with across it. It isn't zero, so that the
+// fit never divides by zero.
 const weight_along_edge = 0.002
 
 // Even a straight front has some slope along it. On a sharp edge, the grid puts up to this share of
@@ -92,21 +97,25 @@ pub fn between(
   field = flow.field_of(pair, refinement, lanes)
   Totals { edge_cells, sums } = totals_of(field, pair, min_slope)
   if edge_cells < min_edge_cells or sums.is_lost_in(noise) { return :no_edges }
-  if not sums.is_straight(edge_cells, min_slope) { return sums.reading(sums.best_fit()) }
 
-  // On a faint front, the cells that count as edges are those that rounding has tilted one way. So
-  // gentler slopes have a say in which way it faces.
-  facing = totals_of(field, pair, min_slope / 2.0).sums.facing()
-  sums.reading(sums.best_fit_toward(facing))
+  mean = if sums.is_straight(edge_cells, min_slope) {
+    sums.best_fit_toward(totals_of(field, pair, facing_cutoff(min_slope)).sums.facing())
+  } else {
+    sums.best_fit()
+  }
+
+  sums.reading(mean)
 }
 
 // Blurred grain has slopes too, which don't move with the clouds. They're typically a seventh of
 // `noise`, the grain's standard deviation, so even in the largest picture they stay below it.
 fn min_slope_in(noise: F64) -> MinSlope {
-  claim result >= min_clean_slope
-
   if noise > min_clean_slope { noise } else { min_clean_slope }
 }
+
+// On a faint front, the cells that count as edges are those that rounding has tilted one way. So
+// gentler slopes have a say in which way it faces.
+fn facing_cutoff(min_slope: MinSlope) -> Cutoff { min_slope / 2.0 }
 
 data Totals { edge_cells: Size = 0, sums: Sums = Sums {} }
 
@@ -140,24 +149,24 @@ data Terms {
 }
 
 // The terms are worked out in vectors, but added one by one, since the order decides the rounding.
-simd fn totals_of(field: flow.Field, pair: Pair, min_slope: MinSlope) -> Totals {
+simd fn totals_of(field: flow.Field, pair: Pair, cutoff: Cutoff) -> Totals {
   spec source = field.source()
   proved require identical(source.pair, pair)
-  claim result.edge_cells == edges_above(pair, min_slope, pair.before.height - margin)
-  claim identical(result.sums, sums_above(source, min_slope, pair.before.height - margin))
+  claim result.edge_cells == edges_above(pair, cutoff, pair.before.height - margin)
+  claim identical(result.sums, sums_above(source, cutoff, pair.before.height - margin))
 
   simd512.enable()
   (width, height) = (pair.before.width, pair.before.height)
   if width <= 2 * margin {
-    proof narrow_has_no_edges(source, min_slope, height - margin)
+    proof narrow_has_no_edges(source, cutoff, height - margin)
     return Totals {}
   }
 
   var totals = Totals {}, row = Slopes {}, velocities = flow.Row {}
   var terms = List.filled(width.ceil_div(group), Terms {})
   for y in margin..height - margin {
-    invariant totals.edge_cells == edges_above(pair, min_slope, y),
-      identical(totals.sums, sums_above(source, min_slope, y))
+    invariant totals.edge_cells == edges_above(pair, cutoff, y),
+      identical(totals.sums, sums_above(source, cutoff, y))
     invariant every x in width..grid.max_side { row.across[x] == 0 and row.down[x] == 0 }
 
     row.measure(pair, y)
@@ -170,20 +179,19 @@ simd fn totals_of(field: flow.Field, pair: Pair, min_slope: MinSlope) -> Totals 
       invariant stages.size == used + 1,
         are_stages(stages, terms),
         identical(stages[0], totals.sums)
-      invariant reached == start,
-        identical(stages[used], sums_before(source, min_slope, reached, y))
+      invariant reached == start, identical(stages[used], sums_before(source, cutoff, reached, y))
       invariant totals.edge_cells
-        == edges_above(pair, min_slope, y) + edges_before(pair, min_slope, reached, y)
+        == edges_above(pair, cutoff, y) + edges_before(pair, cutoff, reached, y)
 
       spec reached = start + group
 
       (slope_x, slope_y) =
         (in_levels(row.across[start..][..group]), in_levels(row.down[start..][..group]))
-      proof group_is_read(row, velocities, source, min_slope, start, y, slope_x, slope_y)
-      edge_cells = count_edges(slope_x, slope_y, min_slope)
-      proof group_is_counted(pair, min_slope, start, y, slope_x, slope_y)
+      proof group_is_read(row, velocities, source, cutoff, start, y, slope_x, slope_y)
+      edge_cells = count_edges(slope_x, slope_y, cutoff)
+      proof group_is_counted(pair, cutoff, start, y, slope_x, slope_y)
       if edge_cells == 0 {
-        proof none_are_added(source, min_slope, start, start + group, y)
+        proof none_are_added(source, cutoff, start, start + group, y)
         continue
       }
 
@@ -192,11 +200,11 @@ simd fn totals_of(field: flow.Field, pair: Pair, min_slope: MinSlope) -> Totals 
         slope_y,
         velocities.x[start..][..group],
         velocities.y[start..][..group],
-        min_slope,
+        cutoff,
       )
       proof group_is_added(
         source,
-        min_slope,
+        cutoff,
         start,
         y,
         slope_x,
@@ -206,15 +214,15 @@ simd fn totals_of(field: flow.Field, pair: Pair, min_slope: MinSlope) -> Totals 
         terms[used],
         group,
       )
-      spec stages = stages + [sums_before(source, min_slope, start + group, y)]
+      spec stages = stages + [sums_before(source, cutoff, start + group, y)]
       totals.edge_cells += edge_cells
       used += 1
     }
 
-    proof row_ends(source, min_slope, reached, y)
+    proof row_ends(source, cutoff, reached, y)
     for at, next in terms[..used] {
       invariant identical(totals.sums, stages[at]),
-        totals.edge_cells == edges_above(pair, min_slope, y + 1)
+        totals.edge_cells == edges_above(pair, cutoff, y + 1)
 
       totals.sums.add(next)
     }
@@ -232,41 +240,35 @@ inline fn in_levels(steps: [i32]) -> Group {
   levels
 }
 
-inline fn is_edge(slope_x: F64, slope_y: F64, min_slope: MinSlope) -> Bool {
-  slope_x * slope_x + slope_y * slope_y >= min_slope * min_slope
+inline fn is_edge(slope_x: F64, slope_y: F64, cutoff: Cutoff) -> Bool {
+  slope_x * slope_x + slope_y * slope_y >= cutoff * cutoff
 }
 
-inline fn count_edges(slope_x: Group, slope_y: Group, min_slope: MinSlope) -> Int {
-  claim result == edges_in(slope_x, slope_y, min_slope)
+inline fn count_edges(slope_x: Group, slope_y: Group, cutoff: Cutoff) -> Int {
+  claim result == edges_in(slope_x, slope_y, cutoff)
 
   var edges: u32 = 0
   for k in 0..group {
-    edges |= if is_edge(slope_x[k], slope_y[k], min_slope) { u32(1) << k } else { 0 }
+    edges |= if is_edge(slope_x[k], slope_y[k], cutoff) { u32(1) << k } else { 0 }
   }
 
   edges.count_ones()
 }
 
-inline fn terms_of(
-  slope_x: Group,
-  slope_y: Group,
-  us: [F32],
-  vs: [F32],
-  min_slope: MinSlope,
-) -> Terms {
+inline fn terms_of(slope_x: Group, slope_y: Group, us: [F32], vs: [F32], cutoff: Cutoff) -> Terms {
   require us.size == group, vs.size == group
   claim every k in 0..group {
-    result.weighs(k, slope_x[k], slope_y[k], us[k], vs[k], min_slope)
+    result.weighs(k, slope_x[k], slope_y[k], us[k], vs[k], cutoff)
   }
 
   var terms = Terms {}
   for k in 0..group {
-    x = if is_edge(slope_x[k], slope_y[k], min_slope) { slope_x[k] } else { 0.0 }
-    y = if is_edge(slope_x[k], slope_y[k], min_slope) { slope_y[k] } else { 0.0 }
+    x = if is_edge(slope_x[k], slope_y[k], cutoff) { slope_x[k] } else { 0.0 }
+    y = if is_edge(slope_x[k], slope_y[k], cutoff) { slope_y[k] } else { 0.0 }
     along_edge = weight_along_edge * (x * x + y * y)
     (xx, xy, yy) = (x * x + along_edge, x * y, y * y + along_edge)
-    u = if is_edge(slope_x[k], slope_y[k], min_slope) { F64(us[k]) } else { 0.0 }
-    v = if is_edge(slope_x[k], slope_y[k], min_slope) { F64(vs[k]) } else { 0.0 }
+    u = if is_edge(slope_x[k], slope_y[k], cutoff) { F64(us[k]) } else { 0.0 }
+    v = if is_edge(slope_x[k], slope_y[k], cutoff) { F64(vs[k]) } else { 0.0 }
     (terms.xx[k], terms.xy[k], terms.yy[k]) = (xx, xy, yy)
     (terms.xx_u[k], terms.xy_v[k], terms.xy_u[k], terms.yy_v[k]) = (xx * u, xy * v, xy * u, yy * v)
     terms.squares[k] = xx * u * u + 2.0 * xy * u * v + yy * v * v
@@ -313,13 +315,13 @@ fn Sums.best_fit_toward(self, angle: F64) -> (F64, F64) {
   (speed * x, speed * y)
 }
 
-fn Sums.reading(self, best_fit: (F64, F64)) -> Reading {
+// The verdict on a fit, which is in cells per frame.
+fn Sums.reading(self, mean: (F64, F64)) -> Reading {
   // Clouds are too fast just when the drift that would be printed is longer than 3.5 cells a frame.
   claim (result == :too_fast)
-    == (in_parts(best_fit.0) * in_parts(best_fit.0) + in_parts(best_fit.1) * in_parts(best_fit.1)
-      > 3500 * 3500)
+    == (in_parts(mean.0) * in_parts(mean.0) + in_parts(mean.1) * in_parts(mean.1) > 3500 * 3500)
 
-  (mean_x, mean_y) = best_fit
+  (mean_x, mean_y) = mean
   (x, y) = (in_parts(mean_x), in_parts(mean_y))
   if x * x + y * y > max_speed * max_speed { return :too_fast }
 
@@ -369,7 +371,7 @@ pub spec fn plain_measurement(
 
 spec fn slope_of(steps: Int) -> F64 { F64(steps) / F64(steps_per_slope) }
 
-spec fn is_weighed(pair: Pair, min_slope: MinSlope, x: Int, y: Int) -> Bool {
+spec fn is_weighed(pair: Pair, cutoff: Cutoff, x: Int, y: Int) -> Bool {
   opaque
 
   margin <= x < pair.before.width - margin
@@ -377,52 +379,51 @@ spec fn is_weighed(pair: Pair, min_slope: MinSlope, x: Int, y: Int) -> Bool {
     and is_edge(
       slope_of(slopes.across_at(pair, x, y)),
       slope_of(slopes.down_at(pair, x, y)),
-      min_slope,
+      cutoff,
     )
 }
 
-pub proof fn no_edge_is_near_hidden(pair: Pair, min_slope: MinSlope, x: Int, y: Int) {
+pub proof fn no_edge_is_near_hidden(pair: Pair, cutoff: Cutoff, x: Int, y: Int) {
   require 0 <= x < pair.before.width, 0 <= y < pair.before.height
-  claim if pair.mask.is_near_hidden(x, y) { not is_weighed(pair, min_slope, x, y) }
+  claim if pair.mask.is_near_hidden(x, y) { not is_weighed(pair, cutoff, x, y) }
 }
 
-spec fn edges_above(pair: Pair, min_slope: MinSlope, y: Int) -> Int {
+spec fn edges_above(pair: Pair, cutoff: Cutoff, y: Int) -> Int {
   claim result <= grid.max_side * max(y, 0)
 
   if y <= margin {
     0
   } else {
-    edges_above(pair, min_slope, y - 1)
-      + edges_before(pair, min_slope, pair.before.width - margin, y - 1)
+    edges_above(pair, cutoff, y - 1) + edges_before(pair, cutoff, pair.before.width - margin, y - 1)
   }
 }
 
-spec fn edges_before(pair: Pair, min_slope: MinSlope, x: Int, y: Int) -> Int {
+spec fn edges_before(pair: Pair, cutoff: Cutoff, x: Int, y: Int) -> Int {
   claim result <= max(x, 0)
 
   if x <= 0 {
     0
   } else {
-    edges_before(pair, min_slope, x - 1, y) + Int(is_weighed(pair, min_slope, x - 1, y))
+    edges_before(pair, cutoff, x - 1, y) + Int(is_weighed(pair, cutoff, x - 1, y))
   }
 }
 
-spec fn sums_above(source: Source, min_slope: MinSlope, y: Int) -> Sums {
+spec fn sums_above(source: Source, cutoff: Cutoff, y: Int) -> Sums {
   decreases (y, 0)
 
   if y <= margin {
     Sums {}
   } else {
-    sums_before(source, min_slope, source.pair.before.width - margin, y - 1)
+    sums_before(source, cutoff, source.pair.before.width - margin, y - 1)
   }
 }
 
-spec fn sums_before(source: Source, min_slope: MinSlope, x: Int, y: Int) -> Sums {
+spec fn sums_before(source: Source, cutoff: Cutoff, x: Int, y: Int) -> Sums {
   decreases (y, max(x, 0) + 1)
 
-  if x <= 0 { return sums_above(source, min_slope, y) }
-  (pair, sums) = (source.pair, sums_before(source, min_slope, x - 1, y))
-  if not is_weighed(pair, min_slope, x - 1, y) { return sums }
+  if x <= 0 { return sums_above(source, cutoff, y) }
+  (pair, sums) = (source.pair, sums_before(source, cutoff, x - 1, y))
+  if not is_weighed(pair, cutoff, x - 1, y) { return sums }
   prove 0 <= x - 1 < pair.before.width, 0 <= y < pair.before.height
   velocity =
     plain_flow.velocity_after(pair, source.refinement.smoothing, source.refinement.rounds, x - 1, y)

@@ -244,7 +244,7 @@ test "any two frames get a reading, and any one frame twice is a repeat" (
 }
 
 // The same totals, one cell at a time.
-fn plain_totals(field: Grid<Velocity>, pair: Pair, min_slope: MinSlope) -> Totals {
+fn plain_totals(field: Grid<Velocity>, pair: Pair, cutoff: Cutoff) -> Totals {
   var edge_cells = 0, sum_xx = 0.0, sum_xy = 0.0, sum_yy = 0.0, pull_x = 0.0, pull_y = 0.0
   var squares = 0.0
   for y in margin..field.height - margin {
@@ -252,7 +252,7 @@ fn plain_totals(field: Grid<Velocity>, pair: Pair, min_slope: MinSlope) -> Total
       slope_x = (mean_level(pair, x + 1, y) - mean_level(pair, x - 1, y)) / 2.0
       slope_y = (mean_level(pair, x, y + 1) - mean_level(pair, x, y - 1)) / 2.0
       steepness = slope_x * slope_x + slope_y * slope_y
-      if steepness < min_slope * min_slope or has_hidden_around(pair.mask, x, y) { continue }
+      if steepness < cutoff * cutoff or has_hidden_around(pair.mask, x, y) { continue }
 
       xx = slope_x * slope_x + weight_along_edge * steepness
       xy = slope_x * slope_y
@@ -277,10 +277,10 @@ fn mean_level(pair: Pair, x: Int, y: Int) -> F64 {
   F64(Int(pair.before.at(x, y)) + pair.after.at(x, y)) / F64(2 * steps_per_level)
 }
 
-fn expect_plain_totals(pair: Pair, lanes: Lanes, min_slope: MinSlope = min_clean_slope) {
+fn expect_plain_totals(pair: Pair, lanes: Lanes, cutoff: Cutoff = min_clean_slope) {
   refinement = Refinement { smoothing: 5, rounds: 2 }
-  expect totals_of(flow.field_of(pair, refinement, lanes), pair, min_slope)
-    == plain_totals(flow.velocities(pair, refinement, lanes), pair, min_slope)
+  expect totals_of(flow.field_of(pair, refinement, lanes), pair, cutoff)
+    == plain_totals(flow.velocities(pair, refinement, lanes), pair, cutoff)
 }
 
 fn pair_in(sky: Sky, width: grid.Side, height: grid.Side) -> Pair {

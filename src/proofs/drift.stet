@@ -18,7 +18,7 @@ spec fn is_row(row: Slopes, velocities: flow.Row, source: Source, y: Int) -> Boo
 
 spec fn is_cell(
   source: Source,
-  min_slope: MinSlope,
+  cutoff: Cutoff,
   x: Int,
   y: Int,
   slope_x: F64,
@@ -26,8 +26,8 @@ spec fn is_cell(
   u: F32,
   v: F32,
 ) -> Bool {
-  is_edge(slope_x, slope_y, min_slope) == is_weighed(source.pair, min_slope, x, y)
-    and (not is_edge(slope_x, slope_y, min_slope)
+  is_edge(slope_x, slope_y, cutoff) == is_weighed(source.pair, cutoff, x, y)
+    and (not is_edge(slope_x, slope_y, cutoff)
       or (identical(slope_x, slope_of(slopes.across_at(source.pair, x, y)))
         and identical(slope_y, slope_of(slopes.down_at(source.pair, x, y)))
         and source.is_plain(u, v, x, y)))
@@ -37,7 +37,7 @@ proof fn group_is_read(
   row: Slopes,
   velocities: flow.Row,
   source: Source,
-  min_slope: MinSlope,
+  cutoff: Cutoff,
   start: Int,
   y: Int,
   slope_x: Group,
@@ -54,7 +54,7 @@ proof fn group_is_read(
   claim every k in 0..group {
     is_cell(
       source,
-      min_slope,
+      cutoff,
       start + k,
       y,
       slope_x[k],
@@ -63,7 +63,7 @@ proof fn group_is_read(
       velocities.y[start + k],
     )
   } by {
-    cell_is_read(row, velocities, source, min_slope, start + k, y)
+    cell_is_read(row, velocities, source, cutoff, start + k, y)
   }
 }
 
@@ -71,7 +71,7 @@ proof fn cell_is_read(
   row: Slopes,
   velocities: flow.Row,
   source: Source,
-  min_slope: MinSlope,
+  cutoff: Cutoff,
   x: Int,
   y: Int,
 ) {
@@ -80,7 +80,7 @@ proof fn cell_is_read(
     margin <= y < source.pair.before.height - margin
   claim is_cell(
     source,
-    min_slope,
+    cutoff,
     x,
     y,
     slope_of(row.across[x]),
@@ -90,15 +90,15 @@ proof fn cell_is_read(
   )
 }
 
-spec fn edges_in(slope_x: Group, slope_y: Group, min_slope: MinSlope) -> Int {
+spec fn edges_in(slope_x: Group, slope_y: Group, cutoff: Cutoff) -> Int {
   var count = 0
-  for k in 0..group { count += Int(is_edge(slope_x[k], slope_y[k], min_slope)) }
+  for k in 0..group { count += Int(is_edge(slope_x[k], slope_y[k], cutoff)) }
   count
 }
 
 proof fn group_is_counted(
   pair: Pair,
-  min_slope: MinSlope,
+  cutoff: Cutoff,
   start: Int,
   y: Int,
   slope_x: Group,
@@ -106,49 +106,48 @@ proof fn group_is_counted(
 ) {
   require start >= 0,
     every k in 0..group {
-      is_edge(slope_x[k], slope_y[k], min_slope) == is_weighed(pair, min_slope, start + k, y)
+      is_edge(slope_x[k], slope_y[k], cutoff) == is_weighed(pair, cutoff, start + k, y)
     }
 
-  claim edges_before(pair, min_slope, start + group, y)
-    == edges_before(pair, min_slope, start, y) + edges_in(slope_x, slope_y, min_slope)
-  claim if edges_in(slope_x, slope_y, min_slope) == 0 {
-    every x in start..start + group { not is_weighed(pair, min_slope, x, y) }
+  claim edges_before(pair, cutoff, start + group, y)
+    == edges_before(pair, cutoff, start, y) + edges_in(slope_x, slope_y, cutoff)
+  claim if edges_in(slope_x, slope_y, cutoff) == 0 {
+    every x in start..start + group { not is_weighed(pair, cutoff, x, y) }
   }
 }
 
-proof fn none_are_added(source: Source, min_slope: MinSlope, from: Int, to: Int, y: Int) {
-  require from <= to, every x in from..to { not is_weighed(source.pair, min_slope, x, y) }
+proof fn none_are_added(source: Source, cutoff: Cutoff, from: Int, to: Int, y: Int) {
+  require from <= to, every x in from..to { not is_weighed(source.pair, cutoff, x, y) }
   decreases to - from
-  claim identical(sums_before(source, min_slope, to, y), sums_before(source, min_slope, from, y))
-  claim edges_before(source.pair, min_slope, to, y) == edges_before(source.pair, min_slope, from, y)
+  claim identical(sums_before(source, cutoff, to, y), sums_before(source, cutoff, from, y))
+  claim edges_before(source.pair, cutoff, to, y) == edges_before(source.pair, cutoff, from, y)
 
-  if from < to { none_are_added(source, min_slope, from, to - 1, y) }
+  if from < to { none_are_added(source, cutoff, from, to - 1, y) }
 }
 
 // The last group may reach past the margin.
-proof fn row_ends(source: Source, min_slope: MinSlope, end: Int, y: Int) {
+proof fn row_ends(source: Source, cutoff: Cutoff, end: Int, y: Int) {
   require y >= margin, end >= source.pair.before.width - margin
-  claim identical(sums_before(source, min_slope, end, y), sums_above(source, min_slope, y + 1))
-  claim edges_above(source.pair, min_slope, y) + edges_before(source.pair, min_slope, end, y)
-    == edges_above(source.pair, min_slope, y + 1)
+  claim identical(sums_before(source, cutoff, end, y), sums_above(source, cutoff, y + 1))
+  claim edges_above(source.pair, cutoff, y) + edges_before(source.pair, cutoff, end, y)
+    == edges_above(source.pair, cutoff, y + 1)
 }
 
-proof fn narrow_has_no_edges(source: Source, min_slope: MinSlope, y: Int) {
+proof fn narrow_has_no_edges(source: Source, cutoff: Cutoff, y: Int) {
   spec end = source.pair.before.width - margin
 
   require end <= margin
   decreases y
 
-  claim edges_above(source.pair, min_slope, y) == 0,
-    identical(sums_above(source, min_slope, y), Sums {})
+  claim edges_above(source.pair, cutoff, y) == 0, identical(sums_above(source, cutoff, y), Sums {})
 
-  if y > margin { narrow_has_no_edges(source, min_slope, y - 1) }
+  if y > margin { narrow_has_no_edges(source, cutoff, y - 1) }
 }
 
-spec fn Terms.weighs(self, k: Int, x: F64, y: F64, u: F32, v: F32, min_slope: MinSlope) -> Bool {
+spec fn Terms.weighs(self, k: Int, x: F64, y: F64, u: F32, v: F32, cutoff: Cutoff) -> Bool {
   require 0 <= k < group
 
-  if is_edge(x, y, min_slope) {
+  if is_edge(x, y, cutoff) {
     @holds(k, x, y, F64(u), F64(v))
   } else {
     @holds(k, 0.0, 0.0, 0.0, 0.0)
@@ -209,14 +208,14 @@ spec fn Sums.has_no_negative_zero(self) -> Bool {
   every sum in [@xx, @xy, @yy, @pull_x, @pull_y, @squares] { not is_negative_zero(sum) }
 }
 
-proof fn no_sum_is_negative_zero(source: Source, min_slope: MinSlope, x: Int, y: Int) {
+proof fn no_sum_is_negative_zero(source: Source, cutoff: Cutoff, x: Int, y: Int) {
   decreases (y, max(x, 0))
-  claim sums_before(source, min_slope, x, y).has_no_negative_zero()
+  claim sums_before(source, cutoff, x, y).has_no_negative_zero()
 
   if x > 0 {
-    no_sum_is_negative_zero(source, min_slope, x - 1, y)
+    no_sum_is_negative_zero(source, cutoff, x - 1, y)
   } else if y > margin {
-    no_sum_is_negative_zero(source, min_slope, source.pair.before.width - margin, y - 1)
+    no_sum_is_negative_zero(source, cutoff, source.pair.before.width - margin, y - 1)
   }
 }
 
@@ -237,20 +236,20 @@ proof fn term_is_added(
   y: F64,
   u: F32,
   v: F32,
-  min_slope: MinSlope,
+  cutoff: Cutoff,
 ) {
-  require 0 <= k < group, sums.has_no_negative_zero(), terms.weighs(k, x, y, u, v, min_slope)
+  require 0 <= k < group, sums.has_no_negative_zero(), terms.weighs(k, x, y, u, v, cutoff)
   claim identical(
     sums.plus_term(terms, k),
-    if is_edge(x, y, min_slope) { sums.plus_cell(x, y, F64(u), F64(v)) } else { sums },
+    if is_edge(x, y, cutoff) { sums.plus_cell(x, y, F64(u), F64(v)) } else { sums },
   )
 
-  if not is_edge(x, y, min_slope) { adding_to_sum(sums.xx, 0.0) }
+  if not is_edge(x, y, cutoff) { adding_to_sum(sums.xx, 0.0) }
 }
 
 proof fn group_is_added(
   source: Source,
-  min_slope: MinSlope,
+  cutoff: Cutoff,
   start: Int,
   y: Int,
   slope_x: Group,
@@ -262,32 +261,32 @@ proof fn group_is_added(
 ) {
   require start >= 0, us.size == group, vs.size == group, 0 <= count <= group
   require every k in 0..group {
-    is_cell(source, min_slope, start + k, y, slope_x[k], slope_y[k], us[k], vs[k])
+    is_cell(source, cutoff, start + k, y, slope_x[k], slope_y[k], us[k], vs[k])
   }
 
   require every k in 0..group {
-    terms.weighs(k, slope_x[k], slope_y[k], us[k], vs[k], min_slope)
+    terms.weighs(k, slope_x[k], slope_y[k], us[k], vs[k], cutoff)
   }
 
   decreases count
   claim identical(
-    sums_before(source, min_slope, start + count, y),
-    sums_before(source, min_slope, start, y).plus_terms(terms, count),
+    sums_before(source, cutoff, start + count, y),
+    sums_before(source, cutoff, start, y).plus_terms(terms, count),
   )
 
   if count > 0 {
     k = count - 1
-    group_is_added(source, min_slope, start, y, slope_x, slope_y, us, vs, terms, k)
-    no_sum_is_negative_zero(source, min_slope, start + k, y)
+    group_is_added(source, cutoff, start, y, slope_x, slope_y, us, vs, terms, k)
+    no_sum_is_negative_zero(source, cutoff, start + k, y)
     term_is_added(
-      sums_before(source, min_slope, start + k, y),
+      sums_before(source, cutoff, start + k, y),
       terms,
       k,
       slope_x[k],
       slope_y[k],
       us[k],
       vs[k],
-      min_slope,
+      cutoff,
     )
   }
 }

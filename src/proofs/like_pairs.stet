@@ -30,23 +30,23 @@ proof fn sums_agree(
   one: Pair,
   other: Pair,
   refinement: Refinement,
-  min_slope: MinSlope,
+  cutoff: Cutoff,
   x: Int,
   y: Int,
 ) {
   require one.is_like(other)
   decreases (y, max(x, 0))
-  claim edges_above(one, min_slope, y) == edges_above(other, min_slope, y)
-  claim edges_before(one, min_slope, x, y) == edges_before(other, min_slope, x, y)
+  claim edges_above(one, cutoff, y) == edges_above(other, cutoff, y)
+  claim edges_before(one, cutoff, x, y) == edges_before(other, cutoff, x, y)
   claim identical(
-    sums_before(Source { pair: one, refinement }, min_slope, x, y),
-    sums_before(Source { pair: other, refinement }, min_slope, x, y),
+    sums_before(Source { pair: one, refinement }, cutoff, x, y),
+    sums_before(Source { pair: other, refinement }, cutoff, x, y),
   )
 
   if x > 0 {
-    sums_agree(one, other, refinement, min_slope, x - 1, y)
-    edges_agree(one, other, min_slope, x - 1, y)
-    if is_weighed(one, min_slope, x - 1, y) {
+    sums_agree(one, other, refinement, cutoff, x - 1, y)
+    edges_agree(one, other, cutoff, x - 1, y)
+    if is_weighed(one, cutoff, x - 1, y) {
       plain_flow.like_cells_move_alike(
         one,
         other,
@@ -57,16 +57,16 @@ proof fn sums_agree(
       )
     }
   } else if y > margin {
-    sums_agree(one, other, refinement, min_slope, one.before.width - margin, y - 1)
+    sums_agree(one, other, refinement, cutoff, one.before.width - margin, y - 1)
   }
 }
 
-proof fn edges_agree(one: Pair, other: Pair, min_slope: MinSlope, x: Int, y: Int) {
+proof fn edges_agree(one: Pair, other: Pair, cutoff: Cutoff, x: Int, y: Int) {
   require one.is_like(other)
   claim if 0 <= x < one.before.width and 0 <= y < one.before.height {
     slopes.across_at(one, x, y) == slopes.across_at(other, x, y)
       and slopes.down_at(one, x, y) == slopes.down_at(other, x, y)
   }
 
-  claim is_weighed(one, min_slope, x, y) == is_weighed(other, min_slope, x, y)
+  claim is_weighed(one, cutoff, x, y) == is_weighed(other, cutoff, x, y)
 }
