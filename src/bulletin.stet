@@ -176,8 +176,13 @@ spec fn load_wording(
   need: Period?,
 ) -> [u8] {
   seconds = need else return ""
-  if wind.x * wind.x + wind.y * wind.y < 200 * 200 { return "; wait" }
-  advice_wording(load.advice(outlook, seconds, glare_rim.is_cloudy(frame, setup, now)))
+  advice_wording(
+    if wind.x * wind.x + wind.y * wind.y < 200 * 200 {
+      :wait
+    } else {
+      load.advice(outlook, seconds, glare_rim.is_cloudy(frame, setup, now))
+    }
+  )
 }
 
 pub spec fn advice_wording(advice: Advice) -> [u8] {

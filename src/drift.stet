@@ -6,9 +6,11 @@
 // the edges all run one way, as on a straight front, the drift is fitted only across them.
 import cpu/simd512
 import ./blur
+import ./edges { Cutoff, facing_cutoff, is_edge, margin, min_slope_in }
+import ./fit { Sums, min_edge_cells, weight_along_edge }
 import ./flow { Lanes, Source }
 import ./grain
-import ./grid { Frame, parts_per_cell }
+import ./grid { Frame }
 import ./masking { Mask }
 import ./motion { Pair, Refinement }
 import ./plain_flow
@@ -19,7 +21,7 @@ part proofs/drift, proofs/like_pairs
 
 // The method only holds for moves of under 3 cells, which it may measure as somewhat more. This is
 // in thousandths of a cell per frame.
-const max_speed = 3500
+pub const max_speed = 3500
 
 pub type Speed = Int where -max_speed <= it <= max_speed
 
@@ -28,42 +30,6 @@ pub data Drift { x: Speed, y: Speed }
 
 // Frames can't tell a frozen camera from a still sky, so both read as `repeated`.
 pub type Reading = steady(Drift) | repeated | no_edges | too_fast | scattered
-
-// A gentler slope than this, in levels per cell, may be only the rounding to whole levels.
-const min_clean_slope = 1.0
-
-// The least slope of a cloud's edge.
-type MinSlope = F64 where it >= min_clean_slope
-
-// The gentlest slope that one pass over the cells weighs. It's an edge's least slope, except in the
-// pass that finds which way a straight front faces.
-type Cutoff = F64 where it >= min_clean_slope / 2.0
-
-// Fewer cells on an edge than this may be only specks.
-const min_edge_cells = 25
-
-// The edges' squared slopes have to add up to this many times the grain's variance. Grain then
-// moves the drift across them by only about a twentieth of a cell per frame.
-const min_weight_over_grain = 1000.0
-
-// How much a velocity counts along its edge, compared with across it. It isn't zero, so that the
-// fit never divides by zero.
-const weight_along_edge = 0.002
-
-// Even a straight front has some slope along it. On a sharp edge, the grid puts up to this share of
-// the squared slopes there.
-const max_stray_share = 0.001
-
-// Rounding and grain add up to this much in each cell, times the square of the gentlest edge's
-// slope.
-const max_stray_per_cell = 0.02
-
-// If velocities typically differ from the drift by more than this, in cells per frame, then no one
-// drift explains the frames. That happens after a gap in the recording.
-const max_scatter = 1.0
-
-// This near the border, a slope depends on sky outside the picture.
-const margin = blur.radius + 1
 
 pub fn between(
   before: Frame,
@@ -107,27 +73,7 @@ pub fn between(
   sums.reading(mean)
 }
 
-// Blurred grain has slopes too, which don't move with the clouds. They're typically a seventh of
-// `noise`, the grain's standard deviation, so even in the largest picture they stay below it.
-fn min_slope_in(noise: F64) -> MinSlope {
-  if noise > min_clean_slope { noise } else { min_clean_slope }
-}
-
-// On a faint front, the cells that count as edges are those that rounding has tilted one way. So
-// gentler slopes have a say in which way it faces.
-fn facing_cutoff(min_slope: MinSlope) -> Cutoff { min_slope / 2.0 }
-
 data Totals { edge_cells: Size = 0, sums: Sums = Sums {} }
-
-// For weighted least squares. Each cell's weight is the symmetric matrix [xx xy; xy yy].
-data Sums {
-  xx: F64 = 0.0,
-  xy: F64 = 0.0,
-  yy: F64 = 0.0,
-  pull_x: F64 = 0.0,
-  pull_y: F64 = 0.0,
-  squares: F64 = 0.0,
-}
 
 // How many cells are weighed at once. It divides the largest width.
 const group = 8
@@ -224,7 +170,7 @@ simd fn totals_of(field: flow.Field, pair: Pair, cutoff: Cutoff) -> Totals {
       invariant identical(totals.sums, stages[at]),
         totals.edge_cells == edges_above(pair, cutoff, y + 1)
 
-      totals.sums.add(next)
+      add_terms(edit totals.sums, next)
     }
   }
 
@@ -238,10 +184,6 @@ inline fn in_levels(steps: [i32]) -> Group {
   var levels = zeros
   for k in 0..group { levels[k] = F64(steps[k]) / F64(steps_per_slope) }
   levels
-}
-
-inline fn is_edge(slope_x: F64, slope_y: F64, cutoff: Cutoff) -> Bool {
-  slope_x * slope_x + slope_y * slope_y >= cutoff * cutoff
 }
 
 inline fn count_edges(slope_x: Group, slope_y: Group, cutoff: Cutoff) -> Int {
@@ -277,60 +219,16 @@ inline fn terms_of(slope_x: Group, slope_y: Group, us: [F32], vs: [F32], cutoff:
   terms
 }
 
-inline fn Sums.add(edit self, terms: Terms) {
-  claim identical(self, (old self).plus_terms(terms, group))
+inline fn add_terms(edit sums: Sums, terms: Terms) {
+  claim identical(sums, plus_terms(old sums, terms, group))
 
   for k in 0..group {
-    (@xx, @xy, @yy) = (@xx + terms.xx[k], @xy + terms.xy[k], @yy + terms.yy[k])
-    @pull_x = @pull_x + terms.xx_u[k] + terms.xy_v[k]
-    @pull_y = @pull_y + terms.xy_u[k] + terms.yy_v[k]
-    @squares += terms.squares[k]
+    (sums.xx, sums.xy, sums.yy) =
+      (sums.xx + terms.xx[k], sums.xy + terms.xy[k], sums.yy + terms.yy[k])
+    sums.pull_x = sums.pull_x + terms.xx_u[k] + terms.xy_v[k]
+    sums.pull_y = sums.pull_y + terms.xy_u[k] + terms.yy_v[k]
+    sums.squares += terms.squares[k]
   }
-}
-
-fn Sums.is_lost_in(self, noise: F64) -> Bool { @xx + @yy < min_weight_over_grain * noise * noise }
-
-// Whether the edges all run one way. Nothing then shows the wind along them, and a free fit would
-// make one up from the errors in their slopes.
-fn Sums.is_straight(self, edge_cells: Size, min_slope: MinSlope) -> Bool {
-  least_weight = (@xx + @yy - (@xx - @yy).hypot(2.0 * @xy)) / 2.0
-  least_weight
-    <= (weight_along_edge + max_stray_share) * (@xx + @yy)
-      + max_stray_per_cell * F64(edge_cells) * min_slope * min_slope
-}
-
-// The direction that has the most weight, in radians.
-fn Sums.facing(self) -> F64 { (2.0 * @xy).atan2(@xx - @yy) / 2.0 }
-
-// The weighted mean of the velocities, in cells per frame.
-fn Sums.best_fit(self) -> (F64, F64) {
-  determinant = @xx * @yy - @xy * @xy  // The weight along edges keeps this above zero.
-  ((@yy * @pull_x - @xy * @pull_y) / determinant, (@xx * @pull_y - @xy * @pull_x) / determinant)
-}
-
-// The best of the drifts that go in that direction, or the opposite one.
-fn Sums.best_fit_toward(self, angle: F64) -> (F64, F64) {
-  (x, y) = (angle.cos(), angle.sin())
-  speed = (x * @pull_x + y * @pull_y) / (@xx * x * x + 2.0 * @xy * x * y + @yy * y * y)
-  (speed * x, speed * y)
-}
-
-// The verdict on a fit, which is in cells per frame.
-fn Sums.reading(self, mean: (F64, F64)) -> Reading {
-  // Clouds are too fast just when the drift that would be printed is longer than 3.5 cells a frame.
-  claim (result == :too_fast)
-    == (in_parts(mean.0) * in_parts(mean.0) + in_parts(mean.1) * in_parts(mean.1) > 3500 * 3500)
-
-  (mean_x, mean_y) = mean
-  (x, y) = (in_parts(mean_x), in_parts(mean_y))
-  if x * x + y * y > max_speed * max_speed { return :too_fast }
-
-  variance = (@squares - mean_x * @pull_x - mean_y * @pull_y) / (@xx + @yy)
-  if variance > max_scatter * max_scatter { :scattered } else { :steady(Drift { x, y }) }
-}
-
-fn in_parts(cells: F64) -> Int {
-  (cells * F64(parts_per_cell)).round().to_int() else panic("an average of velocities is finite")
 }
 
 // The rest is the plain way to find a drift, which takes the cells in the order that they're
@@ -427,7 +325,8 @@ spec fn sums_before(source: Source, cutoff: Cutoff, x: Int, y: Int) -> Sums {
   prove 0 <= x - 1 < pair.before.width, 0 <= y < pair.before.height
   velocity =
     plain_flow.velocity_after(pair, source.refinement.smoothing, source.refinement.rounds, x - 1, y)
-  sums.plus_cell(
+  plus_cell(
+    sums,
     slope_of(slopes.across_at(pair, x - 1, y)),
     slope_of(slopes.down_at(pair, x - 1, y)),
     F64(velocity.x),
@@ -436,17 +335,17 @@ spec fn sums_before(source: Source, cutoff: Cutoff, x: Int, y: Int) -> Sums {
 }
 
 // (x, y) is the cell's slope, and (u, v) is its velocity.
-spec fn Sums.plus_cell(self, x: F64, y: F64, u: F64, v: F64) -> Sums {
+spec fn plus_cell(sums: Sums, x: F64, y: F64, u: F64, v: F64) -> Sums {
   opaque
 
   along_edge = weight_along_edge * (x * x + y * y)
   (xx, xy, yy) = (x * x + along_edge, x * y, y * y + along_edge)
   Sums {
-    xx: @xx + xx,
-    xy: @xy + xy,
-    yy: @yy + yy,
-    pull_x: @pull_x + xx * u + xy * v,
-    pull_y: @pull_y + xy * u + yy * v,
-    squares: @squares + (xx * u * u + 2.0 * xy * u * v + yy * v * v),
+    xx: sums.xx + xx,
+    xy: sums.xy + xy,
+    yy: sums.yy + yy,
+    pull_x: sums.pull_x + xx * u + xy * v,
+    pull_y: sums.pull_y + xy * u + yy * v,
+    squares: sums.squares + (xx * u * u + 2.0 * xy * u * v + yy * v * v),
   }
 }

@@ -1,4 +1,5 @@
 import random
+import ./edges { min_clean_slope }
 import ./grid { Grid }
 import ./made_up { Sky, Wind }
 import ./motion { Velocity, steps_per_level }

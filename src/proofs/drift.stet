@@ -164,31 +164,35 @@ spec fn Terms.holds(self, k: Int, x: F64, y: F64, u: F64, v: F64) -> Bool {
     and identical(@squares[k], xx * u * u + 2.0 * xy * u * v + yy * v * v)
 }
 
-spec fn Sums.plus_terms(self, terms: Terms, count: Int) -> Sums {
+spec fn plus_terms(sums: Sums, terms: Terms, count: Int) -> Sums {
   require 0 <= count <= group
 
-  if count == 0 { self } else { @plus_terms(terms, count - 1).plus_term(terms, count - 1) }
+  if count == 0 {
+    sums
+  } else {
+    plus_term(plus_terms(sums, terms, count - 1), terms, count - 1)
+  }
 }
 
-spec fn Sums.plus_term(self, terms: Terms, k: Int) -> Sums {
+spec fn plus_term(sums: Sums, terms: Terms, k: Int) -> Sums {
   opaque
 
   require 0 <= k < group
 
   Sums {
-    xx: @xx + terms.xx[k],
-    xy: @xy + terms.xy[k],
-    yy: @yy + terms.yy[k],
-    pull_x: @pull_x + terms.xx_u[k] + terms.xy_v[k],
-    pull_y: @pull_y + terms.xy_u[k] + terms.yy_v[k],
-    squares: @squares + terms.squares[k],
+    xx: sums.xx + terms.xx[k],
+    xy: sums.xy + terms.xy[k],
+    yy: sums.yy + terms.yy[k],
+    pull_x: sums.pull_x + terms.xx_u[k] + terms.xy_v[k],
+    pull_y: sums.pull_y + terms.xy_u[k] + terms.yy_v[k],
+    squares: sums.squares + terms.squares[k],
   }
 }
 
 // Each of the stages is the one before it, plus a group's terms.
 spec fn are_stages(stages: [Sums], terms: [Terms]) -> Bool {
   stages.size <= terms.size + 1 and every at in 0..stages.size - 1 {
-    identical(stages[at + 1], stages[at].plus_terms(terms[at], group))
+    identical(stages[at + 1], plus_terms(stages[at], terms[at], group))
   }
 }
 
@@ -204,13 +208,15 @@ proof fn adding_to_sum(sum: F64, term: F64) {
   claim not is_negative_zero(sum + term), identical(sum + 0.0, sum)
 }
 
-spec fn Sums.has_no_negative_zero(self) -> Bool {
-  every sum in [@xx, @xy, @yy, @pull_x, @pull_y, @squares] { not is_negative_zero(sum) }
+spec fn has_no_negative_zero(sums: Sums) -> Bool {
+  every sum in [sums.xx, sums.xy, sums.yy, sums.pull_x, sums.pull_y, sums.squares] {
+    not is_negative_zero(sum)
+  }
 }
 
 proof fn no_sum_is_negative_zero(source: Source, cutoff: Cutoff, x: Int, y: Int) {
   decreases (y, max(x, 0))
-  claim sums_before(source, cutoff, x, y).has_no_negative_zero()
+  claim has_no_negative_zero(sums_before(source, cutoff, x, y))
 
   if x > 0 {
     no_sum_is_negative_zero(source, cutoff, x - 1, y)
@@ -220,12 +226,12 @@ proof fn no_sum_is_negative_zero(source: Source, cutoff: Cutoff, x: Int, y: Int)
 }
 
 proof fn cell_makes_no_negative_zero(sums: Sums, x: F64, y: F64, u: F64, v: F64) {
-  about sums.plus_cell(x, y, u, v)
-  claim if sums.has_no_negative_zero() { sums.plus_cell(x, y, u, v).has_no_negative_zero() }
+  about plus_cell(sums, x, y, u, v)
+  claim if has_no_negative_zero(sums) { has_no_negative_zero(plus_cell(sums, x, y, u, v)) }
 
   along_edge = weight_along_edge * (x * x + y * y)
   (xx, xy, yy) = (x * x + along_edge, x * y, y * y + along_edge)
-  if sums.has_no_negative_zero() { adding_to_sum(sums.xx, xx) }
+  if has_no_negative_zero(sums) { adding_to_sum(sums.xx, xx) }
 }
 
 proof fn term_is_added(
@@ -238,10 +244,10 @@ proof fn term_is_added(
   v: F32,
   cutoff: Cutoff,
 ) {
-  require 0 <= k < group, sums.has_no_negative_zero(), terms.weighs(k, x, y, u, v, cutoff)
+  require 0 <= k < group, has_no_negative_zero(sums), terms.weighs(k, x, y, u, v, cutoff)
   claim identical(
-    sums.plus_term(terms, k),
-    if is_edge(x, y, cutoff) { sums.plus_cell(x, y, F64(u), F64(v)) } else { sums },
+    plus_term(sums, terms, k),
+    if is_edge(x, y, cutoff) { plus_cell(sums, x, y, F64(u), F64(v)) } else { sums },
   )
 
   if not is_edge(x, y, cutoff) { adding_to_sum(sums.xx, 0.0) }
@@ -271,7 +277,7 @@ proof fn group_is_added(
   decreases count
   claim identical(
     sums_before(source, cutoff, start + count, y),
-    sums_before(source, cutoff, start, y).plus_terms(terms, count),
+    plus_terms(sums_before(source, cutoff, start, y), terms, count),
   )
 
   if count > 0 {

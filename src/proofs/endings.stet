@@ -16,4 +16,7 @@ pub proof fn need_only_adds_an_ending(
       advised == usual.bytes[..usual.size - 1] + bulletin.advice_wording(advice) + "\n"
     }
   }
+
+  // This is the ending of every line that has no drift to go by.
+  prove bulletin.wait_wording(need) == bulletin.advice_wording(:wait)
 }
