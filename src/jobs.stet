@@ -11,6 +11,7 @@ import ./load
 import ./masking { Mask }
 import ./motion { Pair, Refinement }
 import ./pgm
+import ./plain_drift
 import ./plain_flow
 import ./sun_glare
 
@@ -47,7 +48,7 @@ pub fn Job.line(self, refinement: Refinement, setup: Setup, lanes: Lanes, need: 
   spec time = setup.time_of(@number)
   spec with_glare =
     sun_glare.added_to(setup.mask, setup.glare_at(time), @before.width, @before.height)
-  spec reading = drift.plain_reading(@before, @after, refinement, setup.mask, with_glare)
+  spec reading = plain_drift.plain_reading(@before, @after, refinement, setup.mask, with_glare)
   spec head = bulletin.heading(@number, setup)
 
   // It carries the later frame forward, by the drift that the plain version would find. Outside the

@@ -196,44 +196,6 @@ spec fn are_stages(stages: [Sums], terms: [Terms]) -> Bool {
   }
 }
 
-// Adding zero changes a float only if that's a negative zero.
-spec fn is_negative_zero(sum: F64) -> Bool {
-  opaque
-
-  identical(sum, -0.0)
-}
-
-proof fn adding_to_sum(sum: F64, term: F64) {
-  require not is_negative_zero(sum)
-  claim not is_negative_zero(sum + term), identical(sum + 0.0, sum)
-}
-
-spec fn has_no_negative_zero(sums: Sums) -> Bool {
-  every sum in [sums.xx, sums.xy, sums.yy, sums.pull_x, sums.pull_y, sums.squares] {
-    not is_negative_zero(sum)
-  }
-}
-
-proof fn no_sum_is_negative_zero(source: Source, cutoff: Cutoff, x: Int, y: Int) {
-  decreases (y, max(x, 0))
-  claim has_no_negative_zero(sums_before(source, cutoff, x, y))
-
-  if x > 0 {
-    no_sum_is_negative_zero(source, cutoff, x - 1, y)
-  } else if y > margin {
-    no_sum_is_negative_zero(source, cutoff, source.pair.before.width - margin, y - 1)
-  }
-}
-
-proof fn cell_makes_no_negative_zero(sums: Sums, x: F64, y: F64, u: F64, v: F64) {
-  about plus_cell(sums, x, y, u, v)
-  claim if has_no_negative_zero(sums) { has_no_negative_zero(plus_cell(sums, x, y, u, v)) }
-
-  along_edge = weight_along_edge * (x * x + y * y)
-  (xx, xy, yy) = (x * x + along_edge, x * y, y * y + along_edge)
-  if has_no_negative_zero(sums) { adding_to_sum(sums.xx, xx) }
-}
-
 proof fn term_is_added(
   sums: Sums,
   terms: Terms,
@@ -244,13 +206,15 @@ proof fn term_is_added(
   v: F32,
   cutoff: Cutoff,
 ) {
-  require 0 <= k < group, has_no_negative_zero(sums), terms.weighs(k, x, y, u, v, cutoff)
+  require 0 <= k < group,
+    plain_drift.has_no_negative_zero(sums),
+    terms.weighs(k, x, y, u, v, cutoff)
   claim identical(
     plus_term(sums, terms, k),
     if is_edge(x, y, cutoff) { plus_cell(sums, x, y, F64(u), F64(v)) } else { sums },
   )
 
-  if not is_edge(x, y, cutoff) { adding_to_sum(sums.xx, 0.0) }
+  if not is_edge(x, y, cutoff) { plain_drift.adding_to_sum(sums.xx, 0.0) }
 }
 
 proof fn group_is_added(
@@ -283,7 +247,7 @@ proof fn group_is_added(
   if count > 0 {
     k = count - 1
     group_is_added(source, cutoff, start, y, slope_x, slope_y, us, vs, terms, k)
-    no_sum_is_negative_zero(source, cutoff, start + k, y)
+    plain_drift.no_sum_is_negative_zero(source, cutoff, start + k, y)
     term_is_added(
       sums_before(source, cutoff, start + k, y),
       terms,

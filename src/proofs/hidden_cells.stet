@@ -79,14 +79,14 @@ pub proof fn hidden_cells_change_no_line(
     sun_glare.added_to(setup.mask, setup.glare_at(now), one.after.width, one.after.height)
   prove one.is_like(other, with_glare)
   pairs_are_alike(one, other, with_glare)
-  drift.like_pairs_read_alike(
+  plain_drift.like_pairs_read_alike(
     one.before, one.after, other.before, other.after, refinement, with_glare,
   )
-  reading = drift.plain_reading(one.before, one.after, refinement, setup.mask, with_glare)
+  reading = plain_drift.plain_reading(one.before, one.after, refinement, setup.mask, with_glare)
   prove setup.mask.sees_alike(one.before, one.after)
     == setup.mask.sees_alike(other.before, other.after)
   prove reading
-    == drift.plain_reading(other.before, other.after, refinement, setup.mask, with_glare)
+    == plain_drift.plain_reading(other.before, other.after, refinement, setup.mask, with_glare)
   prove glare_rim.is_cloudy(one.after, setup, now) == glare_rim.is_cloudy(other.after, setup, now)
   forecast.hidden_cells_change_no_state(one.after, other.after, setup, now)
   if setup.sun.is_in(one.after, now) and reading is :steady(wind) {
@@ -124,7 +124,7 @@ pub proof fn glare_changes_no_measured_drift(
 
   with_glare = sun_glare.added_to(mask, glare, one.before.width, one.before.height)
   pairs_are_alike(one, Job { ..other, number: one.number }, with_glare)
-  drift.like_pairs_read_alike(
+  plain_drift.like_pairs_read_alike(
     one.before, one.after, other.before, other.after, refinement, with_glare,
   )
 }

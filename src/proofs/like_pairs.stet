@@ -1,5 +1,5 @@
 // Why pairs that differ only near hidden cells have the same sums.
-part of drift
+part of plain_drift
 
 pub proof fn like_pairs_read_alike(
   before: Frame,
