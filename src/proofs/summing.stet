@@ -1,5 +1,5 @@
 // Why weighing a group of cells at once gives the sums that one cell at a time would.
-part of drift
+part of summing
 
 // The slopes are flat outside the margins.
 spec fn is_row(row: Slopes, velocities: flow.Row, source: Source, y: Int) -> Bool {
