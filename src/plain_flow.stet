@@ -13,7 +13,9 @@ pub fn velocities(pair: Pair, refinement: Refinement) -> Grid<Velocity> {
   claim is_field_after(result, pair, refinement.smoothing, refinement.rounds)
 
   // A sky that never changes has no velocity anywhere.
-  claim if pair.before == pair.after { is_still(result.cells) }
+  claim if pair.before == pair.after { is_still(result.cells) } by {
+    still_field_has_no_velocity(result, pair, refinement.smoothing, refinement.rounds)
+  }
 
   (width, height) = (pair.before.width, pair.before.height)
   constraints = constraints_of(pair, refinement.smoothing)
@@ -36,10 +38,6 @@ pub fn velocities(pair: Pair, refinement: Refinement) -> Grid<Velocity> {
 }
 
 fn constraints_of(pair: Pair, smoothing: Smoothing) -> Grid<Constraint> {
-  claim if pair.before == pair.after {
-    every cell in result.cells { is_met_at_rest(cell) }
-  }
-
   claim are_constraints(result, pair, smoothing)
 
   var cells = List<Constraint>()
@@ -54,7 +52,6 @@ fn constraints_of(pair: Pair, smoothing: Smoothing) -> Grid<Constraint> {
 
 fn next_round(field: Grid<Velocity>, constraints: Grid<Constraint>) -> Grid<Velocity> {
   require constraints.width == field.width, constraints.height == field.height
-  claim if is_settled(field, constraints) { is_still(result.cells) }
   claim is_next_round(result, field, constraints)
 
   var cells = List<Velocity>()
@@ -73,7 +70,6 @@ fn next_round(field: Grid<Velocity>, constraints: Grid<Constraint>) -> Grid<Velo
 pub fn constraint_at(pair: Pair, smoothing: Smoothing, x: Int, y: Int) -> Constraint {
   require 0 <= x < pair.before.width, 0 <= y < pair.before.height
   claim never panics
-  claim if pair.before == pair.after { is_met_at_rest(result) }
 
   // Any velocity meets this constraint, so each round gives the cell just its neighbors' average.
   if is_near_hidden(pair.mask, x, y) { return Constraint { x: 0.0, y: 0.0, time: 0.0 } }
@@ -116,8 +112,6 @@ fn to_levels(count: Int) -> F32 {
 }
 
 fn neighbors_average(field: Grid<Velocity>, x: Int, y: Int) -> Velocity {
-  claim if is_still(field.cells) { is_zero(result) }
-
   Velocity {
     x: weighted_average((right, down) => field.nearest(x + right, y + down).x),
     y: weighted_average((right, down) => field.nearest(x + right, y + down).y),
@@ -134,8 +128,6 @@ fn weighted_average(neighbor: fn(Int, Int) -> F32) -> F32 {
 
 // Moves the neighbors' average toward the velocities that meet the cell's constraint.
 pub fn refined(average: Velocity, constraint: Constraint) -> Velocity {
-  claim if is_zero(average) and is_met_at_rest(constraint) { is_zero(result) }
-
   error = constraint.x.mul_add(average.x, constraint.y.mul_add(average.y, constraint.time))
   Velocity {
     x: (-constraint.x).mul_add(error, average.x),
@@ -143,19 +135,10 @@ pub fn refined(average: Velocity, constraint: Constraint) -> Velocity {
   }
 }
 
-pub spec fn is_zero(velocity: Velocity) -> Bool { velocity.x == 0.0 and velocity.y == 0.0 }
+spec fn is_zero(velocity: Velocity) -> Bool { velocity.x == 0.0 and velocity.y == 0.0 }
 
 spec fn is_still(cells: [Velocity]) -> Bool {
   every velocity in cells { is_zero(velocity) }
-}
-
-// The slopes have to be finite, since infinity times zero isn't zero.
-spec fn is_met_at_rest(constraint: Constraint) -> Bool {
-  constraint.time == 0.0 and constraint.x.abs() <= 1000.0 and constraint.y.abs() <= 1000.0
-}
-
-spec fn is_settled(field: Grid<Velocity>, constraints: Grid<Constraint>) -> Bool {
-  is_still(field.cells) and every cell in constraints.cells { is_met_at_rest(cell) }
 }
 
 // One cell's velocity after some rounds. Both versions are proved to give just this.
@@ -268,18 +251,27 @@ proof fn one_more_round(
   claim is_field_after(next, pair, smoothing, rounds + 1)
 }
 
-pub proof fn still_cell_has_no_velocity(
+proof fn still_field_has_no_velocity(
+  field: Grid<Velocity>,
   pair: Pair,
   smoothing: Smoothing,
   rounds: Int,
-  x: Int,
-  y: Int,
 ) {
+  require pair.before == pair.after, is_field_after(field, pair, smoothing, rounds)
+  claim every at in 0..field.cells.size { is_zero(field.cells[at]) } by {
+    (x, y) = (at % field.width, at / field.width)
+    prove identical(field.cells[at], field.at(x, y))
+    still_cell_has_no_velocity(pair, smoothing, rounds, x, y)
+  }
+}
+
+proof fn still_cell_has_no_velocity(pair: Pair, smoothing: Smoothing, rounds: Int, x: Int, y: Int) {
   require pair.before == pair.after, 0 <= x < pair.before.width, 0 <= y < pair.before.height
   decreases rounds
   claim is_zero(velocity_after(pair, smoothing, rounds, x, y))
 
   if rounds > 0 {
+    still_cell_is_met_at_rest(pair, smoothing, x, y)
     prove every row in 0..pair.before.height {
       every column in 0..pair.before.width {
         is_zero(velocity_after(pair, smoothing, rounds - 1, column, row))
@@ -290,6 +282,16 @@ pub proof fn still_cell_has_no_velocity(
   }
 
   unfold velocity_after(pair, smoothing, rounds, x, y)
+}
+
+// The slopes have to be finite, since infinity times zero isn't zero.
+spec fn is_met_at_rest(constraint: Constraint) -> Bool {
+  constraint.time == 0.0 and constraint.x.abs() <= 1000.0 and constraint.y.abs() <= 1000.0
+}
+
+proof fn still_cell_is_met_at_rest(pair: Pair, smoothing: Smoothing, x: Int, y: Int) {
+  require pair.before == pair.after, 0 <= x < pair.before.width, 0 <= y < pair.before.height
+  claim is_met_at_rest(constraint_at(pair, smoothing, x, y))
 }
 
 pub proof fn like_cells_move_alike(
