@@ -4,12 +4,12 @@ import os
 import signal
 import subprocess
 
-PROGRAM = os.environ["PROGRAM"]
+from helpers import PROGRAM, run
+
 BURSTS = [2, 1, 1, 3, 20, 1]
 
 signal.alarm(60)  # A line that's held back would block a read for good.
-make_sky = [PROGRAM, "make-sky", "--frames", str(sum(BURSTS)), "--width", "40", "--height", "40"]
-sky = subprocess.run(make_sky, check=True, capture_output=True).stdout
+sky = run("make-sky", "--frames", sum(BURSTS), "--width", 40, "--height", 40)
 frame_size = len(sky) // sum(BURSTS)
 
 for cores in ["1", "2", "4"]:

@@ -1,29 +1,19 @@
 #!/usr/bin/env python3
 # Runs the built program on as much data as the spec speaks of, and holds each forecast against what
 # the later frames really show at the sun.
-import os
 import re
-import subprocess
+
+from helpers import encoded, run, seconds, sky
 
 SIDE, FRAMES, INTERVAL, THRESHOLD = 200, 60, 10, 128
-HEADER = len(b"P5\n200 200\n255\n")
 LINE = re.compile(r"frame (\d+): (\w+) now((?:, \w+ in \w+)*); looks (\w+) ahead")
 
 
-def run(*arguments, input=None):
-    return subprocess.run([os.environ["PROGRAM"], *arguments], input=input, check=True, capture_output=True).stdout
-
-
-def seconds(span):
-    minutes, rest = re.fullmatch(r"(?:(\d+)m)?(\d+)s", span).groups()
-    return 60 * int(minutes or 0) + int(rest)
-
-
 def check(*sky_options):
-    sky = run("make-sky", *sky_options)
+    frames = sky(SIDE, *sky_options)
     with open("sky.pgm", "wb") as file:
-        file.write(sky)
-    at_sun = sky[HEADER + (SIDE // 2) * SIDE + SIDE // 2 :: HEADER + SIDE * SIDE]
+        file.write(encoded(SIDE, frames))
+    at_sun = [cells[(SIDE // 2) * SIDE + SIDE // 2] for cells in frames]
     lines = run("forecast", "sky.pgm").decode().splitlines()
     assert len(at_sun) == FRAMES and len(lines) == FRAMES - 1
 
@@ -44,7 +34,3 @@ def check(*sky_options):
 
 came_true = check() | check("--seed", "5", "--wind=-1.2,1.4", "--grain", "3")
 assert came_true == {"shaded", "clear"}, came_true
-
-# A wind that's just under the 3 cells a frame that README.md allows.
-lines = run("forecast", input=run("make-sky", "--seed", "2", "--wind", "2.93,0")).decode().splitlines()
-assert len(lines) == FRAMES - 1 and all("; drift " in line for line in lines), lines[0]

@@ -1,33 +1,23 @@
 #!/usr/bin/env python3
 # Something that's fixed in view, once it's masked, neither slows the drift nor loses a warning.
 import math
-import os
 import random
-import re
-import subprocess
+
+from helpers import drawn, drift_in, forecast, mask_options, sky
 
 SIDE = 200
-HEADER = b"P5\n200 200\n255\n"
-
-
-def run(*arguments, input=None):
-    command = [os.environ["PROGRAM"], *arguments]
-    return subprocess.run(command, input=input, check=True, capture_output=True).stdout
 
 
 def painted(cells, level, is_covered):
-    return HEADER + bytes(level if is_covered(at % SIDE, at // SIDE) else cell for at, cell in enumerate(cells))
+    return drawn(SIDE, lambda x, y: level if is_covered(x, y) else cells[y * SIDE + x])
 
 
 def checked_line(seed, wind, level, is_covered):
-    sky = run("make-sky", "--frames", "2", "--seed", str(seed), "--wind=%f,%f" % wind)
-    frames = b"".join(painted(cells, level, is_covered) for cells in sky.split(HEADER)[1:])
-    with open("mask.pgm", "wb") as file:
-        file.write(painted([255] * (SIDE * SIDE), 0, is_covered))
-
-    line = run("forecast", "--mask", "mask.pgm", input=frames).decode()
-    drift = re.search(r"drift (.*),(.*)", line)
-    assert drift and math.dist(map(float, drift.groups()), wind) <= 0.02, (seed, wind, line)
+    frames = sky(SIDE, "--frames", 2, "--seed", seed, "--wind=%f,%f" % wind)
+    mask = painted([255] * (SIDE * SIDE), 0, is_covered)
+    [line] = forecast(SIDE, [painted(cells, level, is_covered) for cells in frames], *mask_options(SIDE, mask))
+    drift = drift_in(line)
+    assert drift and math.dist(drift, wind) <= 0.02, (seed, wind, line)
     return line
 
 

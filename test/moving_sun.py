@@ -1,33 +1,10 @@
 #!/usr/bin/env python3
 # The built program follows the sun, says when to start a load, and isn't slowed by the sun's disc.
 import math
-import os
 import random
-import re
-import subprocess
 from fractions import Fraction
 
-
-def run(*arguments, input=None):
-    command = [os.environ["PROGRAM"], *map(str, arguments)]
-    return subprocess.run(command, input=input, check=True, capture_output=True).stdout
-
-
-def header(side):
-    return b"P5\n%d %d\n255\n" % (side, side)
-
-
-def sky(side, *options):
-    return run("make-sky", "--width", side, "--height", side, *options).split(header(side))[1:]
-
-
-def forecast(side, frames, *options):
-    return run("forecast", *options, input=b"".join(header(side) + cells for cells in frames)).decode().splitlines()
-
-
-def drift_in(line):
-    found = re.search(r"drift (.*),(.*)", line)
-    return tuple(map(Fraction, found.groups())) if found else (0, 0)
+from helpers import drift_in, forecast, mask_options, sky
 
 
 def clock(time):
@@ -113,11 +90,8 @@ def check_against_model():
         path = [(time, (rng.randrange(side), rng.randrange(side))) for time in times]
         mast = rng.randrange(side)
         mask = bytes(abs(at % side - mast) > 1 for at in range(side * side))
-        with open("mask.pgm", "wb") as file:
-            file.write(header(side) + mask)
-
         frames = sky(side, "--frames", 8, "--seed", seed, "--wind=%f,%f" % (rng.uniform(-1, 1), rng.uniform(-1, 1)))
-        options = ("--mask", "mask.pgm", "--glare", 3, "--interval", interval, "--horizon", horizon)
+        options = (*mask_options(side, mask), "--glare", 3, "--interval", interval, "--horizon", horizon)
         lines = forecast(side, frames, *path_options(path, start), *options)
         need = 1 + seed % 30
         advised = forecast(side, frames, *path_options(path, start), *options, "--need", need)
@@ -125,15 +99,16 @@ def check_against_model():
         for index, line in enumerate(lines, start=1):
             now = start + index * interval
             is_repeat = all(a == b for a, b, is_sky in zip(frames[index - 1], frames[index], mask) if is_sky)
+            drift = drift_in(line) or (0, 0)
             is_blank = line.endswith("(no cloud edges to follow)")
             furthest = 0 if is_repeat or is_blank else horizon
-            said, states = model(side, frames[index], mask, path, now, drift_in(line), interval, furthest)
+            said, states = model(side, frames[index], mask, path, now, drift, interval, furthest)
             if furthest == 0 and place(path, now):
                 said += " (frame repeated); no drift" if is_repeat else " (no cloud edges to follow)"
             assert line.split("; drift")[0] == f"frame {index + 1} at {clock(now)}: {said}", (line, said)
-            ending = advice(states, need, drift_in(line), is_rim_cloudy(side, frames[index], mask, place(path, now), 3))
+            ending = advice(states, need, drift, is_rim_cloudy(side, frames[index], mask, place(path, now), 3))
             assert advised[index - 1] == f"{line}; {ending}", (advised[index - 1], need)
-            seen += said + ending + ("cloudy rim" if ending != advice(states, need, drift_in(line), False) else "")
+            seen += said + ending + ("cloudy rim" if ending != advice(states, need, drift, False) else "")
 
     for words in ["unknown", "end of", "edge of", "hidden", "blocked now", "blocked in", "shaded in", "clear in"]:
         assert words in seen, words

@@ -1,32 +1,25 @@
 #!/usr/bin/env python3
 # A sky that shows little or no drift may still have shade on its way, so it starts no load.
 import math
-import os
-import subprocess
 
-HEADER = b"P5\n200 200\n255\n"
-
-
-def run(*arguments, input=None):
-    return subprocess.run([os.environ["PROGRAM"], *arguments], input=input, check=True, capture_output=True).stdout
+from helpers import drawn, eased_edge, forecast, sky
 
 
 def expect_wait(before, after, drift):
-    line = run("forecast", "--need", "120", input=HEADER + before + HEADER + after).decode()
-    assert line.startswith(f"frame 2: clear now; looks 10m00s ahead; {drift}") and line.endswith("; wait\n"), line
+    [line] = forecast(200, [before, after], "--need", 120)
+    assert line.startswith(f"frame 2: clear now; looks 10m00s ahead; {drift}") and line.endswith("; wait"), line
 
 
 # Each cloud is a center and a radius.
 def round_clouds(*clouds):
     def level(x, y):
-        part = min(1, max(0, min(math.dist((x, y), center) - radius for center, radius in clouds) / 16 + 0.5))
-        return round(56 + 144 * part * part * (3 - 2 * part))
+        return eased_edge(min(math.dist((x, y), center) - radius for center, radius in clouds), 16)
 
-    return bytes(level(x, y) for y in range(200) for x in range(200))
+    return drawn(200, level)
 
 
 # A frozen camera, with one corner cell a level off.
-last = run("make-sky", "--seed", "2")[-200 * 200 :]
+last = sky(200, "--seed", 2)[-1]
 expect_wait(last, bytes([last[0] ^ 1]) + last[1:], "no drift")
 
 # A cloud that grows toward the sun.
