@@ -55,3 +55,23 @@ def mask_options(side, cells):
     with open("mask.pgm", "wb") as file:
         file.write(encoded(side, [cells]))
     return "--mask", "mask.pgm"
+
+
+def clock(time):
+    return "%02d:%02d:%02d" % (time // 3600, time // 60 % 60, time % 60)
+
+
+def path_options(path, start):
+    with open("sun.txt", "w") as file:
+        file.writelines(f"{clock(time)} {x},{y}\n" for time, (x, y) in path)
+    return "--sun-path", "sun.txt", "--start", clock(start)
+
+
+# Paints the sun's white disc.
+def with_disc(side, cells, sun, radius):
+    painted, (sun_x, sun_y) = bytearray(cells), (int(1000 * at) for at in sun)
+    for y in range(sun_y // 1000 - radius, sun_y // 1000 + radius + 1):
+        for x in range(sun_x // 1000 - radius, sun_x // 1000 + radius + 1):
+            if (1000 * x - sun_x) ** 2 + (1000 * y - sun_y) ** 2 <= (1000 * radius) ** 2:
+                painted[y * side + x] = 255
+    return painted
