@@ -41,8 +41,11 @@
   reported, and blank lines count in its line's number.
 - A forecast that reaches the last entry short of the horizon says `end of sun path`, whatever sky
   would have come next.
-- Hidden cells are looked for at whole seconds, as shade is. So a thin mast that the drift carries
-  past the sun between two of them doesn't stop a forecast.
+- A hidden cell blocks the sun, or stops a forecast, if it has any weight in the four cells that are
+  blended for that place. It's looked for at whole seconds, as shade is. So a thin mast that the drift
+  carries past the sun between two of them doesn't stop a forecast.
+- A cell that's near a hidden one gets just its neighbors' average in each round, and isn't a cloud's
+  edge.
 - Each forecast uses only the latest two frames, and each pair's rounds start from rest. When a frozen
   camera resumes, its first new frame is taken to be one interval after the repeated one. So that
   line's drift may be too fast, or it may have none.
