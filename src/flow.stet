@@ -150,6 +150,8 @@ simd fn constraints_of<n>(
     for i, columns in layout.columns {
       invariant blocks.size == above.size + i,
         every at in 0..above.size { identical(blocks[at], above[at]) }
+
+      // The blocks that this row has so far hold its constraints.
       invariant every done in 0..i {
         problem.is_constraint(blocks[above.size + done], row_number, done)
       }

@@ -77,7 +77,7 @@ proof fn rim_is_near(radius: Radius, sun: Place, x: Int, y: Int) {
 
   // Neither square is negative, so each alone is within the outer radius's.
   square_bounds(1000 * x - sun.x, 1000 * (radius + 1))
-  square_bounds(1000 * y - sun.y, 1000 * (radius + 1))
+  square_bounds(1000 * y - sun.y, 1000 * (radius + 1))  // The same goes for the rows.
 }
 
 proof fn square_bounds(n: Int, limit: Int) {

@@ -71,7 +71,6 @@ proof fn still_field_has_no_velocity(
   require pair.before == pair.after, is_field_after(field, pair, smoothing, rounds)
   claim every at in 0..field.cells.size { is_zero(field.cells[at]) } by {
     (x, y) = (at % field.width, at / field.width)
-    prove identical(field.cells[at], field.at(x, y))
     still_cell_has_no_velocity(pair, smoothing, rounds, x, y)
   }
 }
